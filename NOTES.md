@@ -1,0 +1,19 @@
+# Notes
+
+## Open questions
+SPEC.md is a short brief, so each of these was decided here. They all change what a crew is paid.
+
+1. **Whose clock and rates apply in the air?** Those of the city that the flight left, until it lands. A window that the clock jumps over on landing was never covered, so it isn't earned.
+2. **When are two windows the same meal?** When they open less than 12 hours apart in real time, whatever their dates. Lunch on Honolulu's Monday and lunch an hour later on Auckland's Tuesday are one meal, and so are London's lunch and New York's five hours later. Tuesday's dinner in Sydney and Tuesday's dinner in Los Angeles, 19 hours later, are two.
+3. **What is protected?** Each planned allowance by itself, and not the trip's total, whatever caused the change. So a trip that slips by a day keeps its first day's meals and adds its last day's, and a canceled trip keeps everything. A planned meal that ends up being provided isn't protected.
+4. **What if a delay moves a meal to another city?** It's paid once, where it was earned. If the planned rate was higher and in the same currency, the difference is protected. Rates in different currencies aren't compared, since no exchange rates are supplied.
+5. **What earns an overnight?** Enough minutes of a local night window, on a layover. A night on duty earns none.
+6. **Which meal does a provided one cancel?** One served aboard cancels the meal of that name if it's served in its window, or less than 6 hours from the window's middle. A hotel's cancels each meal of that name whose window the layover touches, even by a minute.
+
+## Rules that must always hold
+1. A meal is earned when enough minutes of its local window are covered, and only then.
+2. A meal that was provided is never paid, not even as a protected one.
+3. Crossing the date line neither duplicates nor loses an earned meal.
+4. Every minute from report to release is in exactly one span.
+5. Every allowance that was earned is paid once, and no planned one vanishes: it's earned, protected or shown as provided.
+6. Each currency's total equals its lines exactly.
