@@ -1,0 +1,47 @@
+import ./fixtures { pacific, policy_from, policy_json }
+
+fn dinner_in(name: Str) -> Text {
+  policy = pacific()
+  city = policy.city(name) else panic("no such city")
+  dinner = city.allowances.first_where(each => each.kind == "dinner") else panic("no dinner")
+  "{dinner.window.from} {money.format(dinner.rate, city.currency)}"
+}
+
+test "a city's own window replaces the common one, in that city alone" {
+  expect dinner_in("TYO") == "17:30 6500"
+  expect dinner_in("PPG") == "18:00 30.00"
+}
+
+test "a window may run past midnight" {
+  night = Window { from: TimeOfDay { minute: 1320 }, to: TimeOfDay { minute: 360 }, min_minutes: 1 }
+  expect night.length() == 480
+}
+
+test "the overnight isn't a meal" {
+  expect pacific().has_meal("lunch")
+  expect not pacific().has_meal(each("overnight", "brunch"))
+}
+
+test "a city's rates have to match its windows and its currency" {
+  expect policy_from(policy_json.replace(`"lunch": 28, `, "")) fails :no_rate("LAX", "lunch")
+  expect policy_from(policy_json.replace(`"lunch": 28`, `"lnch": 28`)) fails :no_window(
+    "LAX",
+    "lnch",
+  )
+  expect policy_from(policy_json.replace("6500", "6500.5")) fails :unpayable_rate("TYO", "dinner")
+}
+
+test "a value that makes no sense is refused as it's read" {
+  (good, bad) = each(
+    ("6500", "-1"),
+    ("6500", "6500.00001"),
+    ("JPY", "yen"),
+    (`"min_minutes": 45`, `"min_minutes": 0`),
+    (`"min_minutes": 45`, `"min_minutes": 181`),
+    ("20:30", "17:30"),
+    (`"report_minutes": 60`, `"report_minutes": -1`),
+    (`"min_layover_minutes": 240`, `"min_layover_minutes": 0`),
+    (`"HNL"`, `"LAX"`),
+  )
+  expect json.decode_strict<Tables>(policy_json.replace(good, bad)) fails json.Error { .. }
+}
