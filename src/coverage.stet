@@ -1,0 +1,173 @@
+// Finds the minutes of each local window that a trip covers, and which of those windows are the
+// same meal.
+//
+// Everything here is in real time. A window is known by the moment at which it opens and never by
+// its date, so a date that repeats or vanishes can't change what's earned.
+import ./clock { LocalTime, Minute, OffsetTable, Period, day }
+import ./itinerary { Span, SpanKind }
+import ./policy { Allowance, Policy, Window, overnight }
+
+pub const half_day = 720
+
+// The part from `start` to `end` of the window that opens at `opens`.
+pub data Overlap { opens: Minute, start: Minute, end: Minute }
+
+// The clock of `period` shows a time inside the window at this minute.
+spec fn is_open(window: Window, period: Period, minute: Int) -> Bool {
+  wall = (minute + period.offset.minutes).floor_mod(1440)
+  (from, to) = (window.from.minute, window.to.minute)
+  if from < to { from <= wall < to } else { wall >= from or wall < to }
+}
+
+// Returns the parts of the period during which the window is open, one for each day.
+pub fn overlaps(window: Window, period: Period) -> List<Overlap> {
+  claim every minute: Int {
+    result.count(part => part.start <= minute < part.end)
+      == if period.start <= minute < period.end and is_open(window, period, minute) { 1 } else { 0 }
+  }
+
+  opens_in_utc = (window.from.minute - period.offset.minutes).floor_mod(day)
+  daily_overlaps(opens_in_utc, window.length(), period.start, period.end)
+}
+
+fn daily_overlaps(opens_in_utc: Int, length: Int, start: Minute, end: Minute) -> List<Overlap> {
+  require 0 < length < day
+
+  claim every minute: Int {
+    result.count(part => part.start <= minute < part.end)
+      == if start <= minute < end and (minute - opens_in_utc).floor_mod(day) < length {
+        1
+      } else {
+        0
+      }
+  }
+
+  earliest = start - length + 1  // A window that opened before this has closed by `start`.
+  var parts = List<Overlap>(), opens = earliest + (opens_in_utc - earliest).floor_mod(day)
+  while opens < end {
+    invariant (opens - opens_in_utc).floor_mod(day) == 0
+    invariant every minute: Int {
+      parts.count(part => part.start <= minute < part.end)
+        == if start <= minute < min(end, opens)
+            and (minute - opens_in_utc).floor_mod(day) < length {
+              1
+            } else {
+              0
+            }
+    }
+
+    parts.push(Overlap { opens, start: max(start, opens), end: min(end, opens + length) })
+    opens += day
+  }
+
+  parts
+}
+
+// Moving a clock to the other side of the date line changes nothing about what's covered.
+pub proof fn date_line_is_ignored(window: Window, east: Period, west: Period) {
+  require east.start == west.start and east.end == west.end
+  require west.offset.minutes == east.offset.minutes + 1440
+
+  claim overlaps(window, east) == overlaps(window, west)
+}
+
+// The minutes that one span covers of one day's window. `span` is that span's index.
+pub data Cover { span: Size, allowance: Allowance, opens: LocalTime, minutes: Size }
+
+table counts_toward(span: SpanKind, is_overnight: Bool) -> Bool {
+  :layover | _     => true
+  :duty    | false => true
+  :duty    | true  => false
+  :home    | _     => false
+}
+
+pub fn find_covers(policy: Policy, spans: [Span]) -> List<Cover> {
+  var covers = List<Cover>()
+  for index, span in spans {
+    city = policy.city(span.city) else panic("a span's city was checked when it was cut")
+    for allowance in city.allowances {
+      if not counts_toward(span.kind, allowance.kind == overnight) { continue }
+      for period in city.clock.periods(span.start, span.end) {
+        for part in overlaps(allowance.window, period) {
+          opens = opening(city.clock, period, part.opens)
+          covers.push(Cover { span: index, allowance, opens, minutes: part.end - part.start })
+        }
+      }
+    }
+  }
+
+  covers
+}
+
+// If the city itself has changed sides of the date line since the window opened, the period's
+// offset could name a date that never existed there.
+fn opening(offsets: OffsetTable, period: Period, opens: Minute) -> LocalTime {
+  shown = offsets.local(opens)
+  has_changed_sides = (shown.offset.minutes - period.offset.minutes).abs() > half_day
+  if has_changed_sides { shown } else { LocalTime { minute: opens, offset: period.offset } }
+}
+
+// One meal or one night as the crew lives it. It has several covers if a span ends or the clock
+// changes during its window, or if the crew meets that window again after flying west.
+pub data Sitting { covers: List<Cover> } where covers.size > 0
+
+// Groups the covers of one kind of allowance into sittings, in order of time.
+pub fn group_sittings(covers: [Cover]) -> List<Sitting> {
+  // No cover is lost or counted twice.
+  claim every cover: Cover {
+    result.sum(sitting => sitting.covers.count(each => each == cover))
+      == covers.count(each => each == cover)
+  }
+
+  // One meal never becomes two.
+  claim every later in 0..result.size {
+    every earlier in 0..later { are_apart(result[earlier].covers, result[later].covers) }
+  }
+
+  // Two meals never become one.
+  claim every sitting in result { is_unbroken(sitting.covers) }
+
+  in_order = covers.sorted_by(cover => cover.opens.minute)
+  var sittings = List<Sitting>(), current = List<Cover>()
+  for index, next in in_order {
+    invariant every cover: Cover {
+      sittings.sum(sitting => sitting.covers.count(each => each == cover))
+          + current.count(each => each == cover)
+        == in_order[..index].count(each => each == cover)
+    }
+
+    invariant every later in 0..sittings.size {
+      every earlier in 0..later { are_apart(sittings[earlier].covers, sittings[later].covers) }
+    }
+
+    invariant every sitting in sittings {
+      is_unbroken(sitting.covers)
+        and are_apart(sitting.covers, current)
+        and are_apart(sitting.covers, in_order[index..])
+    }
+
+    invariant is_unbroken(current)
+    invariant current.size <= index and current == in_order[index - current.size..index]
+
+    if current.last() is some(last) and next.opens.minute - last.opens.minute >= half_day {
+      sittings.push(Sitting { covers: replace(edit current, []) })
+    }
+
+    current.push(next)
+  }
+
+  if not current.is_empty() { sittings.push(Sitting { covers: current }) }
+  sittings
+}
+
+spec fn are_apart(earlier: [Cover], later: [Cover]) -> Bool {
+  every a in earlier {
+    every b in later { b.opens.minute - a.opens.minute >= 12 * 60 }
+  }
+}
+
+spec fn is_unbroken(covers: [Cover]) -> Bool {
+  every i in 1..covers.size {
+    0 <= covers[i].opens.minute - covers[i - 1].opens.minute < 12 * 60
+  }
+}
