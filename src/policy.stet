@@ -38,8 +38,8 @@ pub data Tables { duty: DutyRules, windows: Map<Name, Window>, cities: Map<Name,
 
 pub Tables is Json
 
-pub data Allowance { kind: Text, window: Window, rate: Rate }
-pub data City { name: Text, clock: OffsetTable, currency: Text, allowances: List<Allowance> }
+pub data Allowance { kind: Text, city: Text, window: Window, currency: Text, rate: Rate }
+pub data City { clock: OffsetTable, allowances: List<Allowance> }
 
 // A policy in which every city has a rate for each of its windows.
 pub type Policy { pub readonly duty: DutyRules, cities: Map<Text, City> }
@@ -75,10 +75,10 @@ fn city_of(name: Str, supplied: CityTable, common: Map<Name, Window>) -> City {
 
   allowances = windows.map((kind, window) => {
     rate = supplied.rates.get(kind) else fail PolicyError.no_rate(name, kind)
-    Allowance { kind, window, rate }
+    Allowance { kind, city: name, window, currency: supplied.currency, rate }
   })
 
-  City { name, clock: supplied.clock, currency: supplied.currency, allowances }
+  City { clock: supplied.clock, allowances }
 }
 
 pub fn Policy.city(self, name: Str) -> read City? { @cities.get(name) }

@@ -4,7 +4,7 @@ fn dinner_in(name: Str) -> Text {
   policy = pacific()
   city = policy.city(name) else panic("no such city")
   dinner = city.allowances.first_where(each => each.kind == "dinner") else panic("no dinner")
-  "{dinner.window.from} {money.format(dinner.rate, city.currency)}"
+  "{dinner.window.from} {money.format(dinner.rate, dinner.currency)}"
 }
 
 test "a city's own window replaces the common one, in that city alone" {

@@ -1,0 +1,82 @@
+import ./fixtures { flights, pacific }
+
+// Describes the verdicts on one kind of allowance. The base is where the first flight leaves from.
+fn verdicts_on(kind: Str, lines: [Str]) -> List<Text> {
+  assessment = assess(pacific(), lines[0][..3], flights(lines))
+  assessment.verdicts.filter(verdict => verdict.credited.allowance.kind == kind).map(verdict => {
+    span = assessment.spans[verdict.credited.span]
+    "{verdict.credited.opens.date()} {span.kind} {span.city} {verdict.minutes} {verdict.outcome}"
+  })
+}
+
+const to_auckland = "SYD 2027-03-02T15:00+11:00 AKL 2027-03-02T20:00+13:00"
+
+test "a meal needs its minimum, to the minute" {
+  back = "AKL 2027-03-02T20:00+13:00 SYD 2027-03-02T21:30+11:00"
+  expect verdicts_on("lunch", ["SYD 2027-03-02T14:00+11:00 AKL 2027-03-02T19:00+13:00", back])
+    == ["2027-03-02 duty SYD 60 earned"]
+  expect verdicts_on("lunch", ["SYD 2027-03-02T14:01+11:00 AKL 2027-03-02T19:00+13:00", back])
+    == ["2027-03-02 duty SYD 59 too_short"]
+}
+
+test "minutes on both sides of the date line add up to one meal, and a tie goes to the later city" {
+  // Report is at 13:00, and the flights leave each city with 30 minutes of the window.
+  policy = fixtures.policy_from(
+    fixtures.policy_json.replace(`"report_minutes": 60`, `"report_minutes": 0`)
+  )
+  hop = flights([
+    "PPG 2027-03-01T13:00-11:00 APW 2027-03-02T13:30+13:00",
+    "APW 2027-03-02T15:00+13:00 PPG 2027-03-01T15:30-11:00",
+  ])
+  [lunch] = assess(policy, "PPG", hop).verdicts else panic("there should be one sitting")
+  expect lunch.outcome == :earned and lunch.minutes == 60
+  expect lunch.credited.allowance.city == "APW"
+}
+
+fn dinner_cover(name: Str, span: Size, minutes: Size) -> Cover {
+  policy = pacific()
+  city = policy.city(name) else panic("no such city")
+  allowance = city.allowances.first_where(each => each.kind == "dinner") else panic("no dinner")
+  Cover { span, allowance, opens: city.clock.local(0), minutes }
+}
+
+test "a city whose minimum is met pays, though another has more minutes" {
+  sitting = Sitting { covers: [dinner_cover("TYO", 0, 10), dinner_cover("SYD", 1, 40)] }
+  verdict = judge(sitting, Servings([]))
+  expect verdict.outcome == :earned and verdict.credited.allowance.city == "TYO"
+}
+
+test "an overnight needs enough of the night on a layover" {
+  back = "AKL 2027-03-03T03:00+13:00 SYD 2027-03-03T04:30+11:00"
+  expect verdicts_on("overnight", [to_auckland, back]) == ["2027-03-02 layover AKL 240 earned"]
+  expect verdicts_on("overnight", [to_auckland, back.replace("03:00", "02:59")])
+    == ["2027-03-02 layover AKL 239 too_short"]
+}
+
+test "a hotel provides its meal on each day that the crew is there for it" {
+  back = "AKL 2027-03-04T07:00+13:00 SYD 2027-03-04T10:00+11:00"
+  expect verdicts_on("breakfast", ["{to_auckland} breakfast", back])
+    == ["2027-03-03 layover AKL 180 provided(hotel)", "2027-03-04 duty AKL 180 earned"]
+  expect verdicts_on("breakfast", ["{to_auckland} breakfast", back.replace("07:00", "07:01")])[1]
+    == "2027-03-04 duty AKL 180 provided(hotel)"
+}
+
+test "a meal aboard cancels its own sitting, and not the other on that date" {
+  expect verdicts_on("dinner", [
+    "SYD 2027-03-02T11:00+11:00 LAX 2027-03-02T06:00-08:00 dinner@2027-03-02T17:00+11:00",
+    "LAX 2027-03-02T22:30-08:00 SYD 2027-03-04T08:30+11:00",
+  ]) == ["2027-03-02 duty SYD 180 provided(aboard)", "2027-03-02 layover LAX 180 earned"]
+}
+
+test "a meal aboard counts until six hours from the middle of its window" {
+  (served, outcome) = each(
+    ("02T13:30", "earned"),
+    ("02T13:31", "provided(aboard)"),
+    ("03T01:29", "provided(aboard)"),
+    ("03T01:30", "earned"),
+  )
+  expect verdicts_on("dinner", [
+    "SYD 2027-03-02T12:00+11:00 LAX 2027-03-02T07:00-08:00 dinner@2027-03-{served}+11:00",
+    "LAX 2027-03-02T22:30-08:00 SYD 2027-03-04T08:30+11:00",
+  ])[0] == "2027-03-02 duty SYD 180 {outcome}"
+}
