@@ -110,19 +110,20 @@ fn weight(covers: [Cover]) -> (Int, Int) {
   (covers.sum(cover => cover.minutes), last_span)
 }
 
-pub data Assessment { spans: List<Span>, servings: Servings, verdicts: List<Verdict> }
-
-// Judges every sitting that the flights cover. Those of each kind are in order of time.
-pub fn assess(policy: Policy, base: Str, flights: [Flight]) -> Assessment {
-  claim if succeeds {
-    every verdict in result.verdicts {
-      if verdict.outcome is :earned {
-        verdict.minutes >= verdict.credited.allowance.window.min_minutes
-          and not is_provided(verdict.sitting, result.servings)
-      }
+pub type Assessment {
+  pub readonly spans: List<Span>,
+  pub readonly servings: Servings,
+  pub readonly verdicts: List<Verdict>,
+}
+  claim every verdict in @verdicts {
+    if verdict.outcome is :earned {
+      verdict.minutes >= verdict.credited.allowance.window.min_minutes
+        and not is_provided(verdict.sitting, @servings)
     }
   }
 
+// Judges every sitting that the flights cover. Those of each kind are in order of time.
+pub fn assess(policy: Policy, base: Str, flights: [Flight]) -> Assessment {
   spans = itinerary.cut_spans(policy, base, flights)
   covers = coverage.find_covers(policy, spans)
   servings = Servings(served_aboard(flights) + served_by_hotels(spans, covers))

@@ -1,0 +1,77 @@
+import ./fixtures { flights, pacific }
+
+fn settled(planned: [Str], actual: [Str]) -> Settlement {
+  policy = pacific()
+  settle(
+    earning.assess(policy, "SYD", flights(planned)),
+    earning.assess(policy, "SYD", flights(actual)),
+  )
+}
+
+fn Settlement.paid(self, kind: Str) -> List<Text> {
+  @lines.filter(line => line.allowance().kind == kind).map(line => {
+    amount = money.format(line.amount, line.allowance().currency)
+    "{line.verdict.credited.opens.date()} {line.allowance().city} {amount} {line.basis}"
+  })
+}
+
+const outbound = "SYD 2027-03-02T13:00+11:00 AKL 2027-03-02T18:00+13:00"
+const late_outbound = "SYD 2027-03-02T14:30+11:00 AKL 2027-03-02T19:30+13:00"
+const inbound = "AKL 2027-03-03T15:00+13:00 SYD 2027-03-03T16:30+11:00"
+const late_inbound = "AKL 2027-03-03T21:00+13:00 SYD 2027-03-03T22:30+11:00"
+
+test "a trip that runs to plan is paid as planned" {
+  settlement = settled([outbound, inbound], [outbound, inbound])
+  expect settlement.lines.size == 5 and settlement.lines.all(line => line.basis is :as_planned)
+}
+
+test "a late return adds a meal" {
+  expect settled([outbound, inbound], [outbound, late_inbound]).paid("dinner")
+    == ["2027-03-02 AKL 62.00 as planned", "2027-03-03 AKL 62.00 added"]
+}
+
+test "a meal that a late start cuts short is protected" {
+  expect settled([outbound, inbound], [late_outbound, inbound]).paid("lunch")
+    == ["2027-03-02 SYD 35.10 protected", "2027-03-03 AKL 36.00 as planned"]
+}
+
+test "a planned meal that is then provided isn't protected, whether or not its window is covered" {
+  fed = "{each(outbound, late_outbound)} lunch@2027-03-02T15:00+11:00"
+  settlement = settled([outbound, inbound], [fed, inbound])
+  expect settlement.paid("lunch") == ["2027-03-03 AKL 36.00 as planned"]
+  expect settlement.unpaid.count(verdict => verdict.outcome == :provided(:aboard)) == 1
+}
+
+test "a meal that was to be provided, and wasn't, is added" {
+  expect settled(["{outbound} breakfast", inbound], [outbound, inbound]).paid("breakfast")
+    == ["2027-03-03 AKL 30.00 added"]
+}
+
+test "a canceled trip is all protected, and an unplanned one is all added" {
+  expect settled([outbound, inbound], []).lines.map(line => line.basis)
+    == List.filled(5, Basis.protected)
+  expect settled([], [outbound, inbound]).lines.map(line => line.basis)
+    == List.filled(5, Basis.added)
+}
+
+fn night_in(city: Str) -> List<Text> {
+  [
+    "SYD 2027-03-02T11:00Z {city} 2027-03-03T01:00Z",
+    "{city} 2027-03-03T20:00Z SYD 2027-03-04T01:00Z",
+  ]
+}
+
+fn diverted(planned_city: Str, actual_city: Str) -> Settlement {
+  (planned, actual) = (night_in(planned_city), night_in(actual_city))
+  settled([planned[0], planned[1]], [actual[0], actual[1]])
+}
+
+test "a moved meal is paid once, and keeps a higher planned rate in the same currency" {
+  expect diverted("LAX", "HNL").paid("dinner") == ["2027-03-02 HNL 55.00 moved from LAX"]
+  expect diverted("HNL", "LAX").paid("dinner")
+    == ["2027-03-02 LAX 46.25 moved from HNL", "2027-03-02 HNL 8.75 protected rate"]
+}
+
+test "a meal that moves across the date line isn't both added and protected" {
+  expect diverted("AKL", "HNL").paid("dinner") == ["2027-03-02 HNL 55.00 moved from AKL"]
+}
