@@ -1,6 +1,6 @@
 // A trip's flights, and how they're cut into duty and layover spans.
 import json { Json }
-import ./clock { Instant, Minute }
+import ./clock { Instant, LocalTime, Minute }
 import ./policy { Name, Policy }
 
 pub data MealAboard { meal: Name, at: Instant }
@@ -29,6 +29,12 @@ pub data Span {
   start: Minute,
   end: Minute,
   hotel_meals: List<Name> = [],
+}
+
+// Returns the span's start and end on its city's clock. The policy is the one that it was cut by.
+pub fn Span.local_times(self, policy: Policy) -> (LocalTime, LocalTime) {
+  city = policy.city(@city) else panic("a span's city was checked when it was cut")
+  (city.clock.local(@start), city.clock.local(@end))
 }
 
 pub type Fault =

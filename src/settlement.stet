@@ -30,9 +30,9 @@ pub data Line { verdict: Verdict, basis: Basis, amount: Amount }
 
 pub fn Line.allowance(self) -> read Allowance { @verdict.credited.allowance }
 
-// `unpaid` has the sittings that were provided or too short, and the planned meals that lost their
-// protection by being provided.
-pub data Settlement { lines: List<Line> = [], unpaid: List<Verdict> = [] }
+// `unearned` has the sittings that were provided or too short, and the planned meals that lost
+// their protection by being provided.
+pub data Settlement { lines: List<Line> = [], unearned: List<Verdict> = [] }
 
 spec fn is_same_meal(a: Verdict, b: Verdict) -> Bool {
   a.credited.allowance.kind == b.credited.allowance.kind
@@ -53,7 +53,7 @@ spec fn pays_in_full(line: Line, verdict: Verdict) -> Bool {
 
 spec fn Settlement.accounts_for(self, planned: Verdict) -> Bool {
   (any line in @lines { is_same_meal(line.verdict, planned) })
-    or (any verdict in @unpaid {
+    or (any verdict in @unearned {
       verdict.outcome is :provided(_) and is_same_meal(verdict, planned)
     })
 }
@@ -99,7 +99,7 @@ pub fn settle(planned: Assessment, actual: Assessment) -> Settlement {
 }
 
 fn Settlement.add_actual(edit self, verdict: Verdict, planned: Verdict?) {
-  if verdict.outcome is not :earned { return @unpaid.push(verdict) }
+  if verdict.outcome is not :earned { return @unearned.push(verdict) }
   allowance = verdict.credited.allowance
   basis: Basis = match planned?.credited.allowance.city {
     none => :added
@@ -125,7 +125,7 @@ fn Settlement.protect(edit self, planned: Verdict, actual: Verdict?, servings: S
       })
     }
   } else if provider is some(by) {
-    @unpaid.push(Verdict { ..planned, outcome: :provided(by) })
+    @unearned.push(Verdict { ..planned, outcome: :provided(by) })
   } else {
     @lines.push(Line { verdict: planned, basis: :protected, amount: promised.rate })
   }

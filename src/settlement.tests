@@ -39,7 +39,7 @@ test "a planned meal that is then provided isn't protected, whether or not its w
   fed = "{each(outbound, late_outbound)} lunch@2027-03-02T15:00+11:00"
   settlement = settled([outbound, inbound], [fed, inbound])
   expect settlement.paid("lunch") == ["2027-03-03 AKL 36.00 as planned"]
-  expect settlement.unpaid.count(verdict => verdict.outcome == :provided(:aboard)) == 1
+  expect settlement.unearned.count(verdict => verdict.outcome == :provided(:aboard)) == 1
 }
 
 test "a meal that was to be provided, and wasn't, is added" {

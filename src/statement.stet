@@ -2,16 +2,15 @@
 import ./earning { Verdict }
 import ./itinerary { FlightError, Span, Trip }
 import ./policy { Policy }
-import ./settlement
+import ./settlement { Line }
 import ./totals { CurrencySection }
 
-// A protected line's span is one of `planned_spans`, and any other line's is one of `actual_spans`.
 pub data Statement {
   trip: Text,
   planned_spans: List<Span>,
   actual_spans: List<Span>,
   currencies: List<CurrencySection>,
-  unpaid: List<Verdict>,
+  unearned: List<Verdict>,
 }
 
 pub type TripError = planned(FlightError) | actual(FlightError) | total_too_large
@@ -36,7 +35,7 @@ pub fn Statement.new(policy: Policy, trip: Trip) -> Statement fails TripError {
 
   var settled = settlement.settle(planned, actual)
   settled.lines.sort_by_int(line => line.verdict.credited.opens.minute)
-  settled.unpaid.sort_by_int(verdict => verdict.credited.opens.minute)
+  settled.unearned.sort_by_int(verdict => verdict.credited.opens.minute)
   currencies = totals.by_currency(settled.lines) catch _ { fail :total_too_large }
 
   Statement {
@@ -44,6 +43,12 @@ pub fn Statement.new(policy: Policy, trip: Trip) -> Statement fails TripError {
     planned_spans: planned.spans,
     actual_spans: actual.spans,
     currencies,
-    unpaid: settled.unpaid,
+    unearned: settled.unearned,
   }
+}
+
+// Returns the span that earned one of this statement's lines.
+pub fn Statement.span_of(self, line: Line) -> read Span {
+  index = line.verdict.credited.span
+  if line.basis.is_protected() { @planned_spans[index] } else { @actual_spans[index] }
 }

@@ -1,0 +1,76 @@
+// Lays a statement out for people to read.
+import printf
+import unicode
+import ./earning { Verdict }
+import ./itinerary { Span }
+import ./money
+import ./policy { Policy }
+import ./settlement { Line }
+import ./statement { Statement }
+import ./totals { CurrencySection, Totals }
+
+pub fn render(policy: Policy, statement: Statement) -> Text {
+  var text = "Trip {printf.replace_control_chars(statement.trip)}\n"
+  text += block("Spans", statement.actual_spans.map(span => span_row(policy, span)), [])
+  for section in statement.currencies {
+    lines = section.cities.flat_map(city => city.lines.map(line => line_row(statement, line)))
+    text += block("Paid in {section.currency}", lines, [:left, :left, :left, :left, :right, :right])
+  }
+
+  text += block("Not earned", statement.unearned.map(unearned_row), [])
+  if statement.currencies.is_empty() { return text + "\nNothing is due.\n" }
+
+  var rows: List<List<Text>> = [["", "", "as planned", "moved", "added", "protected", "total"]]
+  rows += statement.currencies.flat_map(total_rows)
+  text + block("Totals", rows, [:left, :left, :right, :right, :right, :right, :right])
+}
+
+// An indented table under a title, or nothing if there are no rows.
+fn block(title: Str, rows: [List<Text>], alignments: [unicode.Align]) -> Text {
+  if rows.is_empty() { return "" }
+  var text = "\n{title}\n"
+  for line in unicode.format_table(rows, alignments).lines() { text += "  {line}\n" }
+  text
+}
+
+fn span_row(policy: Policy, span: Span) -> List<Text> {
+  (start, end) = span.local_times(policy)
+  [span.city, span.kind.name, "{start} to {end}"]
+}
+
+fn line_row(statement: Statement, line: Line) -> List<Text> {
+  sitting_cells(line.verdict) + [
+    statement.span_of(line).kind.name,
+    "{line.verdict.minutes} min",
+    money.format(line.amount, line.allowance().currency),
+    "{line.basis}",
+  ]
+}
+
+fn unearned_row(verdict: Verdict) -> List<Text> {
+  reason = match verdict.outcome {
+    :provided(:aboard) => "provided aboard"
+    :provided(:hotel) => "provided by the hotel"
+    :too_short =>
+      "{verdict.minutes} of the {verdict.credited.allowance.window.min_minutes} min needed"
+    :earned => panic("an earned sitting is always paid")
+  }
+
+  sitting_cells(verdict) + [reason]
+}
+
+fn sitting_cells(verdict: Verdict) -> List<Text> {
+  cover = verdict.credited
+  [cover.allowance.city, "{cover.opens.date()}", cover.allowance.kind]
+}
+
+fn total_rows(section: CurrencySection) -> List<List<Text>> {
+  cities = section.cities.map(city => total_row(section.currency, city.city, city.totals))
+  cities + [total_row(section.currency, "total", section.totals)]
+}
+
+fn total_row(currency: Str, label: Str, totals: Totals) -> List<Text> {
+  labels: List<Text> = [currency, label]
+  amounts = [totals.as_planned, totals.moved, totals.added, totals.protected, totals.total]
+  labels + amounts.map(amount => money.format(amount, currency))
+}
