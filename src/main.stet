@@ -1,4 +1,4 @@
-// allowances POLICY TRIPS
+// allowances [--json] POLICY TRIPS
 //
 // The command that drives the library. It's the only module that reads or prints anything.
 import cli
@@ -6,6 +6,7 @@ import io
 import json
 import system
 import ./itinerary { Trip }
+import ./json_report
 import ./policy { Policy, Tables }
 import ./statement { Statement }
 import ./text_report
@@ -14,6 +15,7 @@ import ./text_report
 data Options {
   policy: cli.File,       // a JSON file of windows, clock offsets and city rates
   trips: cli.FileOrDash,  // a JSON file of planned and actual flights, or - for standard input
+  json: Bool,             // print each statement as one line of JSON
 }
 
 Options is cli.Cli { policy as "POLICY", trips as "TRIPS" }
@@ -46,10 +48,15 @@ fn run(options: Options) {
   // Nothing is printed until every trip has been accepted, so that half a batch is never paid.
   reports = read_trips(options.trips).map(trip => {
     statement = Statement(policy, trip) catch e { fail Failure.invalid("trip {trip.id}: {e}") }
-    text_report.render(policy, statement)
+    if options.json {
+      json_report.render(policy, statement) + "\n"
+    } else {
+      text_report.render(policy, statement)
+    }
   })
 
-  io.with_stdout(printer => printer(reports.join("\n"))) catch e {
+  separator = if options.json { "" } else { "\n" }
+  io.with_stdout(printer => printer(reports.join(separator))) catch e {
     fail Failure.write_failed("the output is incomplete: {e}")
   }
 }

@@ -34,6 +34,22 @@ test "no trips, and a trip that earns nothing" with scenarios {
   })
 }
 
+test "--json prints a line for each trip" with scenarios {
+  with_tool(() => {
+    output = run_command("--json policy -", input: "[{idle_trip}, {trips_json[1..]}").stdout
+    [idle, delayed] = output.lines() else panic("there should be two lines")
+    expect idle == `{"trip":"A","planned_spans":[],"actual_spans":[],"currencies":[],"unearned":[]}`
+    for part in [
+      `{"kind":"layover","city":"LAX","start":"2027-03-02T06:30-08:00","end":"2027-03-03T21:30-08:00"}`,
+      `"kind":"lunch","span":"duty","minutes":120,"amount":"35.10","basis":"protected"}`,
+      `{"as_planned":"259.00","moved":"0.00","added":"60.00","protected":"22.50","total":"341.50"}`,
+      `"date":"2027-03-03","kind":"breakfast","minutes":180,"reason":"provided_by_hotel"}`,
+    ] {
+      expect delayed.contains(part)
+    }
+  })
+}
+
 test "a mistake is named, and no statement is printed" with scenarios {
   with_tool(() => {
     expect run_command("policy -", input: "[{idle_trip}, {idle_trip}]")
