@@ -1,7 +1,7 @@
 // Compares what a trip was planned to earn with what it did earn, and decides what's paid.
-import ./coverage { half_day }
 import ./earning { Assessment, Servings, Verdict, is_provided }
 import ./money { Amount }
+import ./pairing { Pair, is_same_meal }
 import ./policy { Allowance }
 
 pub type Basis =
@@ -33,11 +33,6 @@ pub fn Line.allowance(self) -> read Allowance { @verdict.credited.allowance }
 // `unearned` has the sittings that were provided or too short, and the planned meals that lost
 // their protection by being provided.
 pub data Settlement { lines: List<Line> = [], unearned: List<Verdict> = [] }
-
-spec fn is_same_meal(a: Verdict, b: Verdict) -> Bool {
-  a.credited.allowance.kind == b.credited.allowance.kind
-    and (a.credited.opens.minute - b.credited.opens.minute).abs() < 12 * 60
-}
 
 spec fn is_sound(line: Line, servings: Servings) -> Bool {
   line.verdict.minutes >= line.verdict.credited.allowance.window.min_minutes
@@ -74,7 +69,7 @@ pub fn settle(planned: Assessment, actual: Assessment) -> Settlement {
   }
 
   promised = planned.verdicts.filter(verdict => verdict.outcome is :earned)
-  pairs = pair_up(in_order(promised), in_order(actual.verdicts))
+  pairs = pairing.pair_up(promised, actual.verdicts)
   var settlement = Settlement {}
   for index, pair in pairs {
     invariant every line in settlement.lines { is_sound(line, actual.servings) }
@@ -91,11 +86,19 @@ pub fn settle(planned: Assessment, actual: Assessment) -> Settlement {
       if done.planned is some(verdict) { settlement.accounts_for(verdict) }
     }
 
-    if pair.actual is some(verdict) { settlement.add_actual(verdict, pair.planned) }
-    if pair.planned is some(verdict) { settlement.protect(verdict, pair.actual, actual.servings) }
+    settlement.add(pair, actual.servings)
   }
 
   settlement
+}
+
+fn Settlement.add(edit self, pair: Pair, servings: Servings) {
+  claim every verdict: Verdict {
+    if (old self).accounts_for(verdict) { @accounts_for(verdict) }
+  }
+
+  if pair.actual is some(verdict) { @add_actual(verdict, pair.planned) }
+  if pair.planned is some(verdict) { @protect(verdict, pair.actual, servings) }
 }
 
 fn Settlement.add_actual(edit self, verdict: Verdict, planned: Verdict?) {
@@ -112,6 +115,8 @@ fn Settlement.add_actual(edit self, verdict: Verdict, planned: Verdict?) {
 
 // Makes up what the actual flights fell short of a planned allowance.
 fn Settlement.protect(edit self, planned: Verdict, actual: Verdict?, servings: Servings) {
+  claim if actual is none { @accounts_for(planned) }
+
   promised = planned.credited.allowance
   provider = servings.provider_of(planned.sitting)
   if actual is some(verdict) {
@@ -128,76 +133,5 @@ fn Settlement.protect(edit self, planned: Verdict, actual: Verdict?, servings: S
     @unearned.push(Verdict { ..planned, outcome: :provided(by) })
   } else {
     @lines.push(Line { verdict: planned, basis: :protected, amount: promised.rate })
-  }
-}
-
-// One meal or night, as planned and as it happened.
-data Pair { planned: Verdict? = none, actual: Verdict? = none }
-
-fn in_order(verdicts: [Verdict]) -> List<Verdict> {
-  verdicts.sorted_by(verdict => position(verdict))
-}
-
-fn position(verdict: Verdict) -> (Str, Int) {
-  (verdict.credited.allowance.kind, verdict.credited.opens.minute)
-}
-
-// Merges two lists that are in order. A planned sitting is paired with the first free actual one of
-// its kind that opens within half a day of it, and wasn't too short.
-fn pair_up(planned: [Verdict], actual: [Verdict]) -> List<Pair> {
-  claim result.filter_map(pair => pair.planned) == planned
-  claim every wanted: Verdict {
-    result.count(pair => pair.actual == wanted) == actual.count(each => each == wanted)
-  }
-
-  claim every pair in result { is_well_matched(pair) }
-
-  var pairs = List<Pair>(), next = 0
-  for index, verdict in actual {
-    invariant 0 <= next <= planned.size
-    invariant pairs.filter_map(pair => pair.planned) == planned[..next]
-    invariant every wanted: Verdict {
-      pairs.count(pair => pair.actual == wanted) == actual[..index].count(each => each == wanted)
-    }
-
-    invariant every pair in pairs { is_well_matched(pair) }
-
-    (kind, opens) = position(verdict)
-    while next < planned.size and position(planned[next]) <= (kind, opens - half_day) {
-      invariant 0 <= next <= planned.size
-      invariant pairs.filter_map(pair => pair.planned) == planned[..next]
-      invariant every wanted: Verdict {
-        pairs.count(pair => pair.actual == wanted) == actual[..index].count(each => each == wanted)
-      }
-
-      invariant every pair in pairs { is_well_matched(pair) }
-
-      pairs.push(Pair { planned: planned[next] })
-      next += 1
-    }
-
-    if next < planned.size and can_replace(verdict, planned[next]) {
-      pairs.push(Pair { planned: planned[next], actual: verdict })
-      next += 1
-    } else {
-      pairs.push(Pair { actual: verdict })
-    }
-  }
-
-  pairs + planned[next..].map(verdict => Pair { planned: verdict })
-}
-
-fn can_replace(actual: Verdict, planned: Verdict) -> Bool {
-  ((kind, opens), (planned_kind, planned_opens)) = (position(actual), position(planned))
-  actual.outcome is not :too_short
-    and kind == planned_kind
-    and (opens - planned_opens).abs() < half_day
-}
-
-spec fn is_well_matched(pair: Pair) -> Bool {
-  if pair.planned is some(planned) and pair.actual is some(actual) {
-    is_same_meal(actual, planned) and actual.outcome is not :too_short
-  } else {
-    true
   }
 }

@@ -9,7 +9,8 @@ fn settled(planned: [Str], actual: [Str]) -> Settlement {
 }
 
 fn Settlement.paid(self, kind: Str) -> List<Text> {
-  @lines.filter(line => line.allowance().kind == kind).map(line => {
+  in_order = @lines.sorted_by(line => line.verdict.credited.opens.minute)
+  in_order.filter(line => line.allowance().kind == kind).map(line => {
     amount = money.format(line.amount, line.allowance().currency)
     "{line.verdict.credited.opens.date()} {line.allowance().city} {amount} {line.basis}"
   })
