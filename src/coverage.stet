@@ -72,7 +72,7 @@ pub proof fn date_line_is_ignored(window: Window, east: Period, west: Period) {
 }
 
 // The minutes that one span covers of one day's window. `span` is that span's index.
-pub data Cover { span: Size, allowance: Allowance, opens: LocalTime, minutes: Size }
+pub data Cover { span: Size, allowance: Frozen<Allowance>, opens: LocalTime, minutes: Size }
 
 table counts_toward(span: SpanKind, is_overnight: Bool) -> Bool {
   :layover | _     => true

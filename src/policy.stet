@@ -39,7 +39,7 @@ pub data Tables { duty: DutyRules, windows: Map<Name, Window>, cities: Map<Name,
 pub Tables is Json
 
 pub data Allowance { kind: Text, city: Text, window: Window, currency: Text, rate: Rate }
-pub data City { clock: OffsetTable, allowances: List<Allowance> }
+pub data City { clock: OffsetTable, allowances: List<Frozen<Allowance>> }
 
 // A policy in which every city has a rate for each of its windows.
 pub type Policy { pub readonly duty: DutyRules, cities: Map<Text, City> }
@@ -75,7 +75,7 @@ fn city_of(name: Str, supplied: CityTable, common: Map<Name, Window>) -> City {
 
   allowances = windows.map((kind, window) => {
     rate = supplied.rates.get(kind) else fail PolicyError.no_rate(name, kind)
-    Allowance { kind, city: name, window, currency: supplied.currency, rate }
+    Frozen.of(Allowance { kind, city: name, window, currency: supplied.currency, rate })
   })
 
   City { clock: supplied.clock, allowances }
