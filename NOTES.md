@@ -17,3 +17,15 @@ SPEC.md is a short brief, so each of these was decided here. They all change wha
 4. Every minute from report to release is in exactly one span.
 5. Every allowance that was earned is paid once, and no planned one vanishes: it's earned, protected or shown as provided.
 6. Each currency's total equals its lines exactly.
+
+## Other rules
+- A meal's minutes add up across spans and cities, and are those that really passed, so an hour that the clocks repeat counts twice.
+- Of the cities whose minimum that sum meets, the one with the most minutes pays, and its span with the most is named. A tie goes to the later.
+- A line's date is the local date on which its window opened, so a night has its evening's date.
+- Duty at base earns meals at the base's rates. A break at base that's long enough for a layover is time at home, and earns nothing.
+- Hotel meals have no effect if no layover follows their flight.
+- A meal that the plan provided, and the actual trip didn't, counts as added.
+- Each list of flights has to lead from base back to base, in order. Enter a ground transfer as a flight. A canceled trip has `"actual": []`, and one from standby has `"planned": []`.
+- A table's first offset applies before its first change, and its last change lasts forever.
+- A trip's length has no limit, so a mistyped year that keeps the flights in order is paid as a long layover.
+- An unknown field, city or meal, a repeated trip id, or a rate finer than its currency's smallest unit is refused. If any trip is refused, no statement is printed.
