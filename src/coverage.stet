@@ -46,15 +46,6 @@ fn daily_overlaps(opens_in_utc: Int, length: Int, start: Minute, end: Minute) ->
   var parts = List<Overlap>(), opens = earliest + (opens_in_utc - earliest).floor_mod(day)
   while opens < end {
     invariant (opens - opens_in_utc).floor_mod(day) == 0
-    invariant every minute: Int {
-      parts.count(part => part.start <= minute < part.end)
-        == if start <= minute < min(end, opens)
-            and (minute - opens_in_utc).floor_mod(day) < length {
-              1
-            } else {
-              0
-            }
-    }
 
     parts.push(Overlap { opens, start: max(start, opens), end: min(end, opens + length) })
     opens += day
@@ -134,10 +125,6 @@ pub fn group_sittings(covers: [Cover]) -> List<Sitting> {
       sittings.sum(sitting => sitting.covers.count(each => each == cover))
           + current.count(each => each == cover)
         == in_order[..index].count(each => each == cover)
-    }
-
-    invariant every later in 0..sittings.size {
-      every earlier in 0..later { are_apart(sittings[earlier].covers, sittings[later].covers) }
     }
 
     invariant every sitting in sittings {

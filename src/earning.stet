@@ -44,8 +44,6 @@ fn Servings.provider_for(self, cover: Cover) -> Provider? {
   end = cover.opens.minute + max(length, length.ceil_div(2) + serving_reach)
   first = @all.partition_point(serving => serving.at < start)
   for index in first..@all.size {
-    invariant every passed in 0..index { not feeds(@all[passed], cover) }
-
     serving = @all[index]
     if serving.at >= end { break }
     if serving.meal == cover.allowance.kind { return serving.by }

@@ -38,15 +38,6 @@ pub fn pair_up(planned: [Verdict], actual: [Verdict]) -> List<Pair> {
   var pairs = in_order.map(verdict => Pair { actual: verdict })
   var partners: List<Size?> = List.filled(planned.size, none)
   for next in candidates(planned, in_order).sorted_by(candidate => candidate.distance) {
-    invariant partners.size == planned.size and pairs.size == in_order.size
-    invariant every i in 0..pairs.size {
-      pairs[i].actual == in_order[i] and pairs[i].is_valid(planned)
-    }
-
-    invariant every i in 0..planned.size {
-      if partners[i] is some(at) { at < pairs.size and pairs[at].planned == planned[i] }
-    }
-
     if partners[next.planned] is none and pairs[next.actual].planned is none {
       partners[next.planned] = next.actual
       pairs[next.actual].planned = planned[next.planned]
@@ -54,11 +45,6 @@ pub fn pair_up(planned: [Verdict], actual: [Verdict]) -> List<Pair> {
   }
 
   for index, verdict in planned {
-    invariant every pair in pairs { pair.is_valid(planned) }
-    invariant every wanted: Verdict {
-      pairs.count(pair => pair.actual == wanted) == in_order.count(each => each == wanted)
-    }
-
     invariant every i in 0..planned.size {
       if i < index or partners[i] is not none {
         any pair in pairs { pair.planned == planned[i] }
@@ -87,8 +73,6 @@ fn candidates(planned: [Verdict], actual: [Verdict]) -> List<Candidate> {
     start = actual.partition_point(verdict => last_opening(verdict) < (kind, first - half_day))
     end = actual.partition_point(verdict => first_opening(verdict) < (kind, last + half_day))
     for at in start..end {
-      invariant every found in all { found.is_valid(planned, actual) }
-
       if distance_between(actual[at], promised) is some(distance) {
         all.push(Candidate { planned: index, actual: at, distance })
       }

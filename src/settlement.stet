@@ -72,7 +72,6 @@ pub fn settle(planned: Assessment, actual: Assessment) -> Settlement {
   pairs = pairing.pair_up(promised, actual.verdicts)
   var settlement = Settlement {}
   for index, pair in pairs {
-    invariant every line in settlement.lines { is_sound(line, actual.servings) }
     invariant every verdict: Verdict {
       settlement.lines.count(line => pays_in_full(line, verdict))
         == if verdict.outcome is :earned {

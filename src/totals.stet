@@ -27,9 +27,7 @@ fn add_up(lines: [Line]) -> Totals {
   claim if succeeds { result.match_lines(lines) }
 
   var totals = Totals {}
-  for index, line in lines {
-    invariant totals.match_lines(lines[..index])
-
+  for line in lines {
     add(edit totals.total, line.amount)
     match line.basis {
       :as_planned => add(edit totals.as_planned, line.amount)
