@@ -40,12 +40,12 @@ The first run prints [examples/statement.txt](examples/statement.txt), and the s
 These hold for every input on which the step returns.
 - Every minute from the first report to the last release is in exactly one span.
 - While a clock isn't changed, the minutes found for a window are exactly those at which it shows a time in that window, each once. Moving that clock by 24 hours changes none of them.
-- Grouping windows into meals neither drops nor repeats one. Windows of different meals open at least 12 hours apart, and those of one meal follow each other more closely.
+- Grouping windows into meals neither drops nor repeats one. The windows of two lunches, say, open at least 12 hours apart, and those of one lunch follow each other more closely.
 - A meal is earned exactly when the minutes that were found reach a minimum of one of its windows, and none of the servings that were found provides it.
 - Settling pays whatever was earned once, at its full rate. It pays nothing that was too short or provided, even as protected. Each planned allowance has a line, or is shown as provided, with a window less than 12 hours from its own.
-- In a statement, each currency's total is exactly the sum of its cities', and each city's the sum of its lines. A total that would overflow is refused.
+- In a statement, each currency's total is exactly the sum of its cities', and each city's the sum of its lines.
 
 ## What's only tested
 - Each span's kind and city, the offset at a given time, finding the servings, the choice of the city that pays, and how the steps fit together. Random trips are compared with a model that lives through them minute by minute, and run again with clocks moved across the date line.
 - Which actual meal stands for which planned one, each line's label, a protected line's amount, and that no meal is both added and protected.
-- Reading and refusing input, the dates that are shown, and both layouts. test/large.sh runs 20,000 trips, and one that lasts a century.
+- Reading and refusing input, refusing a total that would overflow, the dates that are shown, and both layouts. test/large.sh runs 20,000 trips, and one that lasts a century.
