@@ -6,7 +6,7 @@ A library, with a small command, that works out the meal and overnight allowance
     tmp/main examples/policy.json examples/trips.json
     tmp/main --json examples/policy.json - < examples/trips.json
 
-The first run prints [examples/statement.txt](examples/statement.txt), and the second a line of JSON for each trip. The exit code is 1 for a mistake in the data, 2 for a wrong argument or a file that can't be read, and 3 if the output couldn't be written.
+The first run prints [examples/statement.txt](examples/statement.txt), and the second a line of JSON for each trip. [A diverted trip](examples/diversion.json) gets [this statement](examples/diversion.txt). The exit code is 1 for a mistake in the data, 2 for a wrong argument or a file that can't be read, and 3 if the output couldn't be written.
 
 | A line that says | Was |
 |-|-|

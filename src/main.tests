@@ -4,6 +4,8 @@ import ./fixtures { pacific, policy_from, policy_json }
 
 const trips_json: Str = embed "../examples/trips.json"
 const statement_text: Str = embed "../examples/statement.txt"
+const diversion_json: Str = embed "../examples/diversion.json"
+const diversion_text: Str = embed "../examples/diversion.txt"
 
 fn with_tool(scene: fn()) {
   scenarios.run(
@@ -22,6 +24,14 @@ test "the example's statement, from a file or from standard input" with scenario
   with_tool(() => {
     expect run_command("policy trips") == CommandResult { stdout: statement_text }
     expect run_command("policy -", input: trips_json) == CommandResult { stdout: statement_text }
+  })
+}
+
+// Its extra stop shifts the actual spans, so a protected line has to name one of the plan's.
+test "a diversion's statement shows what moved, and the rates that were protected" with scenarios {
+  with_tool(() => {
+    expect run_command("policy -", input: diversion_json)
+      == CommandResult { stdout: diversion_text }
   })
 }
 
