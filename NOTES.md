@@ -9,6 +9,7 @@ SPEC.md is a short brief, so each of these was decided here. They all change wha
 4. **What if a delay moves a meal to another city?** It's paid once, where it was earned. If the planned rate was higher and in the same currency, the difference is protected. Rates in different currencies aren't compared, since no exchange rates are supplied.
 5. **What earns an overnight?** Enough minutes of a local night window, on a layover. A night on duty earns none.
 6. **Which meal does a provided one cancel?** One served aboard cancels the meal of that name if it's served in its window, or less than 6 hours from the window's middle. A hotel's cancels each meal of that name whose window the layover touches, even by a minute.
+7. **Is a planned meal protected if a diverted crew is served it in another city's window?** No, however few minutes of that window they cover, since the brief says "never when it was provided". One actual meal stands for only one planned meal, so a second planned one is still protected, unless the serving cancels it too by question 6. A serving that's near no planned or covered window cancels nothing.
 
 ## Rules that must always hold
 1. A meal is earned when enough minutes of its local window are covered, and only then.
@@ -23,6 +24,7 @@ SPEC.md is a short brief, so each of these was decided here. They all change wha
 - Of the cities whose minimum that sum meets, the one with the most minutes pays, and its span with the most is named. A tie goes to the later.
 - A line's date is the local date on which its window opened, so a night has its evening's date.
 - Duty at base earns meals at the base's rates. A break at base that's long enough for a layover is time at home, and earns nothing.
+- A meal that's both provided and too short is shown as provided.
 - Hotel meals have no effect if no layover follows their flight.
 - A meal that the plan provided, and the actual trip didn't, counts as added.
 - Each list of flights has to lead from base back to base, in order. Enter a ground transfer as a flight. A canceled trip has `"actual": []`, and one from standby has `"planned": []`.

@@ -73,6 +73,7 @@ pub fn judge(sitting: Sitting, servings: Servings) -> Verdict {
   spec is_enough = any cover in sitting.covers { covered >= cover.allowance.window.min_minutes }
 
   claim (result.outcome is :earned) == (is_enough and not is_provided(sitting, servings))
+  claim (result.outcome is :provided(_)) == is_provided(sitting, servings)
   claim result.sitting == sitting and result.minutes == covered
 
   // No city pays for a meal that the crew had no part of there, or that is under its own minimum.
@@ -81,12 +82,16 @@ pub fn judge(sitting: Sitting, servings: Servings) -> Verdict {
 
   minutes = sitting.covers.sum(cover => cover.minutes)
   met = sitting.covers.filter(cover => minutes >= cover.allowance.window.min_minutes)
-  if met.is_empty() {
-    return Verdict { sitting, credited: largest(sitting.covers), minutes, outcome: :too_short }
+  credited = if met.is_empty() { largest(sitting.covers) } else { largest(met) }
+
+  // Being provided comes first. A meal that's only too short leaves its planned one protected.
+  outcome: Outcome = match servings.provider_of(sitting) {
+    some(by) => :provided(by)
+    none if met.is_empty() => :too_short
+    none => :earned
   }
 
-  outcome: Outcome = if servings.provider_of(sitting) is some(by) { :provided(by) } else { :earned }
-  Verdict { sitting, credited: largest(met), minutes, outcome }
+  Verdict { sitting, credited, minutes, outcome }
 }
 
 // Picks the city with the most minutes, and then its span with the most. A tie goes to the later.

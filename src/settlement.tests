@@ -76,3 +76,19 @@ test "a moved meal is paid once, and keeps a higher planned rate in the same cur
 test "a meal that moves across the date line isn't both added and protected" {
   expect diverted("AKL", "HNL").paid("dinner") == ["2027-03-02 HNL 55.00 moved from AKL"]
 }
+
+// The plan earns Los Angeles's dinner, which opens at 02:00Z. The crew turns back at Auckland, and
+// is served dinner at 11:00Z, which is close to Sydney's window and not to the planned one.
+test "a planned meal isn't protected if it's served elsewhere, however little of it is covered" {
+  departs = each("10:00", "10:01", "10:59")  // That covers 60 minutes, 59 or 1.
+  settlement = settled(
+    ["SYD 2027-03-02T11:00Z LAX 2027-03-03T01:00Z", "LAX 2027-03-03T20:00Z SYD 2027-03-04T01:00Z"],
+    [
+      "SYD 2027-03-03T{departs}Z AKL 2027-03-03T14:00Z dinner@2027-03-03T11:00Z",
+      "AKL 2027-03-03T15:00Z SYD 2027-03-03T18:00Z",
+    ],
+  )
+  expect settlement.paid("dinner") == []
+  dinners = settlement.unearned.filter(verdict => verdict.credited.allowance.kind == "dinner")
+  expect dinners.map(verdict => verdict.outcome) == [:provided(:aboard)]
+}
