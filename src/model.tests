@@ -1,89 +1,23 @@
-// Checks random trips among three cities with random clocks. The model follows NOTES.md and lives
-// through a trip one minute at a time, using none of the library's logic.
+// Checks random trips. The model follows NOTES.md and lives through a trip one minute at a time,
+// using none of the library's logic.
+import json
 import random
-import ./clock { Change, Instant, Offset, OffsetTable, TimeOfDay }
+import ./clock { Change, Offset }
 import ./earning { Verdict }
-import ./itinerary { Flight, MealAboard, Trip }
-import ./money
-import ./policy { CityTable, DutyRules, Policy, Tables, Window }
+import ./fixtures
+import ./itinerary { Flight, Trip }
+import ./policy { Policy, Tables }
+import ./random_trips { Sample, cities, kinds, sample }
 import ./settlement { Line }
 import ./statement { Statement }
 
-const cities: List<Text> = ["A", "B", "C"]
 const base = "A"
-const kinds: List<Text> = ["lunch", "overnight"]
-
-// Times are mostly whole hours, so that ties and exact boundaries are common.
-fn some_minutes(edit rng: random.Rng, hours: Int) -> Int {
-  rng.below(hours) * 60 + [0, 0, 0, 0, 1, 30, 59][rng.below(7)]
-}
-
-fn some_offset(edit rng: random.Rng) -> Offset {
-  Offset { minutes: some_minutes(edit rng, 27) - 720 }
-}
-
-fn some_window(edit rng: random.Rng, earliest: Int) -> Window {
-  from = earliest + some_minutes(edit rng, 2)
-  length = 60 + some_minutes(edit rng, 14)
-  Window {
-    from: TimeOfDay { minute: from },
-    to: TimeOfDay { minute: (from + length) % 1440 },
-    min_minutes: 30 * (1 + rng.below(length / 30)),
-  }
-}
-
-fn some_tables(edit rng: random.Rng) -> Tables {
-  duty = DutyRules {
-    report_minutes: some_minutes(edit rng, 2),
-    release_minutes: some_minutes(edit rng, 2),
-    min_layover_minutes: 240,
-  }
-
-  var tables = Tables { duty, windows: Map(), cities: Map() }
-  for name in cities {
-    change = Change {
-      at: Instant { minute: some_minutes(edit rng, 72) - 1440 },
-      offset: some_offset(edit rng),
-    }
-
-    var city = CityTable {
-      clock: OffsetTable { offset: some_offset(edit rng), changes: [change] },
-      currency: if name == base { "JPY" } else { "USD" },
-      rates: Map(),
-    }
-
-    for index, kind in kinds {
-      city.windows[kind] = some_window(edit rng, 660 + 600 * index)
-      city.rates[kind] = money.Amount(rng.below(90))
-    }
-
-    tables.cities[name] = city
-  }
-
-  tables
-}
-
-// The trip starts before 1970, so that its minutes have both signs.
-fn some_flights(edit rng: random.Rng) -> List<Flight> {
-  var flights = List<Flight>(), now = -1440, from: Text = base
-  for left in reverse 0..1 + rng.below(4) {
-    to = if left == 0 { cities[0] } else { cities[rng.below(3)] }
-    departs = Instant { minute: now + some_minutes(edit rng, [8, 40][rng.below(2)]) }
-    now = departs.minute + 60 + some_minutes(edit rng, 15)
-    var flight = Flight { from, to, departs, arrives: Instant { minute: now } }
-    if rng.below(3) == 0 { flight.meals.push(MealAboard { meal: "lunch", at: departs }) }
-    if rng.below(4) == 0 { flight.hotel_meals.push("lunch") }
-    flights.push(flight)
-    from = to
-  }
-
-  flights
-}
 
 // One minute that the crew spent inside a window.
 data Tick { minute: Int, city: Text, opens: Int, length: Int, needed: Int, is_hotel_meal: Bool }
 
 fn ticks_of(tables: Tables, flights: [Flight], kind: Str) -> List<Tick> {
+  if flights.is_empty() { return [] }
   duty = tables.duty
   var ticks = List<Tick>()
   first_report = flights[0].departs.minute - duty.report_minutes
@@ -101,12 +35,8 @@ fn ticks_of(tables: Tables, flights: [Flight], kind: Str) -> List<Tick> {
     if (is_resting and city == base) or (kind == "overnight" and not is_resting) { continue }
 
     clock = tables.cities[city].clock
-    offset = if minute < clock.changes[0].at.minute {
-      clock.offset
-    } else {
-      clock.changes[0].offset
-    }
-
+    offset =
+      clock.changes.last_where(change => change.at.minute <= minute)?.offset else clock.offset
     window = tables.cities[city].windows[kind]
     length = (window.to.minute + 1440 - window.from.minute) % 1440
     elapsed = (minute + offset.minutes - window.from.minute).floor_mod(1440)
@@ -160,8 +90,8 @@ fn is_near(tick: Tick, at: Int) -> Bool {
   0 <= at - tick.opens < tick.length or (F64(at) - middle).abs() < 360
 }
 
-fn lines_of(tables: Tables, planned: [Flight], actual: [Flight]) -> List<Line> {
-  statement = Statement(Policy(tables), Trip { id: "T", base, planned, actual })
+fn lines_of(policy: Policy, trip: Trip) -> List<Line> {
+  statement = Statement(policy, trip)
   statement.currencies.flat_map(section => section.cities.flat_map(city => city.lines))
 }
 
@@ -170,12 +100,10 @@ fn describe(line: Line) -> Text {
 }
 
 test "what's earned matches the model, whatever was planned" (seed: u64) {
-  var rng = random.new(seed)
-  (tables, planned, actual) =
-    (some_tables(edit rng), some_flights(edit rng), some_flights(edit rng))
-  earned = lines_of(tables, planned, actual).filter(line => not line.basis.is_protected())
+  Sample { tables, trip } = sample(seed)
+  earned = lines_of(Policy(tables), trip).filter(line => not line.basis.is_protected())
   expect earned.map(describe).sorted()
-    == kinds.flat_map(kind => model(tables, actual, kind)).sorted()
+    == kinds.flat_map(kind => model(tables, trip.actual, kind)).sorted()
 }
 
 fn across_date_line(offset: Offset) -> Offset {
@@ -183,43 +111,64 @@ fn across_date_line(offset: Offset) -> Offset {
 }
 
 test "moving clocks across the date line changes no payment" (seed: u64) {
-  var rng = random.new(seed)
-  (tables, planned, actual) =
-    (some_tables(edit rng), some_flights(edit rng), some_flights(edit rng))
-  var moved = copy tables
+  Sample { tables, trip } = sample(seed)
+  var moved = copy tables, rng = random.new(~seed)
   for name in cities {
     edit clock = moved.cities[name].clock
     if rng.below(2) == 0 { clock.offset = across_date_line(clock.offset) }
-    if rng.below(2) == 0 {
-      clock.changes[0].offset = across_date_line(clock.changes[0].offset)
-    }
+    clock.changes = clock.changes.map(change => {
+      if rng.below(2) == 0 {
+        Change { ..change, offset: across_date_line(change.offset) }
+      } else {
+        change
+      }
+    })
   }
 
-  expect lines_of(moved, planned, actual).map(line => "{describe(line)} {line.basis}")
-    == lines_of(tables, planned, actual).map(line => "{describe(line)} {line.basis}")
+  expect lines_of(Policy(moved), trip).map(line => "{describe(line)} {line.basis}")
+    == lines_of(Policy(tables), trip).map(line => "{describe(line)} {line.basis}")
 }
 
 test "a trip that runs to plan has nothing added or protected" (seed: u64) {
-  var rng = random.new(seed)
-  (tables, flights) = (some_tables(edit rng), some_flights(edit rng))
-  expect lines_of(tables, flights, flights).all(line => line.basis is :as_planned)
+  Sample { tables, trip } = sample(seed)
+  expect lines_of(Policy(tables), Trip { ..trip, actual: trip.planned })
+    .all(line => line.basis is :as_planned)
 }
 
 test "no change costs a crew an overnight, or pays for one sitting twice" (seed: u64) {
-  check_protection(seed)
+  Sample { tables, trip } = sample(seed)
+  check_protection(tables, trip)
 }
 
-// With this seed, the plan and the actual flights share a window, but credit its sitting to windows
-// that are far apart.
-test "a rerouted meal isn't both added and protected" { check_protection(16670) }
+const rerouted_policy: Str = embed "../test/rerouted_policy.json"
 
-fn check_protection(seed: u64) {
-  var rng = random.new(seed)
-  (tables, planned, actual) =
-    (some_tables(edit rng), some_flights(edit rng), some_flights(edit rng))
-  lines = lines_of(tables, planned, actual).filter(line => line.basis is not :protected_rate)
+// A random search found this trip. The plan and the actual flights share a window, but credit its
+// sitting to windows that are far apart.
+test "a rerouted meal isn't both added and protected" {
+  planned = fixtures.flights([
+    "A 1969-12-31T06:59Z A 1969-12-31T20:59Z lunch",
+    "A 1970-01-01T11:59Z C 1970-01-01T20:59Z",
+    "C 1970-01-02T06:59Z B 1970-01-02T16:59Z lunch",
+    "B 1970-01-03T07:59Z A 1970-01-03T15:58Z lunch@1970-01-03T07:59Z",
+  ])
+  actual = fixtures.flights([
+    "A 1969-12-31T11:30Z A 1969-12-31T20:29Z",
+    "A 1970-01-01T01:29Z A 1970-01-01T04:59Z lunch",
+    "A 1970-01-01T11:59Z A 1970-01-01T17:29Z",
+    "A 1970-01-01T19:29Z A 1970-01-02T08:29Z lunch",
+  ])
+  check_protection(json.decode_strict<Tables>(rerouted_policy), Trip {
+    id: "T",
+    base: "A",
+    planned,
+    actual,
+  })
+}
+
+fn check_protection(tables: Tables, trip: Trip) {
+  lines = lines_of(Policy(tables), trip).filter(line => line.basis is not :protected_rate)
   expect lines.count(line => line.allowance().kind == "overnight")
-    >= model(tables, planned, "overnight").size
+    >= model(tables, trip.planned, "overnight").size
 
   for kept in lines.filter(line => line.basis is :protected) {
     for other in lines.filter(line => line.basis is not :protected) {
