@@ -1,185 +1,306 @@
-// Checks random trips. The model follows NOTES.md and lives through a trip one minute at a time,
-// using none of the library's logic.
-import json
-import random
-import ./clock { Change, Offset }
-import ./earning { Verdict }
-import ./fixtures
+// A slow model of a whole statement. It follows NOTES.md and lives through a trip one minute at a
+// time. It must use none of the library's logic, or one slip would change both.
+import time
+import ./clock { LocalTime, Offset, OffsetTable }
 import ./itinerary { Flight, Trip }
-import ./policy { Policy, Tables }
-import ./random_trips { Sample, cities, kinds, sample }
-import ./settlement { Line }
-import ./statement { Statement }
+import ./policy { Tables }
+import ./random_trips
 
-const base = "A"
+// These have the fields of the JSON that's printed.
+pub data Span { kind: Text, city: Text, start: Text, end: Text }
 
-// One minute that the crew spent inside a window.
-data Tick { minute: Int, city: Text, opens: Int, length: Int, needed: Int, is_hotel_meal: Bool }
+pub data Line {
+  date: Text,
+  kind: Text,
+  span: Text,
+  minutes: Int,
+  amount: Text,
+  basis: Text,
+  moved_from: Text?,
+}
 
-fn ticks_of(tables: Tables, flights: [Flight], kind: Str) -> List<Tick> {
+pub data Unearned { city: Text, date: Text, kind: Text, minutes: Int, reason: Text }
+pub data Totals { as_planned: Text, moved: Text, added: Text, protected: Text, total: Text }
+
+// A unit is a ten-thousandth of the currency.
+pub data Payment { currency: Text, city: Text, units: Int, line: Line }
+
+pub data Statement {
+  planned_spans: List<Span>,
+  actual_spans: List<Span>,
+  payments: List<Payment> = [],
+  unearned: List<Unearned> = [],
+}
+
+pub fn statement(tables: Tables, trip: Trip) -> Statement {
+  planned = stays_of(tables, trip.base, trip.planned)
+  actual = stays_of(tables, trip.base, trip.actual)
+  var expected = Statement {
+    planned_spans: planned.map(stay => span_of(tables, stay)),
+    actual_spans: actual.map(stay => span_of(tables, stay)),
+  }
+
+  for kind in random_trips.kinds {
+    expected.settle(
+      tables,
+      live(tables, trip.planned, planned, kind),
+      live(tables, trip.actual, actual, kind),
+    )
+  }
+
+  expected
+}
+
+type Activity = duty | layover | home
+
+// A run of minutes that are spent in one way, after `landed` flights.
+data Stay { activity: Activity, landed: Int, city: Text, start: Int, end: Int }
+
+fn stays_of(tables: Tables, base: Str, flights: [Flight]) -> List<Stay> {
   if flights.is_empty() { return [] }
   duty = tables.duty
-  var ticks = List<Tick>()
+  var stays = List<Stay>()
   first_report = flights[0].departs.minute - duty.report_minutes
   last_release = flights[flights.size - 1].arrives.minute + duty.release_minutes
   for minute in first_report..last_release {
     landed = flights.count(flight => flight.arrives.minute <= minute)
     city: Str = if landed == 0 { base } else { flights[landed - 1].to }
-    var is_resting = false
+    var activity = Activity.duty
     if 0 < landed < flights.size {
       release = flights[landed - 1].arrives.minute + duty.release_minutes
       report = flights[landed].departs.minute - duty.report_minutes
-      is_resting = report - release >= duty.min_layover_minutes and release <= minute < report
+      if report - release >= duty.min_layover_minutes and release <= minute < report {
+        activity = if city == base { :home } else { :layover }
+      }
     }
 
-    if (is_resting and city == base) or (kind == "overnight" and not is_resting) { continue }
+    if stays.last() is some(last) and last.activity == activity and last.landed == landed {
+      stays[stays.size - 1].end += 1
+    } else {
+      stays.push(Stay { activity, landed, city, start: minute, end: minute + 1 })
+    }
+  }
 
-    clock = tables.cities[city].clock
-    offset =
-      clock.changes.last_where(change => change.at.minute <= minute)?.offset else clock.offset
-    window = tables.cities[city].windows[kind]
-    length = (window.to.minute + 1440 - window.from.minute) % 1440
-    elapsed = (minute + offset.minutes - window.from.minute).floor_mod(1440)
+  stays
+}
+
+fn offset_at(clock: OffsetTable, minute: Int) -> Offset {
+  clock.changes.last_where(change => change.at.minute <= minute)?.offset else clock.offset
+}
+
+fn span_of(tables: Tables, stay: Stay) -> Span {
+  clock = tables.cities[stay.city].clock
+  start = LocalTime { minute: stay.start, offset: offset_at(clock, stay.start) }
+  end = LocalTime { minute: stay.end, offset: offset_at(clock, stay.end) }
+  Span { kind: stay.activity.name, city: stay.city, start: "{start}", end: "{end}" }
+}
+
+// One minute that the crew spent inside a window.
+data Tick { minute: Int, stay: Stay, opens: Int, length: Int, needed: Int }
+
+fn ticks_of(tables: Tables, stay: Stay, kind: Str) -> List<Tick> {
+  if stay.activity is :home or (kind == "overnight" and stay.activity is :duty) { return [] }
+  city = tables.cities[stay.city]
+  window = city.windows.get(kind) else return []
+  length = (window.to.minute + 1440 - window.from.minute) % 1440
+  var ticks = List<Tick>()
+  for minute in stay.start..stay.end {
+    elapsed = (minute + offset_at(city.clock, minute).minutes - window.from.minute).floor_mod(1440)
     if elapsed >= length { continue }
-
-    is_hotel_meal = is_resting and flights[landed - 1].hotel_meals.any(meal => meal == kind)
-    ticks.push(Tick {
-      minute,
-      city,
-      opens: minute - elapsed,
-      length,
-      needed: window.min_minutes,
-      is_hotel_meal,
-    })
+    ticks.push(Tick { minute, stay, opens: minute - elapsed, length, needed: window.min_minutes })
   }
 
   ticks
 }
 
-// Lists the city, minutes and amount of each allowance of one kind that the flights earn.
-fn model(tables: Tables, flights: [Flight], kind: Str) -> List<Text> {
-  ticks = ticks_of(tables, flights, kind).sorted_by(tick => tick.opens)
-  var served = Set<Int>(), sittings = List<List<Tick>>()
-  for flight in flights {
-    for meal in flight.meals {
-      if meal.meal == kind { served.add(meal.at.minute) }
+data Serving { at: Int, reason: Text }
+
+// `named` is the tick whose city, span and date are shown. `reason` says why it isn't earned.
+data Meal { ticks: List<Tick>, named: Tick, reason: Text? }
+
+// All that one list of flights brings of one kind of allowance.
+data Diary { kind: Text, meals: List<Meal>, servings: List<Serving> }
+
+fn live(tables: Tables, flights: [Flight], stays: [Stay], kind: Str) -> Diary {
+  var servings = List<Serving>(), groups = List<List<Tick>>()
+  for meal in flights.flat_map(flight => flight.meals) {
+    if meal.meal == kind {
+      servings.push(Serving { at: meal.at.minute, reason: "provided_aboard" })
     }
   }
 
+  ticks = stays.flat_map(stay => ticks_of(tables, stay, kind)).sorted_by(tick => tick.opens)
   for index, tick in ticks {
-    if tick.is_hotel_meal { served.add(tick.opens + tick.length / 2) }
-    if index == 0 or tick.opens - ticks[index - 1].opens >= 720 { sittings.push([]) }
-    sittings[sittings.size - 1].push(tick)
+    if tick.stay.activity is :layover
+        and flights[tick.stay.landed - 1].hotel_meals.any(meal => meal == kind) {
+      servings.push_unique(Serving {
+        at: tick.opens + tick.length / 2,
+        reason: "provided_by_hotel",
+      })
+    }
+
+    if index == 0 or tick.opens - ticks[index - 1].opens >= 720 { groups.push([]) }
+    groups[groups.size - 1].push(tick)
   }
 
-  sittings.filter_map(sitting => {
-    if sitting.any(tick => served.any(at => is_near(tick, at))) { return none }
-    payers =
-      cities.filter(city => sitting.any(tick => tick.city == city and tick.needed <= sitting.size))
-    payer = try payers.max_by(city => {
-      minutes = sitting.filter(tick => tick.city == city).map(tick => tick.minute).sorted()
-      (minutes.size, minutes[minutes.size - 1])
-    })
-
-    "{kind} {payer} {sitting.size} {tables.cities[payer].rates[kind]}"
-  })
+  servings.sort_by(serving => serving.at)
+  Diary { kind, meals: groups.map(group => meal_of(group, servings)), servings }
 }
 
-fn is_near(tick: Tick, at: Int) -> Bool {
-  middle = F64(tick.opens) + F64(tick.length) / 2
-  0 <= at - tick.opens < tick.length or (F64(at) - middle).abs() < 360
+fn meal_of(ticks: [Tick], servings: [Serving]) -> Meal {
+  is_enough = ticks.any(tick => tick.needed <= ticks.size)
+  eligible = ticks.filter(tick => tick.needed <= ticks.size or not is_enough)
+  in_city = biggest(eligible.group_by(tick => tick.stay.city).values())
+  in_stay = biggest(in_city.group_by(tick => tick.stay.start).values())
+  shortfall: Text? = if is_enough { none } else { "too_short" }
+  Meal { ticks, named: in_stay[0], reason: served_as(ticks, servings) else shortfall }
 }
 
-fn lines_of(policy: Policy, trip: Trip) -> List<Line> {
-  statement = Statement(policy, trip)
-  statement.currencies.flat_map(section => section.cities.flat_map(city => city.lines))
+fn biggest(groups: [List<Tick>]) -> List<Tick> {
+  best =
+    groups.max_by(group => (group.size, group.map(tick => tick.minute).sorted()[group.size - 1]))
+  best else panic("a meal has a tick")
 }
 
-fn describe(line: Line) -> Text {
-  "{line.allowance().kind} {line.allowance().city} {line.verdict.minutes} {line.amount}"
-}
-
-test "what's earned matches the model, whatever was planned" (seed: u64) {
-  Sample { tables, trip } = sample(seed)
-  earned = lines_of(Policy(tables), trip).filter(line => not line.basis.is_protected())
-  expect earned.map(describe).sorted()
-    == kinds.flat_map(kind => model(tables, trip.actual, kind)).sorted()
-}
-
-fn across_date_line(offset: Offset) -> Offset {
-  Offset { minutes: offset.minutes - 1440 * offset.minutes.sign() }
-}
-
-test "moving clocks across the date line changes no payment" (seed: u64) {
-  Sample { tables, trip } = sample(seed)
-  var moved = copy tables, rng = random.new(~seed)
-  for name in cities {
-    edit clock = moved.cities[name].clock
-    if rng.below(2) == 0 { clock.offset = across_date_line(clock.offset) }
-    clock.changes = clock.changes.map(change => {
-      if rng.below(2) == 0 {
-        Change { ..change, offset: across_date_line(change.offset) }
-      } else {
-        change
+fn served_as(ticks: [Tick], servings: [Serving]) -> Text? {
+  for tick in ticks {
+    middle = F64(tick.opens) + F64(tick.length) / 2
+    for serving in servings {
+      if 0 <= serving.at - tick.opens < tick.length or (F64(serving.at) - middle).abs() < 360 {
+        return serving.reason
       }
-    })
+    }
   }
 
-  expect lines_of(Policy(moved), trip).map(line => "{describe(line)} {line.basis}")
-    == lines_of(Policy(tables), trip).map(line => "{describe(line)} {line.basis}")
+  none
 }
 
-test "a trip that runs to plan has nothing added or protected" (seed: u64) {
-  Sample { tables, trip } = sample(seed)
-  expect lines_of(Policy(tables), Trip { ..trip, actual: trip.planned })
-    .all(line => line.basis is :as_planned)
+// The indexes of a planned meal and an actual one that could stand for it.
+data Match { planned: Int, actual: Int, gaps: (Int, Int) }
+
+fn matches_of(planned: [Meal], actual: [Meal]) -> List<Match> {
+  var possible = List<Match>(), chosen = List<Match>()
+  for i, promised in planned {
+    for j, meal in actual {
+      gaps = (closest_gap(promised, meal), (promised.named.opens - meal.named.opens).abs())
+      if gaps.0 < 720 and meal.reason != "too_short" {
+        possible.push(Match { planned: i, actual: j, gaps })
+      }
+    }
+  }
+
+  loop {
+    best = possible.min_by(each => (each.gaps, each.planned, each.actual)) else return chosen
+    chosen.push(best)
+    possible.retain(each => each.planned != best.planned and each.actual != best.actual)
+  }
 }
 
-test "no change costs a crew an overnight, or pays for one sitting twice" (seed: u64) {
-  Sample { tables, trip } = sample(seed)
-  check_protection(tables, trip)
+fn closest_gap(a: Meal, b: Meal) -> Int {
+  others = openings(b)
+  gaps = openings(a).flat_map(one => others.map(other => (one - other).abs()))
+  gaps.min() else panic("a meal has a tick")
 }
 
-const rerouted_policy: Str = embed "../test/rerouted_policy.json"
-
-// A random search found this trip. The plan and the actual flights share a window, but credit its
-// sitting to windows that are far apart.
-test "a rerouted meal isn't both added and protected" {
-  planned = fixtures.flights([
-    "A 1969-12-31T06:59Z A 1969-12-31T20:59Z lunch",
-    "A 1970-01-01T11:59Z C 1970-01-01T20:59Z",
-    "C 1970-01-02T06:59Z B 1970-01-02T16:59Z lunch",
-    "B 1970-01-03T07:59Z A 1970-01-03T15:58Z lunch@1970-01-03T07:59Z",
-  ])
-  actual = fixtures.flights([
-    "A 1969-12-31T11:30Z A 1969-12-31T20:29Z",
-    "A 1970-01-01T01:29Z A 1970-01-01T04:59Z lunch",
-    "A 1970-01-01T11:59Z A 1970-01-01T17:29Z",
-    "A 1970-01-01T19:29Z A 1970-01-02T08:29Z lunch",
-  ])
-  check_protection(json.decode_strict<Tables>(rerouted_policy), Trip {
-    id: "T",
-    base: "A",
-    planned,
-    actual,
-  })
+fn openings(meal: Meal) -> List<Int> {
+  var all = meal.ticks.map(tick => tick.opens)
+  all.dedup()
+  all
 }
 
-fn check_protection(tables: Tables, trip: Trip) {
-  lines = lines_of(Policy(tables), trip).filter(line => line.basis is not :protected_rate)
-  expect lines.count(line => line.allowance().kind == "overnight")
-    >= model(tables, trip.planned, "overnight").size
+fn Statement.settle(edit self, tables: Tables, planned: Diary, actual: Diary) {
+  kind = actual.kind
+  promised = planned.meals.filter(meal => meal.reason is none)
+  matches = matches_of(promised, actual.meals)
+  for index, meal in actual.meals {
+    if meal.reason is some(reason) {
+      @unearned.push(unearned(tables, kind, meal, reason))
+    } else if matches.first_where(each => each.actual == index) is some(found) {
+      @payments += replacing(tables, actual, promised[found.planned], meal)
+    } else {
+      @payments.push(payment(tables, kind, meal, "added"))
+    }
+  }
 
-  for kept in lines.filter(line => line.basis is :protected) {
-    for other in lines.filter(line => line.basis is not :protected) {
-      if kept.allowance().kind != other.allowance().kind { continue }
-      gap = (kept.verdict.credited.opens.minute - other.verdict.credited.opens.minute).abs()
-      expect gap >= if other.basis is :added { 720 } else { 1 }
-      if other.basis is :added { expect not share_a_window(kept.verdict, other.verdict) }
+  for index, meal in promised {
+    if matches.any(each => each.planned == index) { continue }
+    match served_as(meal.ticks, actual.servings) {
+      some(reason) => @unearned.push(unearned(tables, kind, meal, reason))
+      none => @payments.push(payment(tables, kind, meal, "protected"))
     }
   }
 }
 
-fn share_a_window(a: Verdict, b: Verdict) -> Bool {
-  a.sitting.covers.any(one => b.sitting.covers.any(other => one.opens.minute == other.opens.minute))
+// What's paid for an earned meal that stands for a planned one.
+fn replacing(tables: Tables, actual: Diary, promised: Meal, meal: Meal) -> List<Payment> {
+  (kind, from) = (actual.kind, promised.named.stay.city)
+  if from == meal.named.stay.city { return [payment(tables, kind, meal, "as_planned")] }
+  moved = payment(tables, kind, meal, "moved", moved_from: from)
+  top_up = payment(tables, kind, promised, "protected_rate", less: moved.units)
+  is_owed = top_up.currency == moved.currency and top_up.units > 0
+  if is_owed and served_as(promised.ticks, actual.servings) is none {
+    [moved, top_up]
+  } else {
+    [moved]
+  }
+}
+
+fn payment(
+  tables: Tables,
+  kind: Str,
+  meal: Meal,
+  basis: Str,
+  moved_from: Text? = none,
+  less: Int = 0,
+) -> Payment {
+  stay = meal.named.stay
+  city = tables.cities[stay.city]
+  units = city.rates[kind].units - less
+  line = Line {
+    date: date_of(tables, meal.named),
+    kind,
+    span: stay.activity.name,
+    minutes: meal.ticks.size,
+    amount: written(units, city.currency),
+    basis,
+    moved_from,
+  }
+
+  Payment { currency: city.currency, city: stay.city, units, line }
+}
+
+fn unearned(tables: Tables, kind: Str, meal: Meal, reason: Str) -> Unearned {
+  date = date_of(tables, meal.named)
+  Unearned { city: meal.named.stay.city, date, kind, minutes: meal.ticks.size, reason }
+}
+
+// The date on which the tick's window opened, on the side of the date line where the city was then.
+fn date_of(tables: Tables, tick: Tick) -> Text {
+  clock = tables.cities[tick.stay.city].clock
+  (then, now) = (offset_at(clock, tick.opens).minutes, offset_at(clock, tick.minute).minutes)
+  wall = tick.opens + if (then - now).abs() > 720 { then } else { now }
+  "{time.Date.from_day_number(wall.floor_div(1440))}"
+}
+
+pub fn totals(payments: [Payment], currency: Str) -> Totals {
+  Totals {
+    as_planned: written(units_of(payments, "as_planned"), currency),
+    moved: written(units_of(payments, "moved"), currency),
+    added: written(units_of(payments, "added"), currency),
+    protected: written(
+      units_of(payments, "protected") + units_of(payments, "protected_rate"),
+      currency,
+    ),
+    total: written(payments.sum(each => each.units), currency),
+  }
+}
+
+fn units_of(payments: [Payment], basis: Str) -> Int {
+  payments.filter(each => each.line.basis == basis).sum(each => each.units)
+}
+
+// Random trips are paid in yen and dollars.
+fn written(units: Int, currency: Str) -> Text {
+  whole = units / 10_000
+  if currency == "JPY" { "{whole}" } else { "{whole}.{(units / 100 % 100).zero_pad(2)}" }
 }
