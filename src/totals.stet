@@ -1,4 +1,5 @@
 // Groups a statement's lines by currency and city, and adds them up.
+import ./counting { count_by_groups }
 import ./money { Amount }
 import ./settlement { Line }
 
@@ -17,6 +18,10 @@ pub data TotalTooLarge {}
 
 spec fn Totals.match_lines(self, lines: [Line]) -> Bool {
   @total.units == lines.sum(line => line.amount.units)
+    and @as_planned.units
+      == lines.sum(line => if line.basis is :as_planned { line.amount.units } else { 0 })
+    and @moved.units
+      == lines.sum(line => if line.basis is :moved(_) { line.amount.units } else { 0 })
     and @added.units == lines.sum(line => if line.basis is :added { line.amount.units } else { 0 })
     and @protected.units
       == lines.sum(line => if line.basis.is_protected() { line.amount.units } else { 0 })
@@ -55,6 +60,13 @@ pub fn by_currency(lines: [Line]) -> List<CurrencySection> {
     }
   }
 
+  // Each line is listed once, and nothing else is.
+  claim if succeeds {
+    every line: Line {
+      times_listed(result, line) == lines.count(each => each == line)
+    }
+  }
+
   // No currency is left out, or listed twice.
   claim if succeeds {
     every line in lines {
@@ -69,17 +81,53 @@ pub fn by_currency(lines: [Line]) -> List<CurrencySection> {
   }
 
   groups = lines.group_by(line => line.allowance().currency)
-  groups.entry_list().map(group => currency_section(group.key, group.value))
+  sections = groups.entry_list().map(group => currency_section(group.key, group.value))
+  prove every line: Line {
+    times_listed(sections, line) == lines.count(each => each == line)
+  } by {
+    count_by_groups(lines, each => each.allowance().currency, groups, each => each == line)
+    prove sections.map(section => section.times_listed(line))
+      == groups.entry_list().map(group => group.value.count(each => each == line))
+  }
+
+  sections
 }
 
 pub spec fn CurrencySection.adds_up(self) -> Bool {
   @totals.total.units == @cities.sum(city => city.totals.total.units)
-    and (every city in @cities { city.totals.match_lines(city.lines) })
+    and (every city in @cities {
+      city.totals.match_lines(city.lines) and city.has_only_its_own(@currency)
+    })
+    and (every i in 0..@cities.size {
+      every j in 0..i { @cities[i].city != @cities[j].city }
+    })
+}
+
+spec fn CitySection.has_only_its_own(self, currency: Str) -> Bool {
+  every line in @lines {
+    line.allowance().city == @city and line.allowance().currency == currency
+  }
+}
+
+pub spec fn times_listed(sections: [CurrencySection], line: Line) -> Int {
+  sections.sum(section => section.times_listed(line))
+}
+
+spec fn CurrencySection.times_listed(self, line: Line) -> Int {
+  @cities.sum(city => city.lines.count(each => each == line))
 }
 
 fn currency_section(currency: Str, lines: [Line]) -> CurrencySection {
+  proved require every line in lines { line.allowance().currency == currency }
+
   claim if succeeds {
     result.currency == currency and result.totals.match_lines(lines) and result.adds_up()
+  }
+
+  claim if succeeds {
+    every line: Line {
+      result.times_listed(line) == lines.count(each => each == line)
+    }
   }
 
   groups = lines.group_by(line => line.allowance().city)
@@ -90,6 +138,14 @@ fn currency_section(currency: Str, lines: [Line]) -> CurrencySection {
   proof sum_by_groups(lines, line => line.allowance().city, groups, line => line.amount.units)
   prove cities.map(city => city.totals.total.units)
     == groups.entry_list().map(group => group.value.sum(line => line.amount.units))
+
+  prove every line: Line {
+    cities.sum(city => city.lines.count(each => each == line)) == lines.count(each => each == line)
+  } by {
+    count_by_groups(lines, each => each.allowance().city, groups, each => each == line)
+    prove cities.map(city => city.lines.count(each => each == line))
+      == groups.entry_list().map(group => group.value.count(each => each == line))
+  }
 
   CurrencySection { currency, cities, totals: add_up(lines) }
 }
