@@ -85,19 +85,51 @@ pub OffsetTable is Json
 pub data Period { start: Minute, end: Minute, offset: Offset }
 
 fn OffsetTable.changes_by(self, minute: Minute) -> Int {
+  claim 0 <= result <= @changes.size
+  claim every i in 0..@changes.size { (@changes[i].at.minute <= minute) == (i < result) }
+
   @changes.partition_point(change => change.at.minute <= minute)
 }
 
+// The offset of the last change that has been made by this minute.
+pub spec fn OffsetTable.in_force(self, minute: Int) -> Offset {
+  @changes.last_where(change => change.at.minute <= minute)?.offset else @offset
+}
+
 pub fn OffsetTable.offset_at(self, minute: Minute) -> Offset {
+  claim result == @in_force(minute)
+
   @changes[..@changes_by(minute)].last()?.offset else @offset
+}
+
+pub spec fn OffsetTable.keeps_to(self, period: Period) -> Bool {
+  every minute in period.start..period.end { @in_force(minute) == period.offset }
 }
 
 // Cuts the time from `start` to `end` at each change of the clock.
 pub fn OffsetTable.periods(self, start: Minute, end: Minute) -> List<Period> {
   claim result.sum(period => period.end - period.start) == end - start
+  claim if start < end {
+    every period in result { start <= period.start < period.end <= end }
+  }
+
+  // Each minute is in one period, which has the offset that's in force then.
+  claim every minute: Int {
+    result.count(period => period.start <= minute < period.end) == Int(start <= minute < end)
+  }
+
+  claim every period in result { @keeps_to(period) }
 
   var periods = List<Period>(), rest = Period { start, end, offset: @offset_at(start) }
-  for change in @changes[@changes_by(start)..] {
+  first = @changes_by(start)
+  for index, change in @changes[first..] {
+    invariant rest.end == end and rest.offset == @in_force(rest.start)
+    invariant every i in 0..@changes.size {
+      (@changes[i].at.minute <= rest.start) == (i < first + index)
+    }
+
+    invariant every period in periods { @keeps_to(period) }
+
     if change.at.minute >= end { break }
     periods.push(Period { ..rest, end: change.at.minute })
     rest = Period { start: change.at.minute, end, offset: change.offset }
