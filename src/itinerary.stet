@@ -1,7 +1,7 @@
 // A trip's flights, and how they're cut into duty and layover spans.
 import json { Json }
 import ./clock { Instant, LocalTime, Minute }
-import ./policy { Name, Policy }
+import ./policy { DutyRules, Name, Policy }
 
 pub data MealAboard { meal: Name, at: Instant }
 
@@ -71,16 +71,77 @@ pub spec fn tiles(spans: [Span], start: Int, end: Int) -> Bool {
   }
 }
 
+// Exactly this many of the flights have landed by this minute.
+spec fn have_landed(flights: [Flight], landed: Int, minute: Int) -> Bool {
+  require 0 <= landed <= flights.size
+
+  (landed == 0 or flights[landed - 1].arrives.minute <= minute)
+    and (landed == flights.size or minute < flights[landed].arrives.minute)
+}
+
+spec fn is_resting(duty: DutyRules, flights: [Flight], landed: Int, minute: Int) -> Bool {
+  if not (0 < landed < flights.size) { return false }
+  release = flights[landed - 1].arrives.minute + duty.release_minutes
+  report = flights[landed].departs.minute - duty.report_minutes
+  release <= minute < report and report - release >= duty.min_layover_minutes
+}
+
+// At each of its minutes, the span says where the crew is, what they're doing and who feeds them.
+spec fn Span.follows(self, duty: DutyRules, base: Str, flights: [Flight], landed: Int) -> Bool {
+  require 0 <= landed <= flights.size
+
+  (if landed == 0 { @city == base } else { @city == flights[landed - 1].to })
+    and (every minute in @start..@end {
+      have_landed(flights, landed, minute)
+        and (@kind is not :duty) == is_resting(duty, flights, landed, minute)
+    })
+    and (if @kind is :duty {
+      @hotel_meals.is_empty()
+    } else {
+      (@kind is :home) == (@city == base)
+        and landed > 0
+        and @hotel_meals == flights[landed - 1].hotel_meals
+    })
+}
+
+spec fn Span.is_right(self, duty: DutyRules, base: Str, flights: [Flight]) -> Bool {
+  @start < @end and (any landed in 0..flights.size + 1 { @follows(duty, base, flights, landed) })
+}
+
+// The spans tile the time from the first report to the last release, and each of them is right.
+pub spec fn are_spans_of(spans: [Span], duty: DutyRules, base: Str, flights: [Flight]) -> Bool {
+  if flights.is_empty() { return spans.is_empty() }
+  report = flights[0].departs.minute - duty.report_minutes
+  release = flights[flights.size - 1].arrives.minute + duty.release_minutes
+  tiles(spans, report, release) and (every span in spans { span.is_right(duty, base, flights) })
+}
+
+spec fn Flight.is_allowed(self, policy: Policy) -> Bool {
+  policy.city(@from) is not none
+    and policy.city(@to) is not none
+    and (every meal in @hotel_meals { policy.has_meal(meal) })
+    and (every served in @meals {
+      policy.has_meal(served.meal) and @departs.minute <= served.at.minute <= @arrives.minute
+    })
+}
+
+spec fn is_round_trip(policy: Policy, base: Str, flights: [Flight]) -> Bool {
+  (every flight in flights { flight.is_allowed(policy) })
+    and (every i in 1..flights.size { flights[i].from == flights[i - 1].to })
+    and (flights.is_empty() or (flights[0].from == base and flights[flights.size - 1].to == base))
+}
+
+// The flights lead from base back to base, in order, and name only what the policy has.
+pub spec fn is_route(policy: Policy, base: Str, flights: [Flight]) -> Bool {
+  is_round_trip(policy, base, flights)
+    and (every i in 1..flights.size { flights[i].departs.minute >= flights[i - 1].arrives.minute })
+}
+
 // Cuts the time from the first report to the last release into spans, in order. A duty is also cut
 // at each landing, since that's when the crew moves to the next city's clock.
 pub fn cut_spans(policy: Policy, base: Str, flights: [Flight]) -> List<Span> {
-  claim if succeeds and flights.first() is some(first) and flights.last() is some(last) {
-    tiles(
-      result,
-      first.departs.minute - policy.duty.report_minutes,
-      last.arrives.minute + policy.duty.release_minutes,
-    )
-  }
+  claim succeeds == is_route(policy, base, flights)
+  claim if succeeds { are_spans_of(result, policy.duty, base, flights) }
 
   check_route(policy, base, flights)
   first = flights.first() else return []
@@ -89,7 +150,10 @@ pub fn cut_spans(policy: Policy, base: Str, flights: [Flight]) -> List<Span> {
   for index, flight in flights {
     invariant trip_start <= duty_start and tiles(spans, trip_start, duty_start)
     invariant duty_start == if index == 0 { trip_start } else { flights[index - 1].arrives.minute }
+    invariant every span in spans { span.is_right(policy.duty, base, flights) }
+    invariant every i in 1..index { flights[i].departs.minute >= flights[i - 1].arrives.minute }
 
+    spec done = spans.size
     if flight.departs.minute < duty_start {
       fail FlightError { flight: index + 1, fault: :departs_too_early }
     }
@@ -107,9 +171,12 @@ pub fn cut_spans(policy: Policy, base: Str, flights: [Flight]) -> List<Span> {
 
     add_duty(edit spans, city, duty_start, flight.arrives.minute)
     duty_start = flight.arrives.minute
+    prove every i in done..spans.size { spans[i].follows(policy.duty, base, flights, index) }
   }
 
+  spec flown = spans.size
   add_duty(edit spans, base, duty_start, duty_start + policy.duty.release_minutes)
+  prove every i in flown..spans.size { spans[i].follows(policy.duty, base, flights, flights.size) }
   spans
 }
 
@@ -119,6 +186,8 @@ fn add_duty(edit spans: List<Span>, city: Str, start: Minute, end: Minute) {
 
 // Checks that the flights lead from base back to base, and name only what the policy has.
 fn check_route(policy: Policy, base: Str, flights: [Flight]) {
+  claim succeeds == is_round_trip(policy, base, flights)
+
   for index, flight in flights {
     crew_city = flights[..index].last()?.to else base
     if fault_of(policy, flight, crew_city) is some(fault) {
@@ -132,6 +201,8 @@ fn check_route(policy: Policy, base: Str, flights: [Flight]) {
 }
 
 fn fault_of(policy: Policy, flight: Flight, crew_city: Str) -> Fault? {
+  claim (result is none) == (flight.is_allowed(policy) and flight.from == crew_city)
+
   if policy.city(flight.from) is none { return :unknown_city(flight.from) }
   if policy.city(flight.to) is none { return :unknown_city(flight.to) }
   if flight.from != crew_city { return :crew_is_in(crew_city) }
