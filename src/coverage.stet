@@ -3,7 +3,8 @@
 //
 // Everything here is in real time. A window is known by the moment at which it opens and never by
 // its date, so a date that repeats or vanishes can't change what's earned.
-import ./clock { LocalTime, Minute, OffsetTable, Period, day }
+import time
+import ./clock { LocalTime, Minute, Period, day }
 import ./itinerary { Span, SpanKind }
 import ./policy { Allowance, Policy, Window, overnight }
 
@@ -62,8 +63,15 @@ pub proof fn date_line_is_ignored(window: Window, east: Period, west: Period) {
   claim overlaps(window, east) == overlaps(window, west)
 }
 
-// The minutes that one span covers of one day's window. `span` is that span's index.
-pub data Cover { span: Size, allowance: Frozen<Allowance>, opens: LocalTime, minutes: Size }
+// The minutes, from `start` on, that one span covers of one day's window. `span` is that span's
+// index. A cover has no offset or date, so no later step can depend on one.
+pub data Cover {
+  span: Size,
+  allowance: Frozen<Allowance>,
+  opens: Minute,
+  start: Minute,
+  minutes: Size,
+}
 
 table counts_toward(span: SpanKind, is_overnight: Bool) -> Bool {
   :layover | _     => true
@@ -80,8 +88,8 @@ pub fn find_covers(policy: Policy, spans: [Span]) -> List<Cover> {
       if not counts_toward(span.kind, allowance.kind == overnight) { continue }
       for period in city.clock.periods(span.start, span.end) {
         for part in overlaps(allowance.window, period) {
-          opens = opening(city.clock, period, part.opens)
-          covers.push(Cover { span: index, allowance, opens, minutes: part.end - part.start })
+          Overlap { opens, start, end } = part
+          covers.push(Cover { span: index, allowance, opens, start, minutes: end - start })
         }
       }
     }
@@ -90,12 +98,15 @@ pub fn find_covers(policy: Policy, spans: [Span]) -> List<Cover> {
   covers
 }
 
-// If the city itself has changed sides of the date line since the window opened, the period's
-// offset could name a date that never existed there.
-fn opening(offsets: OffsetTable, period: Period, opens: Minute) -> LocalTime {
-  shown = offsets.local(opens)
-  has_changed_sides = (shown.offset.minutes - period.offset.minutes).abs() > half_day
-  if has_changed_sides { shown } else { LocalTime { minute: opens, offset: period.offset } }
+// Returns the local date on which the window opened. The policy is the one that it was found by.
+pub fn Cover.date(self, policy: Policy) -> time.Date {
+  city = policy.city(@allowance.city) else panic("an allowance is one of its policy's")
+  (at_opening, offset) = (city.clock.offset_at(@opens), city.clock.offset_at(@start))
+
+  // If the city itself has changed sides of the date line since the window opened, its later offset
+  // could name a date that never existed there.
+  has_changed_sides = (at_opening.minutes - offset.minutes).abs() > half_day
+  LocalTime { minute: @opens, offset: if has_changed_sides { at_opening } else { offset } }.date()
 }
 
 // One meal or one night as the crew lives it. It has several covers if a span ends or the clock
@@ -118,7 +129,7 @@ pub fn group_sittings(covers: [Cover]) -> List<Sitting> {
   // Two meals never become one.
   claim every sitting in result { is_unbroken(sitting.covers) }
 
-  in_order = covers.sorted_by(cover => cover.opens.minute)
+  in_order = covers.sorted_by(cover => cover.opens)
   var sittings = List<Sitting>(), current = List<Cover>()
   for index, next in in_order {
     invariant every cover: Cover {
@@ -136,7 +147,7 @@ pub fn group_sittings(covers: [Cover]) -> List<Sitting> {
     invariant is_unbroken(current)
     invariant current.size <= index and current == in_order[index - current.size..index]
 
-    if current.last() is some(last) and next.opens.minute - last.opens.minute >= half_day {
+    if current.last() is some(last) and next.opens - last.opens >= half_day {
       sittings.push(Sitting { covers: replace(edit current, []) })
     }
 
@@ -149,12 +160,10 @@ pub fn group_sittings(covers: [Cover]) -> List<Sitting> {
 
 spec fn are_apart(earlier: [Cover], later: [Cover]) -> Bool {
   every a in earlier {
-    every b in later { b.opens.minute - a.opens.minute >= 12 * 60 }
+    every b in later { b.opens - a.opens >= 12 * 60 }
   }
 }
 
 spec fn is_unbroken(covers: [Cover]) -> Bool {
-  every i in 1..covers.size {
-    0 <= covers[i].opens.minute - covers[i - 1].opens.minute < 12 * 60
-  }
+  every i in 1..covers.size { 0 <= covers[i].opens - covers[i - 1].opens < 12 * 60 }
 }

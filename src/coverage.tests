@@ -8,7 +8,7 @@ fn span(kind: SpanKind, city: Str, start: Str, end: Str) -> Span {
 fn sittings_of(kind: Str, spans: [Span], policy: Policy = pacific()) -> List<Text> {
   covers = find_covers(policy, spans).filter(cover => cover.allowance.kind == kind)
   group_sittings(covers).map(sitting => {
-    sitting.covers.map(cover => "{cover.opens.date()} {cover.minutes}").join(", ")
+    sitting.covers.map(cover => "{cover.date(policy)} {cover.minutes}").join(", ")
   })
 }
 

@@ -21,7 +21,7 @@ pub fn Servings.new(all: [Serving]) -> Servings {
 
 // The meal was served in its window, or less than six hours from the window's middle.
 pub spec fn feeds(serving: Serving, cover: Cover) -> Bool {
-  opens = cover.opens.minute
+  opens = cover.opens
   closes = opens + cover.allowance.window.length()
   serving.meal == cover.allowance.kind
     and (opens <= serving.at < closes or (2 * serving.at - opens - closes).abs() < 2 * 6 * 60)
@@ -40,8 +40,8 @@ fn Servings.provider_for(self, cover: Cover) -> Provider? {
   claim (result is not none) == any serving in @all { feeds(serving, cover) }
 
   length = cover.allowance.window.length()
-  start = cover.opens.minute + min(0, length / 2 - serving_reach + 1)
-  end = cover.opens.minute + max(length, length.ceil_div(2) + serving_reach)
+  start = cover.opens + min(0, length / 2 - serving_reach + 1)
+  end = cover.opens + max(length, length.ceil_div(2) + serving_reach)
   first = @all.partition_point(serving => serving.at < start)
   for index in first..@all.size {
     serving = @all[index]
@@ -145,7 +145,7 @@ fn served_by_hotels(spans: [Span], covers: [Cover]) -> List<Serving> {
   included =
     covers.filter(cover => spans[cover.span].hotel_meals.any(meal => meal == cover.allowance.kind))
   included.map(cover => {
-    at = cover.opens.minute + cover.allowance.window.length() / 2
+    at = cover.opens + cover.allowance.window.length() / 2
     Serving { meal: cover.allowance.kind, at, by: :hotel }
   })
 }

@@ -5,7 +5,7 @@ fn verdicts_on(kind: Str, lines: [Str]) -> List<Text> {
   assessment = assess(pacific(), lines[0][..3], flights(lines))
   assessment.verdicts.filter(verdict => verdict.credited.allowance.kind == kind).map(verdict => {
     span = assessment.spans[verdict.credited.span]
-    "{verdict.credited.opens.date()} {span.kind} {span.city} {verdict.minutes} {verdict.outcome}"
+    "{verdict.credited.date(pacific())} {span.kind} {span.city} {verdict.minutes} {verdict.outcome}"
   })
 }
 
@@ -37,7 +37,7 @@ fn dinner_cover(name: Str, span: Size, minutes: Size) -> Cover {
   policy = pacific()
   city = policy.city(name) else panic("no such city")
   allowance = city.allowances.first_where(each => each.kind == "dinner") else panic("no dinner")
-  Cover { span, allowance, opens: city.clock.local(0), minutes }
+  Cover { span, allowance, opens: 0, start: 0, minutes }
 }
 
 test "a city whose minimum is met pays, though another has more minutes" {

@@ -42,8 +42,8 @@ pub fn render(policy: Policy, statement: Statement) -> Text {
     trip: statement.trip,
     planned_spans: statement.planned_spans.map(span => span_view(policy, span)),
     actual_spans: statement.actual_spans.map(span => span_view(policy, span)),
-    currencies: statement.currencies.map(section => currency_view(statement, section)),
-    unearned: statement.unearned.map(unearned_view),
+    currencies: statement.currencies.map(section => currency_view(policy, statement, section)),
+    unearned: statement.unearned.map(verdict => unearned_view(policy, verdict)),
   })
 }
 
@@ -52,11 +52,11 @@ fn span_view(policy: Policy, span: Span) -> SpanView {
   SpanView { kind: span.kind.name, city: span.city, start: "{start}", end: "{end}" }
 }
 
-fn currency_view(statement: Statement, section: CurrencySection) -> CurrencyView {
+fn currency_view(policy: Policy, statement: Statement, section: CurrencySection) -> CurrencyView {
   currency = section.currency
   cities = section.cities.map(city => CityView {
     city: city.city,
-    lines: city.lines.map(line => line_view(statement, line)),
+    lines: city.lines.map(line => line_view(policy, statement, line)),
     totals: totals_view(city.totals, currency),
   })
 
@@ -73,9 +73,9 @@ fn totals_view(totals: Totals, currency: Str) -> TotalsView {
   }
 }
 
-fn line_view(statement: Statement, line: Line) -> LineView {
+fn line_view(policy: Policy, statement: Statement, line: Line) -> LineView {
   LineView {
-    date: line.verdict.credited.opens.date(),
+    date: line.verdict.credited.date(policy),
     kind: line.allowance().kind,
     span: statement.span_of(line).kind.name,
     minutes: line.verdict.minutes,
@@ -91,11 +91,11 @@ fn line_view(statement: Statement, line: Line) -> LineView {
   }
 }
 
-fn unearned_view(verdict: Verdict) -> UnearnedView {
+fn unearned_view(policy: Policy, verdict: Verdict) -> UnearnedView {
   cover = verdict.credited
   UnearnedView {
     city: cover.allowance.city,
-    date: cover.opens.date(),
+    date: cover.date(policy),
     kind: cover.allowance.kind,
     minutes: verdict.minutes,
     reason: match verdict.outcome {

@@ -8,7 +8,7 @@ pub data Pair { planned: Verdict? = none, actual: Verdict? = none }
 pub spec fn is_same_meal(a: Verdict, b: Verdict) -> Bool {
   a.credited.allowance.kind == b.credited.allowance.kind
     and (any one in a.sitting.covers {
-      any other in b.sitting.covers { (one.opens.minute - other.opens.minute).abs() < 12 * 60 }
+      any other in b.sitting.covers { (one.opens - other.opens).abs() < 12 * 60 }
     })
 }
 
@@ -94,19 +94,19 @@ fn distance_between(actual: Verdict, planned: Verdict) -> (Int, Int)? {
   if actual.outcome is :too_short { return none }
   if actual.credited.allowance.kind != planned.credited.allowance.kind { return none }
   gaps = actual.sitting.covers.flat_map(one => {
-    planned.sitting.covers.map(other => (one.opens.minute - other.opens.minute).abs())
+    planned.sitting.covers.map(other => (one.opens - other.opens).abs())
   })
 
   closest = gaps.min() else panic("a sitting has a cover")
   if closest >= half_day { return none }
-  (closest, (actual.credited.opens.minute - planned.credited.opens.minute).abs())
+  (closest, (actual.credited.opens - planned.credited.opens).abs())
 }
 
 fn first_opening(verdict: Verdict) -> (Str, Int) {
-  (verdict.credited.allowance.kind, verdict.sitting.covers[0].opens.minute)
+  (verdict.credited.allowance.kind, verdict.sitting.covers[0].opens)
 }
 
 fn last_opening(verdict: Verdict) -> (Str, Int) {
   covers = verdict.sitting.covers
-  (verdict.credited.allowance.kind, covers[covers.size - 1].opens.minute)
+  (verdict.credited.allowance.kind, covers[covers.size - 1].opens)
 }

@@ -83,9 +83,9 @@ fn describe(line: Line) -> Text {
 test "each city's lines, and the meals that aren't earned, are in order of time" (seed: u64) {
   Sample { tables, trip } = sample(seed)
   statement = Statement(Policy(tables), trip)
-  expect statement.unearned.map(verdict => verdict.credited.opens.minute).is_sorted()
+  expect statement.unearned.map(verdict => verdict.credited.opens).is_sorted()
   for city in statement.currencies.flat_map(section => section.cities) {
-    expect city.lines.map(line => line.verdict.credited.opens.minute).is_sorted()
+    expect city.lines.map(line => line.verdict.credited.opens).is_sorted()
   }
 }
 
@@ -157,7 +157,7 @@ fn check_protection(tables: Tables, trip: Trip) {
   for kept in lines.filter(line => line.basis is :protected) {
     for other in lines.filter(line => line.basis is not :protected) {
       if kept.allowance().kind != other.allowance().kind { continue }
-      gap = (kept.verdict.credited.opens.minute - other.verdict.credited.opens.minute).abs()
+      gap = (kept.verdict.credited.opens - other.verdict.credited.opens).abs()
       expect gap >= if other.basis is :added { 720 } else { 1 }
       if other.basis is :added { expect not share_a_window(kept.verdict, other.verdict) }
     }
@@ -165,5 +165,5 @@ fn check_protection(tables: Tables, trip: Trip) {
 }
 
 fn share_a_window(a: Verdict, b: Verdict) -> Bool {
-  a.sitting.covers.any(one => b.sitting.covers.any(other => one.opens.minute == other.opens.minute))
+  a.sitting.covers.any(one => b.sitting.covers.any(other => one.opens == other.opens))
 }

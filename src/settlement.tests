@@ -9,10 +9,10 @@ fn settled(planned: [Str], actual: [Str]) -> Settlement {
 }
 
 fn Settlement.paid(self, kind: Str) -> List<Text> {
-  in_order = @lines.sorted_by(line => line.verdict.credited.opens.minute)
+  in_order = @lines.sorted_by(line => line.verdict.credited.opens)
   in_order.filter(line => line.allowance().kind == kind).map(line => {
     amount = money.format(line.amount, line.allowance().currency)
-    "{line.verdict.credited.opens.date()} {line.allowance().city} {amount} {line.basis}"
+    "{line.verdict.credited.date(pacific())} {line.allowance().city} {amount} {line.basis}"
   })
 }
 

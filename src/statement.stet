@@ -34,8 +34,8 @@ pub fn Statement.new(policy: Policy, trip: Trip) -> Statement fails TripError {
   actual = earning.assess(policy, trip.base, trip.actual) catch e { fail :actual(e) }
 
   var settled = settlement.settle(planned, actual)
-  settled.lines.sort_by_int(line => line.verdict.credited.opens.minute)
-  settled.unearned.sort_by_int(verdict => verdict.credited.opens.minute)
+  settled.lines.sort_by_int(line => line.verdict.credited.opens)
+  settled.unearned.sort_by_int(verdict => verdict.credited.opens)
   currencies = totals.by_currency(settled.lines) catch _ { fail :total_too_large }
 
   Statement {

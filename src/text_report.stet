@@ -13,11 +13,12 @@ pub fn render(policy: Policy, statement: Statement) -> Text {
   var text = "Trip {printf.replace_control_chars(statement.trip)}\n"
   text += block("Spans", statement.actual_spans.map(span => span_row(policy, span)), [])
   for section in statement.currencies {
-    lines = section.cities.flat_map(city => city.lines.map(line => line_row(statement, line)))
+    lines =
+      section.cities.flat_map(city => city.lines.map(line => line_row(policy, statement, line)))
     text += block("Paid in {section.currency}", lines, [:left, :left, :left, :left, :right, :right])
   }
 
-  text += block("Not earned", statement.unearned.map(unearned_row), [])
+  text += block("Not earned", statement.unearned.map(verdict => unearned_row(policy, verdict)), [])
   if statement.currencies.is_empty() { return text + "\nNothing is due.\n" }
 
   var rows: List<List<Text>> = [["", "", "as planned", "moved", "added", "protected", "total"]]
@@ -38,8 +39,8 @@ fn span_row(policy: Policy, span: Span) -> List<Text> {
   [span.city, span.kind.name, "{start} to {end}"]
 }
 
-fn line_row(statement: Statement, line: Line) -> List<Text> {
-  sitting_cells(line.verdict) + [
+fn line_row(policy: Policy, statement: Statement, line: Line) -> List<Text> {
+  sitting_cells(policy, line.verdict) + [
     statement.span_of(line).kind.name,
     "{line.verdict.minutes} min",
     money.format(line.amount, line.allowance().currency),
@@ -47,7 +48,7 @@ fn line_row(statement: Statement, line: Line) -> List<Text> {
   ]
 }
 
-fn unearned_row(verdict: Verdict) -> List<Text> {
+fn unearned_row(policy: Policy, verdict: Verdict) -> List<Text> {
   reason = match verdict.outcome {
     :provided(:aboard) => "provided aboard"
     :provided(:hotel) => "provided by the hotel"
@@ -56,12 +57,12 @@ fn unearned_row(verdict: Verdict) -> List<Text> {
     :earned => panic("an earned sitting is always paid")
   }
 
-  sitting_cells(verdict) + [reason]
+  sitting_cells(policy, verdict) + [reason]
 }
 
-fn sitting_cells(verdict: Verdict) -> List<Text> {
+fn sitting_cells(policy: Policy, verdict: Verdict) -> List<Text> {
   cover = verdict.credited
-  [cover.allowance.city, "{cover.opens.date()}", cover.allowance.kind]
+  [cover.allowance.city, "{cover.date(policy)}", cover.allowance.kind]
 }
 
 fn total_rows(section: CurrencySection) -> List<List<Text>> {
