@@ -43,6 +43,29 @@ pub data City { clock: OffsetTable, allowances: List<Frozen<Allowance>> }
 
 // A policy in which every city has a rate for each of its windows.
 pub type Policy { pub readonly duty: DutyRules, cities: Map<Text, City> }
+  claim every _, city in @cities { city.has_each_kind_once() }
+
+pub spec fn City.has_each_kind_once(self) -> Bool {
+  every i in 0..@allowances.size {
+    every j in 0..i { @allowances[i].kind != @allowances[j].kind }
+  }
+}
+
+// The city has the supplied clock, and an allowance at the supplied rate for each of its windows.
+spec fn City.is_made_from(self, name: Str, supplied: CityTable, common: Map<Name, Window>) -> Bool {
+  @clock == supplied.clock
+    and (every each in @allowances {
+      each.city == name
+        and each.currency == supplied.currency
+        and supplied.rates.get(each.kind) == each.rate
+        and (supplied.windows.get(each.kind) else common.get(each.kind)) == each.window
+    })
+    and (every kind: Name {
+      if supplied.windows.has(kind) or common.has(kind) {
+        any each in @allowances { each.kind == kind }
+      }
+    })
+}
 
 pub type PolicyError =
   | no_rate(city: Text, kind: Text)
@@ -60,14 +83,36 @@ pub PolicyError is Shown {
 }
 
 pub fn Policy.new(tables: Tables) -> Policy {
+  claim if succeeds {
+    result.duty == tables.duty
+      and (every name, supplied in tables.cities {
+        result.city(name) is some(city) and city.is_made_from(name, supplied, tables.windows)
+      })
+  }
+
   var cities = Map<Text, City>()
   for name, supplied in tables.cities { cities[name] = city_of(name, supplied, tables.windows) }
   Policy { duty: tables.duty, cities }
 }
 
 fn city_of(name: Str, supplied: CityTable, common: Map<Name, Window>) -> City {
+  claim if succeeds { result.is_made_from(name, supplied, common) }
+  claim if succeeds { result.has_each_kind_once() }
+
   var windows = copy common
-  for kind, window in supplied.windows { windows[kind] = window }
+  for kind, window in supplied.windows {
+    invariant every each: Name {
+      windows.get(each)
+        == if _rest.has(each) {
+          common.get(each)
+        } else {
+          supplied.windows.get(each) else common.get(each)
+        }
+    }
+
+    windows[kind] = window
+  }
+
   for kind, rate in supplied.rates {
     if not windows.has(kind) { fail PolicyError.no_window(name, kind) }
     if not money.is_payable(rate, supplied.currency) { fail PolicyError.unpayable_rate(name, kind) }
@@ -77,6 +122,18 @@ fn city_of(name: Str, supplied: CityTable, common: Map<Name, Window>) -> City {
     rate = supplied.rates.get(kind) else fail PolicyError.no_rate(name, kind)
     Frozen.of(Allowance { kind, city: name, window, currency: supplied.currency, rate })
   })
+
+  prove allowances.size == windows.size
+  prove every i, entry in windows.entry_list() {
+    allowances[i].kind == entry.key
+      and allowances[i].window == entry.value
+      and supplied.rates.get(entry.key) == allowances[i].rate
+  }
+
+  prove every each in allowances { windows.get(each.kind) == each.window }
+  prove every kind, _ in windows {
+    any each in allowances { each.kind == kind }
+  }
 
   City { clock: supplied.clock, allowances }
 }
