@@ -4,27 +4,46 @@
 // Everything here is in real time. A window is known by the moment at which it opens and never by
 // its date, so a date that repeats or vanishes can't change what's earned.
 import time
-import ./clock { LocalTime, Minute, Period, day }
+import ./clock { LocalTime, Minute, Offset, OffsetTable, Period, day }
 import ./itinerary { Span, SpanKind }
-import ./policy { Allowance, Policy, Window, overnight }
+import ./policy { Allowance, City, Policy, Window, overnight }
 
 pub const half_day = 720
 
 // The part from `start` to `end` of the window that opens at `opens`.
 pub data Overlap { opens: Minute, start: Minute, end: Minute }
 
-// The clock of `period` shows a time inside the window at this minute.
-spec fn is_open(window: Window, period: Period, minute: Int) -> Bool {
-  wall = (minute + period.offset.minutes).floor_mod(1440)
+// A clock with this offset shows a time inside the window at this minute.
+spec fn is_open(window: Window, offset: Offset, minute: Int) -> Bool {
+  wall = (minute + offset.minutes).floor_mod(1440)
   (from, to) = (window.from.minute, window.to.minute)
   if from < to { from <= wall < to } else { wall >= from or wall < to }
+}
+
+// The last minute, up to this one, at which such a clock showed the window's first.
+spec fn last_opened(window: Window, offset: Offset, minute: Int) -> Int {
+  minute - (minute + offset.minutes - window.from.minute).floor_mod(1440)
 }
 
 // Returns the parts of the period during which the window is open, one for each day.
 pub fn overlaps(window: Window, period: Period) -> List<Overlap> {
   claim every minute: Int {
     result.count(part => part.start <= minute < part.end)
-      == if period.start <= minute < period.end and is_open(window, period, minute) { 1 } else { 0 }
+      == if period.start <= minute < period.end and is_open(window, period.offset, minute) {
+        1
+      } else {
+        0
+      }
+  }
+
+  claim if period.start < period.end {
+    every part in result {
+      period.start <= part.start < part.end <= period.end
+        and (every minute in part.start..part.end {
+          is_open(window, period.offset, minute)
+            and part.opens == last_opened(window, period.offset, minute)
+        })
+    }
   }
 
   opens_in_utc = (window.from.minute - period.offset.minutes).floor_mod(day)
@@ -41,6 +60,13 @@ fn daily_overlaps(opens_in_utc: Int, length: Int, start: Minute, end: Minute) ->
       } else {
         0
       }
+  }
+
+  claim if start < end {
+    every part in result {
+      max(start, part.opens) <= part.start < part.end <= min(end, part.opens + length)
+        and (part.opens - opens_in_utc).floor_mod(day) == 0
+    }
   }
 
   earliest = start - length + 1  // A window that opened before this has closed by `start`.
@@ -80,19 +106,125 @@ table counts_toward(span: SpanKind, is_overnight: Bool) -> Bool {
   :home    | _     => false
 }
 
+// Meals count anywhere but at home, and nights only on a layover.
+spec fn can_earn(span: Span, kind: Str) -> Bool {
+  if kind == "overnight" { span.kind is :layover } else { span.kind is not :home }
+}
+
+// The crew spends this minute in the span, and inside its city's window of this kind.
+pub spec fn is_in_window(policy: Policy, span: Span, kind: Str, minute: Int) -> Bool {
+  city = policy.city(span.city) else return false
+  any allowance in city.allowances {
+    allowance.kind == kind and is_due(city.clock, span, allowance, minute)
+  }
+}
+
+spec fn is_due(offsets: OffsetTable, span: Span, allowance: Allowance, minute: Int) -> Bool {
+  span.start <= minute < span.end
+    and can_earn(span, allowance.kind)
+    and is_open(allowance.window, offsets.in_force(minute), minute)
+}
+
+pub spec fn Cover.counts(self, kind: Str, minute: Int) -> Bool {
+  @allowance.kind == kind and @start <= minute < @start + @minutes
+}
+
+spec fn Cover.lies_in(self, offsets: OffsetTable, span: Span) -> Bool {
+  @minutes > 0
+    and (every minute in @start..@start + @minutes {
+      is_due(offsets, span, @allowance, minute)
+        and @opens == last_opened(@allowance.window, offsets.in_force(minute), minute)
+    })
+}
+
+// The cover has an allowance of its span's city, and each of its minutes is in that day's window.
+pub spec fn Cover.is_real(self, policy: Policy, spans: [Span]) -> Bool {
+  span = spans.get(@span) else return false
+  city = policy.city(span.city) else return false
+  city.allowances.has(@allowance) and @lies_in(city.clock, span)
+}
+
 pub fn find_covers(policy: Policy, spans: [Span]) -> List<Cover> {
+  claim every cover in result { cover.is_real(policy, spans) }
+
+  // Each minute that the crew spends in a window is found once.
+  claim every kind: Text {
+    every minute: Int {
+      result.count(cover => cover.counts(kind, minute))
+        == spans.count(span => is_in_window(policy, span, kind, minute))
+    }
+  }
+
   var covers = List<Cover>()
   for index, span in spans {
     city = policy.city(span.city) else panic("a span's city was checked when it was cut")
-    for allowance in city.allowances {
-      if not counts_toward(span.kind, allowance.kind == overnight) { continue }
-      for period in city.clock.periods(span.start, span.end) {
-        for part in overlaps(allowance.window, period) {
-          Overlap { opens, start, end } = part
-          covers.push(Cover { span: index, allowance, opens, start, minutes: end - start })
-        }
+    covers.append(covers_in_city(city, span, index))
+  }
+
+  covers
+}
+
+fn covers_in_city(city: City, span: Span, index: Size) -> List<Cover> {
+  proved require city.has_each_kind_once()
+  claim every cover in result {
+    cover.span == index and city.allowances.has(cover.allowance) and cover.lies_in(city.clock, span)
+  }
+
+  claim every kind: Text {
+    every minute: Int {
+      result.count(cover => cover.counts(kind, minute)) == Int(any allowance in city.allowances {
+        allowance.kind == kind and is_due(city.clock, span, allowance, minute)
+      })
+    }
+  }
+
+  var covers = List<Cover>()
+  for allowance in city.allowances { covers.append(covers_of(allowance, city.clock, span, index)) }
+
+  covers
+}
+
+fn covers_of(
+  allowance: Frozen<Allowance>,
+  offsets: OffsetTable,
+  span: Span,
+  index: Size,
+) -> List<Cover> {
+  claim every cover in result {
+    cover.span == index and cover.allowance == allowance and cover.lies_in(offsets, span)
+  }
+
+  claim every kind: Text {
+    every minute: Int {
+      result.count(cover => cover.counts(kind, minute))
+        == Int(allowance.kind == kind and is_due(offsets, span, allowance, minute))
+    }
+  }
+
+  if not counts_toward(span.kind, allowance.kind == overnight) { return [] }
+  periods = offsets.periods(span.start, span.end)
+  var covers = List<Cover>()
+  for at, period in periods {
+    invariant every kind: Text {
+      every minute: Int {
+        covers.count(cover => cover.counts(kind, minute))
+          == if allowance.kind == kind and is_due(offsets, span, allowance, minute) {
+            periods[..at].count(done => done.start <= minute < done.end)
+          } else {
+            0
+          }
       }
     }
+
+    covers.append(overlaps(allowance.window, period).map(part => {
+      Cover {
+        span: index,
+        allowance,
+        opens: part.opens,
+        start: part.start,
+        minutes: part.end - part.start,
+      }
+    }))
   }
 
   covers

@@ -29,7 +29,7 @@ pub data Span {
   start: Minute,
   end: Minute,
   hotel_meals: List<Name> = [],
-}
+} where start < end
 
 // Returns the span's start and end on its city's clock. The policy is the one that it was cut by.
 pub fn Span.local_times(self, policy: Policy) -> (LocalTime, LocalTime) {
