@@ -5,6 +5,7 @@
 // its date, so a date that repeats or vanishes can't change what's earned.
 import time
 import ./clock { LocalTime, Minute, Offset, OffsetTable, Period, day }
+import ./counting { count_by_groups }
 import ./itinerary { Span, SpanKind }
 import ./policy { Allowance, City, Policy, Window, overnight }
 
@@ -112,7 +113,7 @@ spec fn can_earn(span: Span, kind: Str) -> Bool {
 }
 
 // The crew spends this minute in the span, and inside its city's window of this kind.
-pub spec fn is_in_window(policy: Policy, span: Span, kind: Str, minute: Int) -> Bool {
+spec fn is_in_window(policy: Policy, span: Span, kind: Str, minute: Int) -> Bool {
   city = policy.city(span.city) else return false
   any allowance in city.allowances {
     allowance.kind == kind and is_due(city.clock, span, allowance, minute)
@@ -125,7 +126,7 @@ spec fn is_due(offsets: OffsetTable, span: Span, allowance: Allowance, minute: I
     and is_open(allowance.window, offsets.in_force(minute), minute)
 }
 
-pub spec fn Cover.counts(self, kind: Str, minute: Int) -> Bool {
+spec fn Cover.counts(self, kind: Str, minute: Int) -> Bool {
   @allowance.kind == kind and @start <= minute < @start + @minutes
 }
 
@@ -138,22 +139,25 @@ spec fn Cover.lies_in(self, offsets: OffsetTable, span: Span) -> Bool {
 }
 
 // The cover has an allowance of its span's city, and each of its minutes is in that day's window.
-pub spec fn Cover.is_real(self, policy: Policy, spans: [Span]) -> Bool {
+spec fn Cover.is_real(self, policy: Policy, spans: [Span]) -> Bool {
   span = spans.get(@span) else return false
   city = policy.city(span.city) else return false
   city.allowances.has(@allowance) and @lies_in(city.clock, span)
 }
 
-pub fn find_covers(policy: Policy, spans: [Span]) -> List<Cover> {
-  claim every cover in result { cover.is_real(policy, spans) }
+// Each minute that the crew spends in a window is in one cover, and no other minute is in any.
+pub spec fn are_covers_of(covers: [Cover], policy: Policy, spans: [Span]) -> Bool {
+  (every cover in covers { cover.is_real(policy, spans) })
+    and (every kind: Text {
+      every minute: Int {
+        covers.count(cover => cover.counts(kind, minute))
+          == spans.count(span => is_in_window(policy, span, kind, minute))
+      }
+    })
+}
 
-  // Each minute that the crew spends in a window is found once.
-  claim every kind: Text {
-    every minute: Int {
-      result.count(cover => cover.counts(kind, minute))
-        == spans.count(span => is_in_window(policy, span, kind, minute))
-    }
-  }
+pub fn find_covers(policy: Policy, spans: [Span]) -> List<Cover> {
+  claim are_covers_of(result, policy, spans)
 
   var covers = List<Cover>()
   for index, span in spans {
@@ -245,12 +249,99 @@ pub fn Cover.date(self, policy: Policy) -> time.Date {
 // changes during its window, or if the crew meets that window again after flying west.
 pub data Sitting { covers: List<Cover> } where covers.size > 0
 
+pub spec fn Sitting.kind(self) -> Text { @covers[0].allowance.kind }
+
+// Each sitting is one meal, and no meal is in two sittings. Those of a kind are in order of time.
+pub spec fn are_separate_meals(sittings: [Sitting]) -> Bool {
+  (every sitting in sittings {
+    is_unbroken(sitting.covers)
+      and (every cover in sitting.covers { cover.allowance.kind == sitting.kind() })
+  })
+    and (every later in 0..sittings.size {
+      every earlier in 0..later {
+        sittings[earlier].kind() != sittings[later].kind()
+          or are_apart(sittings[earlier].covers, sittings[later].covers)
+      }
+    })
+}
+
+pub spec fn all_covers(sittings: [Sitting]) -> [Cover] {
+  sittings.flat_map(sitting => sitting.covers)
+}
+
+proof fn count_by_sittings(sittings: [Sitting], cover: Cover) {
+  claim all_covers(sittings).count(each => each == cover)
+    == sittings.sum(sitting => sitting.covers.count(each => each == cover))
+
+  if sittings.size > 0 { count_by_sittings(sittings[..sittings.size - 1], cover) }
+}
+
+pub fn find_sittings(covers: [Cover]) -> List<Sitting> {
+  claim is_permutation(all_covers(result), covers)
+  claim are_separate_meals(result)
+
+  by_kind = covers.group_by(cover => cover.allowance.kind)
+  groups = by_kind.entry_list()
+  var sittings = List<Sitting>()
+  for index, group in groups {
+    invariant every cover: Cover {
+      all_covers(sittings).count(each => each == cover)
+        == groups[..index].sum(done => done.value.count(each => each == cover))
+    }
+
+    invariant every sitting in sittings {
+      every left in index..groups.size { sitting.kind() != groups[left].key }
+    }
+
+    invariant are_separate_meals(sittings)
+
+    found = group_sittings(group.value)
+    prove every sitting in found {
+      every cover in sitting.covers { cover.allowance.kind == group.key }
+    }
+
+    prove every cover: Cover {
+      all_covers(found).count(each => each == cover) == group.value.count(each => each == cover)
+    } by {
+      count_by_sittings(found, cover)
+    }
+
+    sittings.append(found)
+  }
+
+  prove every cover: Cover {
+    all_covers(sittings).count(each => each == cover) == covers.count(each => each == cover)
+  } by {
+    count_by_groups(covers, each => each.allowance.kind, by_kind, each => each == cover)
+  }
+
+  proof permutation_by_counts(all_covers(sittings), covers)
+  sittings
+}
+
+proof fn permutation_by_counts(a: [Cover], b: [Cover]) {
+  require every cover: Cover {
+    a.count(each => each == cover) == b.count(each => each == cover)
+  }
+
+  claim is_permutation(a, b)
+
+  prove every cover in a + b { a.count_of(cover) == b.count_of(cover) } by {
+    prove a.count_of(cover) == a.count(each => each == cover)
+    prove b.count_of(cover) == b.count(each => each == cover)
+  }
+}
+
 // Groups the covers of one kind of allowance into sittings, in order of time.
 pub fn group_sittings(covers: [Cover]) -> List<Sitting> {
   // No cover is lost or counted twice.
   claim every cover: Cover {
     result.sum(sitting => sitting.covers.count(each => each == cover))
       == covers.count(each => each == cover)
+  }
+
+  claim every sitting in result {
+    every cover in sitting.covers { covers.has(cover) }
   }
 
   // One meal never becomes two.

@@ -14,7 +14,7 @@ pub type Servings { pub readonly all: List<Serving> }
   }
 
 pub fn Servings.new(all: [Serving]) -> Servings {
-  claim every serving in all { result.all.has(serving) }
+  claim is_permutation(result.all, all)
 
   Servings { all: all.sorted_by(serving => serving.at) }
 }
@@ -68,17 +68,19 @@ pub type Outcome = earned | provided(Provider) | too_short
 // all.
 pub data Verdict { sitting: Sitting, credited: Cover, minutes: Int, outcome: Outcome }
 
+// The sitting is earned exactly when its minutes reach a minimum, and it wasn't provided.
+spec fn Verdict.is_right(self, servings: Servings) -> Bool {
+  is_enough = any cover in @sitting.covers { @minutes >= cover.allowance.window.min_minutes }
+  @minutes == @sitting.covers.sum(cover => cover.minutes)
+    and (@outcome is :earned) == (is_enough and not is_provided(@sitting, servings))
+    and (@outcome is :provided(_)) == is_provided(@sitting, servings)
+    // No city pays for a meal that the crew had no part of there, or that is under its own minimum.
+    and @sitting.covers.has(@credited)
+    and (@outcome is not :earned or @minutes >= @credited.allowance.window.min_minutes)
+}
+
 pub fn judge(sitting: Sitting, servings: Servings) -> Verdict {
-  spec covered = sitting.covers.sum(cover => cover.minutes)
-  spec is_enough = any cover in sitting.covers { covered >= cover.allowance.window.min_minutes }
-
-  claim (result.outcome is :earned) == (is_enough and not is_provided(sitting, servings))
-  claim (result.outcome is :provided(_)) == is_provided(sitting, servings)
-  claim result.sitting == sitting and result.minutes == covered
-
-  // No city pays for a meal that the crew had no part of there, or that is under its own minimum.
-  claim sitting.covers.has(result.credited)
-  claim if result.outcome is :earned { covered >= result.credited.allowance.window.min_minutes }
+  claim result.sitting == sitting and result.is_right(servings)
 
   minutes = sitting.covers.sum(cover => cover.minutes)
   met = sitting.covers.filter(cover => minutes >= cover.allowance.window.min_minutes)
@@ -118,30 +120,67 @@ pub type Assessment {
   pub readonly servings: Servings,
   pub readonly verdicts: List<Verdict>,
 }
-  claim every verdict in @verdicts {
-    if verdict.outcome is :earned {
-      verdict.minutes >= verdict.credited.allowance.window.min_minutes
-        and not is_provided(verdict.sitting, @servings)
-    }
-  }
+  claim every verdict in @verdicts { verdict.is_right(@servings) }
+  claim coverage.are_separate_meals(@verdicts.map(verdict => verdict.sitting))
+
+// The spans, windows and servings are exactly those of these flights.
+pub spec fn Assessment.is_of(self, policy: Policy, base: Str, flights: [Flight]) -> Bool {
+  covers = coverage.all_covers(@verdicts.map(verdict => verdict.sitting))
+  itinerary.are_spans_of(@spans, policy.duty, base, flights)
+    and coverage.are_covers_of(covers, policy, @spans)
+    and (every serving: Serving {
+      @servings.all.has(serving)
+        == (is_served_aboard(serving, flights) or is_served_by_hotel(serving, @spans, covers))
+    })
+}
 
 // Judges every sitting that the flights cover. Those of each kind are in order of time.
 pub fn assess(policy: Policy, base: Str, flights: [Flight]) -> Assessment {
+  claim succeeds == itinerary.is_route(policy, base, flights)
+  claim if succeeds { result.is_of(policy, base, flights) }
+
   spans = itinerary.cut_spans(policy, base, flights)
   covers = coverage.find_covers(policy, spans)
   servings = Servings(served_aboard(flights) + served_by_hotels(spans, covers))
-  by_kind = covers.group_by(cover => cover.allowance.kind)
-  sittings = by_kind.values().flat_map(group => coverage.group_sittings(group))
-  Assessment { spans, servings, verdicts: sittings.map(sitting => judge(sitting, servings)) }
+  sittings = coverage.find_sittings(covers)
+  verdicts = sittings.map(sitting => judge(sitting, servings))
+  prove verdicts.map(verdict => verdict.sitting) == sittings
+  prove coverage.are_covers_of(coverage.all_covers(sittings), policy, spans)
+  Assessment { spans, servings, verdicts }
+}
+
+spec fn is_served_aboard(serving: Serving, flights: [Flight]) -> Bool {
+  serving.by is :aboard
+    and (any flight in flights {
+      any served in flight.meals {
+        served.meal == serving.meal and served.at.minute == serving.at
+      }
+    })
 }
 
 fn served_aboard(flights: [Flight]) -> List<Serving> {
+  claim every serving: Serving { result.has(serving) == is_served_aboard(serving, flights) }
+
   meals = flights.flat_map(flight => flight.meals)
   meals.map(served => Serving { meal: served.meal, at: served.at.minute, by: :aboard })
 }
 
 // A hotel is taken to serve in the middle of each window that its layover touches.
+spec fn is_served_by_hotel(serving: Serving, spans: [Span], covers: [Cover]) -> Bool {
+  serving.by is :hotel
+    and (any cover in covers {
+      cover.allowance.kind == serving.meal
+        and serving.at == cover.opens + cover.allowance.window.length() / 2
+        and cover.span < spans.size
+        and (any meal in spans[cover.span].hotel_meals { meal == serving.meal })
+    })
+}
+
 fn served_by_hotels(spans: [Span], covers: [Cover]) -> List<Serving> {
+  claim every serving: Serving {
+    result.has(serving) == is_served_by_hotel(serving, spans, covers)
+  }
+
   included =
     covers.filter(cover => spans[cover.span].hotel_meals.any(meal => meal == cover.allowance.kind))
   included.map(cover => {
