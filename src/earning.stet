@@ -82,6 +82,14 @@ spec fn Verdict.is_right(self, servings: Servings) -> Bool {
 pub fn judge(sitting: Sitting, servings: Servings) -> Verdict {
   claim result.sitting == sitting and result.is_right(servings)
 
+  // Of the cities whose minimum is met, none has more minutes than the one that pays.
+  spec eligible = sitting.covers.filter(
+    cover => sitting.covers.sum(each => each.minutes) >= cover.allowance.window.min_minutes
+  )
+  claim every cover in eligible {
+    minutes_in_city(eligible, cover) <= minutes_in_city(eligible, result.credited)
+  }
+
   minutes = sitting.covers.sum(cover => cover.minutes)
   met = sitting.covers.filter(cover => minutes >= cover.allowance.window.min_minutes)
   credited = if met.is_empty() { largest(sitting.covers) } else { largest(met) }
@@ -96,9 +104,16 @@ pub fn judge(sitting: Sitting, servings: Servings) -> Verdict {
   Verdict { sitting, credited, minutes, outcome }
 }
 
+spec fn minutes_in_city(covers: [Cover], cover: Cover) -> Int {
+  covers.filter(other => other.allowance.city == cover.allowance.city).sum(other => other.minutes)
+}
+
 // Picks the city with the most minutes, and then its span with the most. A tie goes to the later.
 fn largest(covers: [Cover]) -> Cover {
   claim covers.has(result)
+  claim every cover in covers {
+    minutes_in_city(covers, cover) <= minutes_in_city(covers, result)
+  }
 
   best = covers.max_by(cover => {
     in_city = covers.filter(other => other.allowance.city == cover.allowance.city)
