@@ -246,8 +246,13 @@ pub fn Cover.date(self, policy: Policy) -> time.Date {
 }
 
 // One meal or one night as the crew lives it. It has several covers if a span ends or the clock
-// changes during its window, or if the crew meets that window again after flying west.
-pub data Sitting { covers: List<Cover> } where covers.size > 0
+// changes during its window, or if the crew meets that window again after flying west. Its first
+// cover opens earliest, and its last latest.
+pub data Sitting { covers: List<Cover> }
+  where covers.size > 0
+    and (every cover in covers {
+      covers[0].opens <= cover.opens <= covers[covers.size - 1].opens
+    })
 
 pub spec fn Sitting.kind(self) -> Text { @covers[0].allowance.kind }
 

@@ -1,6 +1,8 @@
 // Finds which actual sitting stands for each planned one.
+part proofs/pairing
+
 import ./coverage { half_day }
-import ./earning { Verdict }
+import ./earning { Assessment, Verdict }
 
 // One meal or night, as planned and as it happened.
 pub data Pair { planned: Verdict? = none, actual: Verdict? = none }
@@ -21,58 +23,152 @@ spec fn Pair.is_valid(self, plan: [Verdict]) -> Bool {
   plan.has(planned) and (if @actual is some(actual) { can_replace(actual, planned) } else { true })
 }
 
+// Each sitting is in one pair, and no two that could be paired are both left alone.
+pub spec fn is_pairing(pairs: [Pair], planned: [Verdict], actual: [Verdict]) -> Bool {
+  (every wanted: Verdict {
+    pairs.count(pair => pair.planned == wanted) == planned.count(each => each == wanted)
+  })
+    and (every wanted: Verdict {
+      pairs.count(pair => pair.actual == wanted) == actual.count(each => each == wanted)
+    })
+    and (every pair in pairs { pair.is_valid(planned) })
+    and (every one in pairs {
+      every other in pairs { not belong_together(one, other) }
+    })
+}
+
+spec fn belong_together(one: Pair, other: Pair) -> Bool {
+  one.actual is none
+    and other.planned is none
+    and one.planned is some(planned)
+    and other.actual is some(actual)
+    and can_replace(actual, planned)
+}
+
 // After a change of route, a sitting may be within half a day of two others. The closest are paired
 // first, and no sitting is paired twice.
-pub fn pair_up(planned: [Verdict], actual: [Verdict]) -> List<Pair> {
-  claim every verdict in planned {
-    any pair in result { pair.planned == verdict }
-  }
+pub fn pair_up(planned: [Verdict], actual: Assessment) -> List<Pair> {
+  claim is_pairing(result, planned, actual.verdicts)
 
-  claim every wanted: Verdict {
-    result.count(pair => pair.actual == wanted) == actual.count(each => each == wanted)
-  }
-
-  claim every pair in result { pair.is_valid(planned) }
-
-  in_order = actual.sorted_by(verdict => first_opening(verdict))
+  in_order = by_kind_and_time(actual)
   var pairs = in_order.map(verdict => Pair { actual: verdict })
   var partners: List<Size?> = List.filled(planned.size, none)
-  for next in candidates(planned, in_order).sorted_by(candidate => candidate.distance) {
+  closest_first = candidates(planned, in_order).sorted_by(candidate => candidate.distance)
+  for index, next in closest_first {
+    invariant partners.size == planned.size and pairs.size == in_order.size
+    invariant every j in 0..pairs.size {
+      pairs[j].actual == in_order[j] and pairs[j].is_valid(planned)
+    }
+
+    invariant every wanted: Verdict {
+      pairs.count(pair => pair.planned == wanted) == times_placed(wanted, planned, partners, 0)
+    }
+
+    invariant every done in closest_first[..index] {
+      partners[done.planned] is not none or pairs[done.actual].planned is not none
+    }
+
     if partners[next.planned] is none and pairs[next.actual].planned is none {
+      proof placed_by_pairing(planned, partners, next.planned, next.actual)
       partners[next.planned] = next.actual
       pairs[next.actual].planned = planned[next.planned]
     }
   }
 
+  prove every i in 0..planned.size {
+    every j in 0..pairs.size {
+      if can_replace(in_order[j], planned[i]) {
+        partners[i] is not none or pairs[j].planned is not none
+      }
+    }
+  }
+
   for index, verdict in planned {
+    invariant every wanted: Verdict {
+      pairs.count(pair => pair.planned == wanted) == times_placed(wanted, planned, partners, index)
+    }
+
     invariant every i in 0..planned.size {
-      if i < index or partners[i] is not none {
-        any pair in pairs { pair.planned == planned[i] }
+      every other in pairs {
+        partners[i] is not none or not belong_together(Pair { planned: planned[i] }, other)
       }
     }
 
+    invariant every one in pairs {
+      every other in pairs { not belong_together(one, other) }
+    }
+
+    proof placed_alone(planned, partners, index)
     if partners[index] is none { pairs.push(Pair { planned: verdict }) }
   }
 
+  proof all_placed(planned, partners)
   pairs
+}
+
+// Both the first and the last windows are in order, so either can be searched by halves.
+spec fn is_in_order(verdicts: [Verdict]) -> Bool {
+  every later in 0..verdicts.size {
+    every earlier in 0..later {
+      first_opening(verdicts[earlier]) <= first_opening(verdicts[later])
+        and last_opening(verdicts[earlier]) <= last_opening(verdicts[later])
+    }
+  }
+}
+
+spec fn are_disjoint(a: Verdict, b: Verdict) -> Bool {
+  first_opening(a).0 != first_opening(b).0
+    or last_opening(a).1 < first_opening(b).1
+    or last_opening(b).1 < first_opening(a).1
+}
+
+fn by_kind_and_time(actual: Assessment) -> List<Verdict> {
+  claim is_permutation(result, actual.verdicts) and is_in_order(result)
+
+  prove every j in 0..actual.verdicts.size {
+    every i in 0..j { are_disjoint(actual.verdicts[i], actual.verdicts[j]) }
+  }
+
+  in_order = actual.verdicts.sorted_by(verdict => first_opening(verdict))
+  proof permutation_all_pairs(in_order, actual.verdicts, (a, b) => are_disjoint(a, b))
+  prove every j in 0..in_order.size {
+    every i in 0..j { are_disjoint(in_order[i], in_order[j]) }
+  }
+
+  prove every j in 0..in_order.size {
+    every i in 0..j { first_opening(in_order[i]) <= first_opening(in_order[j]) }
+  }
+
+  in_order
 }
 
 // The indexes of two sittings that could be paired. The distance is the minutes between their
 // closest windows, and then between those that they're credited to.
 data Candidate { planned: Size, actual: Size, distance: (Int, Int) }
 
-// `actual` is in order of kind and then of time.
 fn candidates(planned: [Verdict], actual: [Verdict]) -> List<Candidate> {
+  proved require is_in_order(actual)
   claim every found in result { found.is_valid(planned, actual) }
+  claim every i in 0..planned.size { has_all_for(result, i, planned[i], actual) }
 
   var all = List<Candidate>()
   for index, promised in planned {
     invariant every found in all { found.is_valid(planned, actual) }
+    invariant every i in 0..index { has_all_for(all, i, planned[i], actual) }
 
     ((kind, first), (_, last)) = (first_opening(promised), last_opening(promised))
     start = actual.partition_point(verdict => last_opening(verdict) < (kind, first - half_day))
     end = actual.partition_point(verdict => first_opening(verdict) < (kind, last + half_day))
+    prove every j in 0..start { last_opening(actual[j]) < (kind, first - half_day) }
+    prove every j in end..actual.size { not (first_opening(actual[j]) < (kind, last + half_day)) }
+    prove every j in 0..actual.size {
+      if can_replace(actual[j], promised) { start <= j < end }
+    }
+
     for at in start..end {
+      invariant every i in 0..index { has_all_for(all, i, planned[i], actual) }
+      invariant has_all_for(all, index, promised, actual[..at])
+
       if distance_between(actual[at], promised) is some(distance) {
         all.push(Candidate { planned: index, actual: at, distance })
       }
@@ -82,6 +178,14 @@ fn candidates(planned: [Verdict], actual: [Verdict]) -> List<Candidate> {
   all
 }
 
+spec fn has_all_for(found: [Candidate], index: Int, promised: Verdict, actual: [Verdict]) -> Bool {
+  every j in 0..actual.size {
+    if can_replace(actual[j], promised) {
+      any each in found { each.planned == index and each.actual == j }
+    }
+  }
+}
+
 spec fn Candidate.is_valid(self, planned: [Verdict], actual: [Verdict]) -> Bool {
   @planned < planned.size
     and @actual < actual.size
@@ -89,7 +193,7 @@ spec fn Candidate.is_valid(self, planned: [Verdict], actual: [Verdict]) -> Bool 
 }
 
 fn distance_between(actual: Verdict, planned: Verdict) -> (Int, Int)? {
-  claim if result is not none { can_replace(actual, planned) }
+  claim (result is not none) == can_replace(actual, planned)
 
   if actual.outcome is :too_short { return none }
   if actual.credited.allowance.kind != planned.credited.allowance.kind { return none }

@@ -69,7 +69,7 @@ pub fn settle(planned: Assessment, actual: Assessment) -> Settlement {
   }
 
   promised = planned.verdicts.filter(verdict => verdict.outcome is :earned)
-  pairs = pairing.pair_up(promised, actual.verdicts)
+  pairs = pairing.pair_up(promised, actual)
   var settlement = Settlement {}
   for index, pair in pairs {
     invariant every verdict: Verdict {
