@@ -1,4 +1,6 @@
 // Compares what a trip was planned to earn with what it did earn, and decides what's paid.
+part proofs/settlement
+
 import ./earning { Assessment, Servings, Verdict, is_provided }
 import ./money { Amount }
 import ./pairing { Pair, is_same_meal }
@@ -53,7 +55,119 @@ spec fn Settlement.accounts_for(self, planned: Verdict) -> Bool {
     })
 }
 
+// The actual meal was earned at a lower rate in the same currency, and the planned one wasn't
+// served.
+spec fn is_underpaid(planned: Verdict, actual: Verdict, servings: Servings) -> Bool {
+  actual.outcome is :earned
+    and actual.credited.allowance.currency == planned.credited.allowance.currency
+    and rate_of(actual) < rate_of(planned)
+    and not is_provided(planned.sitting, servings)
+}
+
+spec fn rate_of(verdict: Verdict) -> Int { verdict.credited.allowance.rate.units }
+
+// The pair calls for this line, with just this label and amount.
+spec fn calls_for(pair: Pair, line: Line, servings: Servings) -> Bool {
+  verdict = line.verdict
+  is_full = line.amount.units == rate_of(verdict)
+  is_earned = pair.actual == verdict and verdict.outcome is :earned and is_full
+  planned_city = pair.planned?.credited.allowance.city
+  match line.basis {
+    :as_planned => is_earned and planned_city == line.allowance().city
+    :moved(from) => is_earned and planned_city == from and from != line.allowance().city
+    :added => is_earned and pair.planned is none
+    :protected => pair.planned == verdict
+      and pair.actual is none
+      and is_full
+      and not is_provided(verdict.sitting, servings)
+    :protected_rate => pair.planned == verdict
+      and pair.actual is some(actual)
+      and is_underpaid(verdict, actual, servings)
+      and line.amount.units == rate_of(verdict) - rate_of(actual)
+  }
+}
+
+// This is the pair's meal, and nothing is paid for it.
+spec fn goes_unpaid(pair: Pair, verdict: Verdict, servings: Servings) -> Bool {
+  if pair.actual is some(actual) { return verdict == actual and actual.outcome is not :earned }
+  pair.planned is some(planned)
+    and servings.provider_of(planned.sitting) is some(by)
+    and verdict == Verdict { ..planned, outcome: :provided(by) }
+}
+
+// The settlement has what these pairs call for, and nothing else.
+spec fn Settlement.is_of(self, pairs: [Pair], servings: Servings) -> Bool {
+  (every line: Line {
+    @lines.count(each => each == line) == pairs.count(pair => calls_for(pair, line, servings))
+  })
+    and (every verdict: Verdict {
+      @unearned.count(each => each == verdict)
+        == pairs.count(pair => goes_unpaid(pair, verdict, servings))
+    })
+}
+
+// The planned meal was provided, or is paid in another currency, or is paid at least its own rate.
+spec fn is_made_good(planned: Verdict, lines: [Line], actual: Assessment) -> Bool {
+  is_provided(planned.sitting, actual.servings)
+    or (any served in actual.verdicts {
+      is_same_meal(served, planned) and is_provided(served.sitting, actual.servings)
+    })
+    or (any line in lines {
+      is_same_meal(line.verdict, planned) and is_enough_for(planned, line, lines)
+    })
+}
+
+spec fn is_enough_for(planned: Verdict, line: Line, lines: [Line]) -> Bool {
+  line.allowance().currency != planned.credited.allowance.currency
+    or line.amount.units >= rate_of(planned)
+    or (any top_up in lines {
+      top_up != line
+        and top_up.verdict == planned
+        and line.amount.units + top_up.amount.units == rate_of(planned)
+    })
+}
+
+// No meal is both added and protected.
+spec fn has_no_meal_twice(lines: [Line]) -> Bool {
+  every kept in lines {
+    every extra in lines {
+      if kept.basis is :protected and extra.basis is :added {
+        not is_same_meal(extra.verdict, kept.verdict)
+      }
+    }
+  }
+}
+
+// Any served meal that could be this planned one stands for another.
+spec fn was_not_served(planned: Verdict, pairs: [Pair], actual: Assessment) -> Bool {
+  every served in actual.verdicts {
+    if is_provided(served.sitting, actual.servings) and is_same_meal(served, planned) {
+      any pair in pairs {
+        pair.actual == served and pair.planned is some(other) and other != planned
+      }
+    }
+  }
+}
+
+fn pairs_of(planned: Assessment, actual: Assessment) -> List<Pair> {
+  pairing.pair_up(planned.verdicts.filter(verdict => verdict.outcome is :earned), actual)
+}
+
 pub fn settle(planned: Assessment, actual: Assessment) -> Settlement {
+  claim result.is_of(pairs_of(planned, actual), actual.servings)
+
+  claim has_no_meal_twice(result.lines)
+  claim every line in result.lines {
+    if line.basis is :protected {
+      was_not_served(line.verdict, pairs_of(planned, actual), actual)
+    }
+  }
+
+  // The crew loses nothing that the plan earned.
+  claim every verdict in planned.verdicts {
+    if verdict.outcome is :earned { is_made_good(verdict, result.lines, actual) }
+  }
+
   // Nothing is paid that was too short or was provided, and nothing above its rate.
   claim every line in result.lines { is_sound(line, actual.servings) }
 
@@ -68,10 +182,10 @@ pub fn settle(planned: Assessment, actual: Assessment) -> Settlement {
     if verdict.outcome is :earned { result.accounts_for(verdict) }
   }
 
-  promised = planned.verdicts.filter(verdict => verdict.outcome is :earned)
-  pairs = pairing.pair_up(promised, actual)
+  pairs = pairs_of(planned, actual)
   var settlement = Settlement {}
   for index, pair in pairs {
+    invariant settlement.is_of(pairs[..index], actual.servings)
     invariant every verdict: Verdict {
       settlement.lines.count(line => pays_in_full(line, verdict))
         == if verdict.outcome is :earned {
@@ -88,10 +202,43 @@ pub fn settle(planned: Assessment, actual: Assessment) -> Settlement {
     settlement.add(pair, actual.servings)
   }
 
+  prove every line in settlement.lines { is_sound(line, actual.servings) } by {
+    line_is_sound(settlement, pairs, planned, actual, line)
+  }
+
+  proof none_added_and_protected(settlement, pairs, planned, actual)
+  prove every line in settlement.lines {
+    if line.basis is :protected { was_not_served(line.verdict, pairs, actual) }
+  } by {
+    served_meal_is_paired(settlement, pairs, planned, actual, line)
+  }
+
+  prove every verdict in planned.verdicts {
+    if verdict.outcome is :earned { is_made_good(verdict, settlement.lines, actual) }
+  } by {
+    plan_is_made_good(settlement, pairs, planned, actual, verdict)
+  }
+
   settlement
 }
 
 fn Settlement.add(edit self, pair: Pair, servings: Servings) {
+  claim every line: Line {
+    @lines.count(each => each == line)
+      == (old @lines).count(each => each == line) + Int(calls_for(pair, line, servings))
+  }
+
+  claim every verdict: Verdict {
+    @unearned.count(each => each == verdict)
+      == (old @unearned).count(each => each == verdict) + Int(goes_unpaid(pair, verdict, servings))
+  }
+
+  claim every verdict: Verdict {
+    @lines.count(line => pays_in_full(line, verdict))
+      == (old @lines).count(line => pays_in_full(line, verdict))
+        + Int(verdict.outcome is :earned and pair.actual == verdict)
+  }
+
   claim every verdict: Verdict {
     if (old self).accounts_for(verdict) { @accounts_for(verdict) }
   }

@@ -1,7 +1,7 @@
-import ./fixtures { flights, pacific }
+import ./fixtures { flights, pacific, policy_from, policy_json }
+import ./policy { Policy }
 
-fn settled(planned: [Str], actual: [Str]) -> Settlement {
-  policy = pacific()
+fn settled(planned: [Str], actual: [Str], policy: Policy = pacific()) -> Settlement {
   settle(
     earning.assess(policy, "SYD", flights(planned)),
     earning.assess(policy, "SYD", flights(actual)),
@@ -91,4 +91,17 @@ test "a planned meal isn't protected if it's served elsewhere, however little of
   expect settlement.paid("dinner") == []
   dinners = settlement.unearned.filter(verdict => verdict.credited.allowance.kind == "dinner")
   expect dinners.map(verdict => verdict.outcome) == [:provided(:aboard)]
+}
+
+// The plan's dinners open at 07:00Z and 02:00Z, and the hotel's opens between them, at 17:00Z.
+test "one served meal cancels only the closer of two planned ones" {
+  settlement = settled(
+    ["SYD 2027-03-02T07:00Z LAX 2027-03-02T21:00Z", "LAX 2027-03-03T06:00Z SYD 2027-03-03T20:00Z"],
+    [
+      "SYD 2027-03-02T11:00Z PPG 2027-03-02T16:00Z dinner",
+      "PPG 2027-03-02T23:00Z SYD 2027-03-03T04:00Z",
+    ],
+    policy_from(policy_json.replace("-11:00", "+01:00")),
+  )
+  expect settlement.paid("dinner") == ["2027-03-02 SYD 59.75 protected"]
 }
