@@ -130,8 +130,13 @@ spec fn Cover.counts(self, kind: Str, minute: Int) -> Bool {
   @allowance.kind == kind and @start <= minute < @start + @minutes
 }
 
+pub spec fn Cover.is_inside(self, span: Span) -> Bool {
+  span.start <= @start and @start + @minutes <= span.end
+}
+
 spec fn Cover.lies_in(self, offsets: OffsetTable, span: Span) -> Bool {
   @minutes > 0
+    and @is_inside(span)
     and (every minute in @start..@start + @minutes {
       is_due(offsets, span, @allowance, minute)
         and @opens == last_opened(@allowance.window, offsets.in_force(minute), minute)
@@ -283,6 +288,10 @@ proof fn count_by_sittings(sittings: [Sitting], cover: Cover) {
 
 pub fn find_sittings(covers: [Cover]) -> List<Sitting> {
   claim is_permutation(all_covers(result), covers)
+  claim every sitting in result {
+    every cover in sitting.covers { covers.has(cover) }
+  }
+
   claim are_separate_meals(result)
 
   by_kind = covers.group_by(cover => cover.allowance.kind)

@@ -136,6 +136,9 @@ pub type Assessment {
   pub readonly verdicts: List<Verdict>,
 }
   claim every verdict in @verdicts { verdict.is_right(@servings) }
+  claim every verdict in @verdicts {
+    @spans.get(verdict.credited.span) is some(span) and verdict.credited.is_inside(span)
+  }
   claim coverage.are_separate_meals(@verdicts.map(verdict => verdict.sitting))
 
 // The spans, windows and servings are exactly those of these flights.
@@ -161,6 +164,7 @@ pub fn assess(policy: Policy, base: Str, flights: [Flight]) -> Assessment {
   verdicts = sittings.map(sitting => judge(sitting, servings))
   prove verdicts.map(verdict => verdict.sitting) == sittings
   prove coverage.are_covers_of(coverage.all_covers(sittings), policy, spans)
+  prove every verdict in verdicts { covers.has(verdict.credited) }
   Assessment { spans, servings, verdicts }
 }
 

@@ -42,6 +42,14 @@ spec fn is_sound(line: Line, servings: Servings) -> Bool {
     and 0 <= line.amount <= line.verdict.credited.allowance.rate
 }
 
+spec fn is_judged_in(line: Line, planned: Assessment, actual: Assessment) -> Bool {
+  if line.basis.is_protected() {
+    planned.verdicts.has(line.verdict)
+  } else {
+    actual.verdicts.has(line.verdict)
+  }
+}
+
 spec fn pays_in_full(line: Line, verdict: Verdict) -> Bool {
   line.verdict == verdict
     and not line.basis.is_protected()
@@ -156,6 +164,7 @@ fn pairs_of(planned: Assessment, actual: Assessment) -> List<Pair> {
 pub fn settle(planned: Assessment, actual: Assessment) -> Settlement {
   claim result.is_of(pairs_of(planned, actual), actual.servings)
 
+  claim every line in result.lines { is_judged_in(line, planned, actual) }
   claim has_no_meal_twice(result.lines)
   claim every line in result.lines {
     if line.basis is :protected {
@@ -202,7 +211,9 @@ pub fn settle(planned: Assessment, actual: Assessment) -> Settlement {
     settlement.add(pair, actual.servings)
   }
 
-  prove every line in settlement.lines { is_sound(line, actual.servings) } by {
+  prove every line in settlement.lines {
+    is_sound(line, actual.servings) and is_judged_in(line, planned, actual)
+  } by {
     line_is_sound(settlement, pairs, planned, actual, line)
   }
 

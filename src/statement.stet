@@ -1,8 +1,8 @@
 // The library's main call, which works out what a crew is paid for a trip.
 import ./earning { Verdict }
-import ./itinerary { FlightError, Span, Trip }
+import ./itinerary { FlightError, Span, Trip, is_route }
 import ./policy { Policy }
-import ./settlement { Line }
+import ./settlement { Line, Settlement }
 import ./totals { CurrencySection }
 
 pub data Statement {
@@ -25,7 +25,36 @@ pub TripError is Shown {
   }
 }
 
+// The statement has each of the settlement's lines and unearned meals once, and no others.
+spec fn Statement.lists(self, settled: Settlement) -> Bool {
+  is_permutation(@unearned, settled.unearned)
+    and (every line: Line {
+      totals.times_listed(@currencies, line) == settled.lines.count(each => each == line)
+    })
+}
+
 pub fn Statement.new(policy: Policy, trip: Trip) -> Statement fails TripError {
+  claim (succeeds or fails :total_too_large)
+    == (is_route(policy, trip.base, trip.planned) and is_route(policy, trip.base, trip.actual))
+
+  // This carries the claims of `assess` and `settle` through to the statement.
+  claim if succeeds {
+    earning.assess(policy, trip.base, trip.planned) returns plan
+      and earning.assess(policy, trip.base, trip.actual) returns flown
+      and result.planned_spans == plan.spans
+      and result.actual_spans == flown.spans
+      and result.lists(settlement.settle(plan, flown))
+  }
+
+  // Each line's minutes are inside the span that it names.
+  claim if succeeds {
+    every line: Line {
+      if totals.times_listed(result.currencies, line) > 0 {
+        line.verdict.credited.is_inside(result.span_of(line))
+      }
+    }
+  }
+
   claim if succeeds {
     every section in result.currencies { section.adds_up() }
   }
@@ -34,9 +63,22 @@ pub fn Statement.new(policy: Policy, trip: Trip) -> Statement fails TripError {
   actual = earning.assess(policy, trip.base, trip.actual) catch e { fail :actual(e) }
 
   var settled = settlement.settle(planned, actual)
+  spec unsorted = settled
   settled.lines.sort_by_int(line => line.verdict.credited.opens)
   settled.unearned.sort_by_int(verdict => verdict.credited.opens)
+  prove every line: Line {
+    settled.lines.count(each => each == line) == unsorted.lines.count(each => each == line)
+  }
+
   currencies = totals.by_currency(settled.lines) catch _ { fail :total_too_large }
+  prove every line: Line {
+    if totals.times_listed(currencies, line) > 0 { unsorted.lines.has(line) }
+  }
+
+  prove every line in unsorted.lines {
+    spans = if line.basis.is_protected() { planned.spans } else { actual.spans }
+    spans.get(line.verdict.credited.span) is some(span) and line.verdict.credited.is_inside(span)
+  }
 
   Statement {
     trip: trip.id,

@@ -38,7 +38,7 @@ proof fn line_is_sound(
 ) {
   require settles(settlement, pairs, planned, actual) and settlement.lines.has(line)
 
-  claim is_sound(line, actual.servings)
+  claim is_sound(line, actual.servings) and is_judged_in(line, planned, actual)
 
   line_has_pair(settlement, pairs, actual.servings, line)
   prove line.verdict.outcome is :earned
