@@ -1,4 +1,6 @@
 // Real time in whole minutes, and the offset tables that turn it into a city's local time.
+part proofs/clock
+
 import json { Json }
 import time
 
@@ -81,6 +83,19 @@ pub data OffsetTable { offset: Offset, changes: List<Change> = [] }
 
 pub OffsetTable is Json
 
+spec fn show_same_time(a: Offset, b: Offset) -> Bool {
+  (a.minutes - b.minutes).floor_mod(1440) == 0
+}
+
+// The two clocks change at the same moments, and always show the same time of day.
+pub spec fn OffsetTable.is_same_but_for_dates(self, other: OffsetTable) -> Bool {
+  show_same_time(@offset, other.offset)
+    and @changes.size == other.changes.size
+    and (every i, change in @changes {
+      change.at == other.changes[i].at and show_same_time(change.offset, other.changes[i].offset)
+    })
+}
+
 // A stretch of real time during which a clock isn't changed. It doesn't include `end`.
 pub data Period { start: Minute, end: Minute, offset: Offset }
 
@@ -120,6 +135,12 @@ pub fn OffsetTable.periods(self, start: Minute, end: Minute) -> List<Period> {
 
   claim every period in result { @keeps_to(period) }
 
+  // The cuts depend on when the clock changes, and not on what it changes to.
+  spec times = @changes.map(change => Int(change.at.minute))
+  spec cuts = times.filter(minute => start < minute < end)
+  claim result.map(period => period.start) == [start] + cuts
+  claim result.map(period => period.end) == cuts + [end]
+
   var periods = List<Period>(), rest = Period { start, end, offset: @offset_at(start) }
   first = @changes_by(start)
   for index, change in @changes[first..] {
@@ -129,6 +150,10 @@ pub fn OffsetTable.periods(self, start: Minute, end: Minute) -> List<Period> {
     }
 
     invariant every period in periods { @keeps_to(period) }
+    invariant periods.map(period => period.end)
+      == times[..first + index].filter(minute => start < minute < end)
+    invariant periods.map(period => period.start) + [rest.start]
+      == [start] + periods.map(period => period.end)
 
     if change.at.minute >= end { break }
     periods.push(Period { ..rest, end: change.at.minute })

@@ -3,6 +3,8 @@
 //
 // Everything here is in real time. A window is known by the moment at which it opens and never by
 // its date, so a date that repeats or vanishes can't change what's earned.
+part proofs/coverage
+
 import time
 import ./clock { LocalTime, Minute, Offset, OffsetTable, Period, day }
 import ./counting { count_by_groups }
@@ -279,13 +281,6 @@ pub spec fn all_covers(sittings: [Sitting]) -> [Cover] {
   sittings.flat_map(sitting => sitting.covers)
 }
 
-proof fn count_by_sittings(sittings: [Sitting], cover: Cover) {
-  claim all_covers(sittings).count(each => each == cover)
-    == sittings.sum(sitting => sitting.covers.count(each => each == cover))
-
-  if sittings.size > 0 { count_by_sittings(sittings[..sittings.size - 1], cover) }
-}
-
 pub fn find_sittings(covers: [Cover]) -> List<Sitting> {
   claim is_permutation(all_covers(result), covers)
   claim every sitting in result {
@@ -331,19 +326,6 @@ pub fn find_sittings(covers: [Cover]) -> List<Sitting> {
 
   proof permutation_by_counts(all_covers(sittings), covers)
   sittings
-}
-
-proof fn permutation_by_counts(a: [Cover], b: [Cover]) {
-  require every cover: Cover {
-    a.count(each => each == cover) == b.count(each => each == cover)
-  }
-
-  claim is_permutation(a, b)
-
-  prove every cover in a + b { a.count_of(cover) == b.count_of(cover) } by {
-    prove a.count_of(cover) == a.count(each => each == cover)
-    prove b.count_of(cover) == b.count(each => each == cover)
-  }
 }
 
 // Groups the covers of one kind of allowance into sittings, in order of time.

@@ -141,15 +141,22 @@ pub type Assessment {
   }
   claim coverage.are_separate_meals(@verdicts.map(verdict => verdict.sitting))
 
+spec fn Assessment.covers(self) -> [Cover] {
+  coverage.all_covers(@verdicts.map(verdict => verdict.sitting))
+}
+
+spec fn Assessment.has_servings_of(self, flights: [Flight]) -> Bool {
+  every serving: Serving {
+    @servings.all.has(serving)
+      == (is_served_aboard(serving, flights) or is_served_by_hotel(serving, @spans, @covers()))
+  }
+}
+
 // The spans, windows and servings are exactly those of these flights.
-pub spec fn Assessment.is_of(self, policy: Policy, base: Str, flights: [Flight]) -> Bool {
-  covers = coverage.all_covers(@verdicts.map(verdict => verdict.sitting))
+spec fn Assessment.is_of(self, policy: Policy, base: Str, flights: [Flight]) -> Bool {
   itinerary.are_spans_of(@spans, policy.duty, base, flights)
-    and coverage.are_covers_of(covers, policy, @spans)
-    and (every serving: Serving {
-      @servings.all.has(serving)
-        == (is_served_aboard(serving, flights) or is_served_by_hotel(serving, @spans, covers))
-    })
+    and coverage.are_covers_of(@covers(), policy, @spans)
+    and @has_servings_of(flights)
 }
 
 // Judges every sitting that the flights cover. Those of each kind are in order of time.
@@ -159,11 +166,22 @@ pub fn assess(policy: Policy, base: Str, flights: [Flight]) -> Assessment {
 
   spans = itinerary.cut_spans(policy, base, flights)
   covers = coverage.find_covers(policy, spans)
+  judge_all(flights, spans, covers)
+}
+
+// This isn't given the policy, so no clock can affect it.
+fn judge_all(flights: [Flight], take spans: List<Span>, covers: [Cover]) -> Assessment {
+  proved require every cover in covers {
+    spans.get(cover.span) is some(span) and cover.is_inside(span)
+  }
+
+  claim result.spans == old spans and is_permutation(result.covers(), covers)
+  claim result.has_servings_of(flights)
+
   servings = Servings(served_aboard(flights) + served_by_hotels(spans, covers))
   sittings = coverage.find_sittings(covers)
   verdicts = sittings.map(sitting => judge(sitting, servings))
   prove verdicts.map(verdict => verdict.sitting) == sittings
-  prove coverage.are_covers_of(coverage.all_covers(sittings), policy, spans)
   prove every verdict in verdicts { covers.has(verdict.credited) }
   Assessment { spans, servings, verdicts }
 }
@@ -206,4 +224,16 @@ fn served_by_hotels(spans: [Span], covers: [Cover]) -> List<Serving> {
     at = cover.opens + cover.allowance.window.length() / 2
     Serving { meal: cover.allowance.kind, at, by: :hotel }
   })
+}
+
+// Moving cities across the date line changes no verdict.
+pub proof fn same_assessment(a: Policy, b: Policy, base: Str, flights: [Flight]) {
+  require a.is_same_but_for_dates(b)
+
+  claim if assess(a, base, flights) returns one and assess(b, base, flights) returns other {
+    one == other
+  }
+
+  itinerary.same_spans(a, b, base, flights)
+  if itinerary.cut_spans(a, base, flights) returns spans { coverage.same_covers(a, b, spans) }
 }

@@ -144,3 +144,25 @@ pub fn Policy.city(self, name: Str) -> read City? { @cities.get(name) }
 pub fn Policy.has_meal(self, name: Str) -> Bool {
   name != overnight and @cities.any((_, city) => city.allowances.any(each => each.kind == name))
 }
+
+pub spec fn City.is_same_but_for_dates(self, other: City) -> Bool {
+  @allowances == other.allowances and @clock.is_same_but_for_dates(other.clock)
+}
+
+// The policies differ only in which side of the date line each city is on, from each change on.
+pub spec fn Policy.is_same_but_for_dates(self, other: Policy) -> Bool {
+  @duty == other.duty
+    and (every name: Text {
+      if @city(name) is some(city) {
+        other.city(name) is some(moved) and city.is_same_but_for_dates(moved)
+      } else {
+        other.city(name) is none
+      }
+    })
+}
+
+pub proof fn same_meals(a: Policy, b: Policy) {
+  require a.is_same_but_for_dates(b)
+
+  claim every name: Name { a.has_meal(name) == b.has_meal(name) }
+}

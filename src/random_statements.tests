@@ -1,7 +1,7 @@
 // Compares random trips' statements with the model, and checks rules that don't depend on it.
 import json { Json }
 import random
-import ./clock { Change, Offset }
+import ./clock { Change, Instant, Offset }
 import ./earning { Verdict }
 import ./fixtures
 import ./itinerary { Trip }
@@ -77,7 +77,7 @@ fn lines_of(policy: Policy, trip: Trip) -> List<Line> {
 }
 
 fn describe(line: Line) -> Text {
-  "{line.allowance().kind} {line.allowance().city} {line.verdict.minutes} {line.amount}"
+  "{line.allowance().kind} {line.allowance().city} {line.verdict.minutes} {line.amount} {line.basis}"
 }
 
 test "each city's lines, and the meals that aren't earned, are in order of time" (seed: u64) {
@@ -108,8 +108,24 @@ test "moving clocks across the date line changes no payment" (seed: u64) {
     })
   }
 
-  expect lines_of(Policy(moved), trip).map(line => "{describe(line)} {line.basis}")
-    == lines_of(Policy(tables), trip).map(line => "{describe(line)} {line.basis}")
+  expect Statement(Policy(moved), trip) == Statement(Policy(tables), trip)
+}
+
+// The proof compares clocks that change at the same moments, so it doesn't cover a further change.
+test "a city that jumps the date line in mid-trip changes no payment" (seed: u64) {
+  Sample { tables, trip } = sample(seed)
+  var moved = copy tables, rng = random.new(~seed)
+  at = Instant { minute: rng.below(5000) - 1440 }
+  for name in cities {
+    edit clock = moved.cities[name].clock
+    earlier = clock.changes.filter(change => change.at.minute < at.minute)
+    var later = clock.changes.filter(change => change.at.minute > at.minute)
+    later.insert(0, Change { at, offset: clock.offset_at(at.minute) })
+    clock.changes =
+      earlier + later.map(change => Change { ..change, offset: across_date_line(change.offset) })
+  }
+
+  expect lines_of(Policy(moved), trip).map(describe) == lines_of(Policy(tables), trip).map(describe)
 }
 
 test "a trip that runs to plan has nothing added or protected" (seed: u64) {

@@ -1,7 +1,7 @@
 // The library's main call, which works out what a crew is paid for a trip.
 import ./earning { Verdict }
 import ./itinerary { FlightError, Span, Trip, is_route }
-import ./policy { Policy }
+import ./policy { Policy, same_meals }
 import ./settlement { Line, Settlement }
 import ./totals { CurrencySection }
 
@@ -93,4 +93,21 @@ pub fn Statement.new(policy: Policy, trip: Trip) -> Statement fails TripError {
 pub fn Statement.span_of(self, line: Line) -> read Span {
   index = line.verdict.credited.span
   if line.basis.is_protected() { @planned_spans[index] } else { @actual_spans[index] }
+}
+
+// The date line neither duplicates nor loses a meal. Move any cities across it, and every trip has
+// the same spans, lines and totals.
+pub proof fn date_line_changes_nothing(policy: Policy, moved: Policy, trip: Trip) {
+  require policy.is_same_but_for_dates(moved)
+
+  claim if Statement(policy, trip) returns one and Statement(moved, trip) returns other {
+    one == other
+  }
+
+  claim is_route(policy, trip.base, trip.planned) == is_route(moved, trip.base, trip.planned)
+  claim is_route(policy, trip.base, trip.actual) == is_route(moved, trip.base, trip.actual)
+
+  same_meals(policy, moved)
+  earning.same_assessment(policy, moved, trip.base, trip.planned)
+  earning.same_assessment(policy, moved, trip.base, trip.actual)
 }
