@@ -46,6 +46,14 @@ test "a city whose minimum is met pays, though another has more minutes" {
   expect verdict.outcome == :earned and verdict.credited.allowance.city == "TYO"
 }
 
+test "a tie between cities goes to the one that the crew was in last" {
+  sitting = Sitting {
+    covers: [dinner_cover("SYD", 0, 20), dinner_cover("AKL", 1, 30), dinner_cover("SYD", 2, 10)],
+  }
+
+  expect judge(sitting, Servings([])).credited == sitting.covers[0]
+}
+
 test "an overnight needs enough of the night on a layover" {
   back = "AKL 2027-03-03T03:00+13:00 SYD 2027-03-03T04:30+11:00"
   expect verdicts_on("overnight", [to_auckland, back]) == ["2027-03-02 layover AKL 240 earned"]

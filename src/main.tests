@@ -77,6 +77,31 @@ test "a mistake is named, and no statement is printed" with scenarios {
   })
 }
 
+// A misspelled field that was skipped would leave a city on the wrong clock or the wrong window.
+test "a policy with an unknown field is refused" with scenarios {
+  (good, bad) = each((`"changes"`, `"change"`), (`"windows": {"dinner"`, `"window": {"dinner"`))
+  with_tool(() => {
+    write_file("policy", policy_json.replace(good, bad))
+    ended = run_command("policy trips")
+    expect ended.exit_code == 1 and ended.stdout == ""
+  })
+}
+
+test "a mistake in the plan says that it's there" with scenarios {
+  with_tool(() => {
+    expect run_command("policy -", input: trips_json.replace(`"base": "SYD"`, `"base": "AKL"`))
+      == refusal("trip PAC-11: planned flight 1: it must leave from AKL, where the crew is")
+  })
+}
+
+test "statements are a line apart, and a trip's id can't add a line" with scenarios {
+  with_tool(() => {
+    output =
+      run_command("policy -", input: "[{idle_trip}, {idle_trip.replace("A", `B\nC`)}]").stdout
+    expect output.starts_with("Trip A\n\nNothing is due.\n\nTrip B") and output.lines().size == 7
+  })
+}
+
 test "a missing file or operand exits with 2" with scenarios {
   with_tool(() => {
     expect run_command("x trips")

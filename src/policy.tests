@@ -22,6 +22,17 @@ test "the overnight isn't a meal" {
   expect not pacific().has_meal(each("overnight", "brunch"))
 }
 
+test "a meal may be one city's own" {
+  with_tea = policy_json.replace(`{"dinner": {`, `{"tea": {`).replace("7000", `7000, "tea": 900`)
+  expect policy_from(with_tea).has_meal("tea")
+}
+
+test "a duty may begin a day before its departure, and no more" {
+  (report, hour) = (`"report_minutes": `, `"report_minutes": 60`)
+  expect policy_from(policy_json.replace(hour, "{report}1440")).duty.report_minutes == 1440
+  expect policy_from(policy_json.replace(hour, "{report}1441")) fails json.Error { .. }
+}
+
 test "a city's rates have to match its windows and its currency" {
   expect policy_from(policy_json.replace(`"lunch": 28, `, "")) fails :no_rate("LAX", "lunch")
   expect policy_from(policy_json.replace(`"lunch": 28`, `"lnch": 28`)) fails :no_window(
