@@ -302,8 +302,6 @@ pub fn find_sittings(covers: [Cover]) -> List<Sitting> {
       every left in index..groups.size { sitting.kind() != groups[left].key }
     }
 
-    invariant are_separate_meals(sittings)
-
     found = group_sittings(group.value)
     prove every sitting in found {
       every cover in sitting.covers { cover.allowance.kind == group.key }

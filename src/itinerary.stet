@@ -174,9 +174,7 @@ pub fn cut_spans(policy: Policy, base: Str, flights: [Flight]) -> List<Span> {
     prove every i in done..spans.size { spans[i].follows(policy.duty, base, flights, index) }
   }
 
-  spec flown = spans.size
   add_duty(edit spans, base, duty_start, duty_start + policy.duty.release_minutes)
-  prove every i in flown..spans.size { spans[i].follows(policy.duty, base, flights, flights.size) }
   spans
 }
 

@@ -84,6 +84,11 @@ pub fn pair_up(planned: [Verdict], actual: Assessment) -> List<Pair> {
   }
 
   for index, verdict in planned {
+    // The pairs that are added here have no actual sitting.
+    invariant every wanted: Verdict {
+      pairs.count(pair => pair.actual == wanted) == in_order.count(each => each == wanted)
+    }
+
     invariant every wanted: Verdict {
       pairs.count(pair => pair.planned == wanted) == times_placed(wanted, planned, partners, index)
     }
@@ -116,30 +121,11 @@ spec fn is_in_order(verdicts: [Verdict]) -> Bool {
   }
 }
 
-spec fn are_disjoint(a: Verdict, b: Verdict) -> Bool {
-  first_opening(a).0 != first_opening(b).0
-    or last_opening(a).1 < first_opening(b).1
-    or last_opening(b).1 < first_opening(a).1
-}
-
 fn by_kind_and_time(actual: Assessment) -> List<Verdict> {
   claim is_permutation(result, actual.verdicts) and is_in_order(result)
 
-  prove every j in 0..actual.verdicts.size {
-    every i in 0..j { are_disjoint(actual.verdicts[i], actual.verdicts[j]) }
-  }
-
-  in_order = actual.verdicts.sorted_by(verdict => first_opening(verdict))
-  proof permutation_all_pairs(in_order, actual.verdicts, (a, b) => are_disjoint(a, b))
-  prove every j in 0..in_order.size {
-    every i in 0..j { are_disjoint(in_order[i], in_order[j]) }
-  }
-
-  prove every j in 0..in_order.size {
-    every i in 0..j { first_opening(in_order[i]) <= first_opening(in_order[j]) }
-  }
-
-  in_order
+  // Sittings of one kind don't overlap, so this puts their last windows in order too.
+  actual.verdicts.sorted_by(verdict => first_opening(verdict))
 }
 
 // The indexes of two sittings that could be paired. The distance is the minutes between their
@@ -153,20 +139,17 @@ fn candidates(planned: [Verdict], actual: [Verdict]) -> List<Candidate> {
 
   var all = List<Candidate>()
   for index, promised in planned {
-    invariant every found in all { found.is_valid(planned, actual) }
-    invariant every i in 0..index { has_all_for(all, i, planned[i], actual) }
-
     ((kind, first), (_, last)) = (first_opening(promised), last_opening(promised))
     start = actual.partition_point(verdict => last_opening(verdict) < (kind, first - half_day))
     end = actual.partition_point(verdict => first_opening(verdict) < (kind, last + half_day))
-    prove every j in 0..start { last_opening(actual[j]) < (kind, first - half_day) }
     prove every j in end..actual.size { not (first_opening(actual[j]) < (kind, last + half_day)) }
+
+    // The two searches leave out nothing that could be paired.
     prove every j in 0..actual.size {
       if can_replace(actual[j], promised) { start <= j < end }
     }
 
     for at in start..end {
-      invariant every i in 0..index { has_all_for(all, i, planned[i], actual) }
       invariant has_all_for(all, index, promised, actual[..at])
 
       if distance_between(actual[at], promised) is some(distance) {

@@ -66,14 +66,7 @@ pub fn Statement.new(policy: Policy, trip: Trip) -> Statement fails TripError {
   spec unsorted = settled
   settled.lines.sort_by_int(line => line.verdict.credited.opens)
   settled.unearned.sort_by_int(verdict => verdict.credited.opens)
-  prove every line: Line {
-    settled.lines.count(each => each == line) == unsorted.lines.count(each => each == line)
-  }
-
   currencies = totals.by_currency(settled.lines) catch _ { fail :total_too_large }
-  prove every line: Line {
-    if totals.times_listed(currencies, line) > 0 { unsorted.lines.has(line) }
-  }
 
   prove every line in unsorted.lines {
     spans = if line.basis.is_protected() { planned.spans } else { actual.spans }

@@ -25,13 +25,6 @@ pub proof fn same_periods(a: OffsetTable, b: OffsetTable, start: Minute, end: Mi
     == b.changes.map(change => Int(change.at.minute))
 
   if a.periods(start, end) returns one and b.periods(start, end) returns other {
-    prove one.map(period => period.start) == other.map(period => period.start)
-    prove one.map(period => period.end) == other.map(period => period.end)
-    prove one.size == other.size
-    prove every i in 0..one.size {
-      one[i].start == other[i].start and one[i].end == other[i].end
-    }
-
     prove every i in 0..one.size { show_same_time(one[i].offset, other[i].offset) } by {
       same_offsets(a, b, one[i].start)
     }

@@ -16,10 +16,7 @@ proof fn permutation_by_counts(a: [Cover], b: [Cover]) {
 
   claim is_permutation(a, b)
 
-  prove every cover in a + b { a.count_of(cover) == b.count_of(cover) } by {
-    prove a.count_of(cover) == a.count(each => each == cover)
-    prove b.count_of(cover) == b.count(each => each == cover)
-  }
+  prove every cover in a + b { a.count_of(cover) == b.count_of(cover) }
 }
 
 proof fn same_covers_of(
