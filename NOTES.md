@@ -13,7 +13,7 @@ SPEC.md is a short brief, so each of these was decided here. They all change wha
 
 ## Rules that must always hold
 1. A meal is earned when enough minutes of its local window are covered, and only then.
-2. A meal that was provided is never paid, not even as a protected one.
+2. A meal that was provided is never paid, not even as a protected one, however few of its minutes were covered.
 3. Crossing the date line neither duplicates nor loses an earned meal.
 4. Every minute from report to release is in exactly one span.
 5. Every allowance that was earned is paid once, and no planned one vanishes: it's earned, protected or shown as provided.

@@ -36,16 +36,26 @@ The first run prints [examples/statement.txt](examples/statement.txt), and the s
 | totals, statement | group the lines, and add them up |
 | text_report, json_report | lay a statement out |
 
+The lemmas that only the prover needs are in src/proofs/.
+
 ## What's proved
-These hold for every input on which the step returns.
-- Every minute from the first report to the last release is in exactly one span.
-- While a clock isn't changed, the minutes found for a window are exactly those at which it shows a time in that window, each once. Moving that clock by 24 hours changes none of them.
-- Grouping windows into meals neither drops nor repeats one. The windows of two lunches, say, open at least 12 hours apart, and those of one lunch follow each other more closely.
-- A meal is earned exactly when the minutes that were found reach a minimum of one of its windows, and none of the servings that were found provides it.
-- Settling pays whatever was earned once, at its full rate. It pays nothing that was too short or provided, even as protected. Each planned allowance has a line, or is shown as provided, with a window less than 12 hours from its own.
-- In a statement, each currency's total is exactly the sum of its cities', and each city's the sum of its lines.
+These hold for every policy and trip for which `Statement(policy, trip)` returns. They start at the tables and trips that were read, and stop at the `Statement`, before it's laid out.
+- **The policy.** One that's accepted has each city's clock, currency, windows and rates as they were supplied.
+- **Routes.** A trip is refused if its flights don't lead from base back to base in order, name an unknown city or meal, or serve a meal outside their flight. The only other refusal is for a total that's too large.
+- **Spans.** Every minute from the first report to the last release is in exactly one span, which has the right city, kind and hotel meals.
+- **Windows.** A minute counts toward a meal or a night exactly when its span can earn one and its city's clock is inside that window, through any changes of the clock. It counts once.
+- **One meal or two.** The windows of two lunches, say, open at least 12 hours apart, and those of one lunch follow each other more closely.
+- **Earning.** A meal is earned exactly when its minutes reach the minimum of one of its windows, and no meal aboard or at a hotel provides it. Of the cities whose minimum is met, none has more minutes than the one that pays.
+- **Paying.** Whatever the actual flights earn is paid once, at its full rate. Nothing is paid, even as protected, if a serving falls on one of its own windows. Each line names a span of the right list of flights, in which some of its minutes were spent.
+- **Protection.** Each planned allowance is paired with at most one actual meal, which has a window less than 12 hours from one of its own and stands for no other. Those pairs fix every line's label and exact amount, and the meals that are shown as not earned. A planned allowance is provided, paid in another currency, or paid at least its planned rate. No meal is both added and protected, and none is protected beside a served one that could stand for it, unless that stands for another.
+- **The date line.** Move any of the cities' offsets by 24 hours, and a trip has the same spans, lines and totals.
+- **Totals.** Each line is listed once, under its own currency and city. Every column of a city's or a currency's totals is exactly the sum of its lines.
 
 ## What's only tested
-- Each span's kind and city, the offset at a given time, finding the servings, the choice of the city that pays, and how the steps fit together. Random trips are compared with a model that lives through them minute by minute, and run again with clocks moved across the date line.
-- Which actual meal stands for which planned one, each line's label, a protected line's amount, and that no meal is both added and protected.
-- Reading and refusing input, refusing a total that would overflow, the dates that are shown, and both layouts. test/large.sh runs 20,000 trips, and one that lasts a century.
+- Which meals are paired when there's a choice, which city pays in a tie, which of that city's spans is named, the city of a meal that's too short, and whether a provided meal is put down to the flight or the hotel.
+- The dates that are shown, the order of the lines, and both layouts.
+- That no payment changes if a city's table gains a change that jumps the date line in mid-trip.
+- Reading input, which policies are refused, which names count as meals, when a total is too large, and the command's messages and exit codes.
+- That a call ends and doesn't panic. Overflow, indexes and lookups of a city are checked at run time where they aren't proved, as is the shape of a span or a sitting. test/large.sh runs 20,000 trips, and one that lasts a century.
+
+The JSON for over 1,000 random trips is compared, field by field, with [a model](src/model.tests) that lives through each trip minute by minute.
