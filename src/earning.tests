@@ -88,3 +88,20 @@ test "a meal aboard counts until six hours from the middle of its window" {
     "LAX 2027-03-02T22:30-08:00 SYD 2027-03-04T08:30+11:00",
   ])[0] == "2027-03-02 duty SYD 180 {outcome}"
 }
+
+// Dinner opens at 08:30Z in Tokyo, 16:00Z in Helsinki and 02:00Z in Los Angeles.
+fn dinners_around_the_world(lines: [Str]) -> List<Text> {
+  tables = fixtures.policy_json.replace("PPG", "HEL").replace("-11:00", "+02:00")
+  verdicts = assess(fixtures.policy_from(tables), "TYO", flights(lines)).verdicts
+  dinners = verdicts.filter(verdict => verdict.credited.allowance.kind == "dinner")
+  dinners.map(verdict => "{verdict.minutes} {verdict.outcome}")
+}
+
+test "two days' dinners stay two, though other cities' windows come between them" {
+  (served, first) = each(("", "earned"), ("dinner@2027-03-02T09:00Z", "provided(aboard)"))
+  expect dinners_around_the_world([
+    "TYO 2027-03-02T00:00Z HEL 2027-03-02T12:00Z {served}",
+    "HEL 2027-03-02T13:00Z LAX 2027-03-02T23:00Z",
+    "LAX 2027-03-03T00:00Z TYO 2027-03-03T10:00Z",
+  ]) == ["360 {first}", "270 earned"]
+}
