@@ -266,7 +266,7 @@ pub spec fn Sitting.kind(self) -> Text { @covers[0].allowance.kind }
 // Each sitting is one meal, and no meal is in two sittings. Those of a kind are in order of time.
 pub spec fn are_separate_meals(sittings: [Sitting]) -> Bool {
   (every sitting in sittings {
-    is_unbroken(sitting.covers)
+    is_one_meal(sitting.covers)
       and (every cover in sitting.covers { cover.allowance.kind == sitting.kind() })
   })
     and (every later in 0..sittings.size {
@@ -344,7 +344,7 @@ pub fn group_sittings(covers: [Cover]) -> List<Sitting> {
   }
 
   // Two meals never become one.
-  claim every sitting in result { is_unbroken(sitting.covers) }
+  claim every sitting in result { is_one_meal(sitting.covers) }
 
   in_order = covers.sorted_by(cover => cover.opens)
   var sittings = List<Sitting>(), current = List<Cover>()
@@ -356,12 +356,12 @@ pub fn group_sittings(covers: [Cover]) -> List<Sitting> {
     }
 
     invariant every sitting in sittings {
-      is_unbroken(sitting.covers)
+      is_one_meal(sitting.covers)
         and are_apart(sitting.covers, current)
         and are_apart(sitting.covers, in_order[index..])
     }
 
-    invariant is_unbroken(current)
+    invariant is_one_meal(current)
     invariant current.size <= index and current == in_order[index - current.size..index]
 
     if current.last() is some(last) and next.opens - last.opens >= half_day {
@@ -381,6 +381,8 @@ spec fn are_apart(earlier: [Cover], later: [Cover]) -> Bool {
   }
 }
 
-spec fn is_unbroken(covers: [Cover]) -> Bool {
-  every i in 1..covers.size { 0 <= covers[i].opens - covers[i - 1].opens < 12 * 60 }
+spec fn is_one_meal(covers: [Cover]) -> Bool {
+  every a in covers {
+    every b in covers { b.opens - a.opens < 12 * 60 }
+  }
 }
