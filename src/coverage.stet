@@ -263,18 +263,31 @@ pub data Sitting { covers: List<Cover> }
 
 pub spec fn Sitting.kind(self) -> Text { @covers[0].allowance.kind }
 
-// Each sitting is one meal, and no meal is in two sittings. Those of a kind are in order of time.
+// Each sitting is one meal, and those of a kind are in order of time.
 pub spec fn are_separate_meals(sittings: [Sitting]) -> Bool {
   (every sitting in sittings {
     is_one_meal(sitting.covers)
       and (every cover in sitting.covers { cover.allowance.kind == sitting.kind() })
-  })
-    and (every later in 0..sittings.size {
-      every earlier in 0..later {
-        sittings[earlier].kind() != sittings[later].kind()
-          or are_apart(sittings[earlier].covers, sittings[later].covers)
-      }
-    })
+  }) and are_in_order(sittings)
+}
+
+spec fn are_in_order(sittings: [Sitting]) -> Bool {
+  every j, later in sittings {
+    every i in 0..j {
+      sittings[i].kind() != later.kind() or gap_between(sittings[i], later) > 0
+    }
+  }
+}
+
+// Two sittings are less than 12 hours apart only in a run of windows that lasts at least that long,
+// and has no wider gap to be cut at.
+pub spec fn end_at_widest_gaps(sittings: [Sitting], covers: [Cover]) -> Bool {
+  every j, later in sittings {
+    every i in 0..j {
+      sittings[i].kind() != later.kind()
+        or has_no_gap_over(gap_between(sittings[i], later), sittings[i], covers)
+    }
+  }
 }
 
 pub spec fn all_covers(sittings: [Sitting]) -> [Cover] {
@@ -288,6 +301,7 @@ pub fn find_sittings(covers: [Cover]) -> List<Sitting> {
   }
 
   claim are_separate_meals(result)
+  claim end_at_widest_gaps(result, covers)
 
   by_kind = covers.group_by(cover => cover.allowance.kind)
   groups = by_kind.entry_list()
@@ -303,6 +317,7 @@ pub fn find_sittings(covers: [Cover]) -> List<Sitting> {
     }
 
     found = group_sittings(group.value)
+    proof widest_among_more(found, group.value, covers)
     prove every sitting in found {
       every cover in sitting.covers { cover.allowance.kind == group.key }
     }
@@ -328,6 +343,8 @@ pub fn find_sittings(covers: [Cover]) -> List<Sitting> {
 
 // Groups the covers of one kind of allowance into sittings, in order of time.
 pub fn group_sittings(covers: [Cover]) -> List<Sitting> {
+  proved require every cover in covers { cover.allowance.kind == covers[0].allowance.kind }
+
   // No cover is lost or counted twice.
   claim every cover: Cover {
     result.sum(sitting => sitting.covers.count(each => each == cover))
@@ -339,45 +356,104 @@ pub fn group_sittings(covers: [Cover]) -> List<Sitting> {
   }
 
   // One meal never becomes two.
-  claim every later in 0..result.size {
-    every earlier in 0..later { are_apart(result[earlier].covers, result[later].covers) }
-  }
+  claim are_in_order(result) and end_at_widest_gaps(result, covers)
 
   // Two meals never become one.
   claim every sitting in result { is_one_meal(sitting.covers) }
 
   in_order = covers.sorted_by(cover => cover.opens)
-  var sittings = List<Sitting>(), current = List<Cover>()
-  for index, next in in_order {
+  var sittings = List<Sitting>(), start = 0
+  while start < in_order.size {
+    invariant 0 <= start <= in_order.size
     invariant every cover: Cover {
       sittings.sum(sitting => sitting.covers.count(each => each == cover))
-          + current.count(each => each == cover)
-        == in_order[..index].count(each => each == cover)
+        == in_order[..start].count(each => each == cover)
     }
 
     invariant every sitting in sittings {
-      is_one_meal(sitting.covers)
-        and are_apart(sitting.covers, current)
-        and are_apart(sitting.covers, in_order[index..])
+      every i in start..in_order.size {
+        in_order[i].opens > sitting.last_opens()
+          and has_no_gap_over(in_order[i].opens - sitting.last_opens(), sitting, covers)
+      }
     }
 
-    invariant is_one_meal(current)
-    invariant current.size <= index and current == in_order[index - current.size..index]
-
-    if current.last() is some(last) and next.opens - last.opens >= half_day {
-      sittings.push(Sitting { covers: replace(edit current, []) })
+    end = end_of_sitting(in_order, start)
+    sitting = Sitting { covers: in_order[start..end] }
+    prove every i in end..in_order.size {
+      has_no_gap_over(in_order[i].opens - sitting.last_opens(), sitting, covers)
+    } by {
+      cut_is_widest(in_order, start, in_order[i].opens - sitting.last_opens(), sitting, covers)
     }
 
-    current.push(next)
+    sittings.push(sitting)
+    start = end
   }
 
-  if not current.is_empty() { sittings.push(Sitting { covers: current }) }
   sittings
 }
 
-spec fn are_apart(earlier: [Cover], later: [Cover]) -> Bool {
-  every a in earlier {
-    every b in later { b.opens - a.opens >= 12 * 60 }
+// A sitting ends at the widest gap that follows any window in its first half day. That's usually
+// the gap before the next day's, but a crew that keeps flying west meets more windows in between.
+fn end_of_sitting(covers: [Cover], start: Size) -> Int {
+  proved require start < covers.size
+  proved require every later in 0..covers.size {
+    every earlier in 0..later { covers[earlier].opens <= covers[later].opens }
+  }
+
+  claim start < result <= covers.size
+  claim covers[result - 1].opens - covers[start].opens < 12 * 60
+  claim if result < covers.size {
+    gap_at(covers, result) > 0 and runs_for_half_a_day(covers, start, gap_at(covers, result))
+  }
+
+  var end = start + 1, widest = 0
+  for next in start + 1..covers.size {
+    invariant start < end <= next
+      and (next == start + 1 or (end < next and widest == gap_at(covers, end)))
+    invariant covers[next - 1].opens - covers[start].opens < half_day
+    invariant widest >= 0 and (widest == 0) == (covers[next - 1].opens == covers[start].opens)
+    invariant every i in start + 1..next { gap_at(covers, i) <= widest }
+
+    gap = covers[next].opens - covers[next - 1].opens
+    if gap >= widest { (end, widest) = (next, gap) }
+    if covers[next].opens - covers[start].opens >= half_day { return end }
+  }
+
+  covers.size
+}
+
+spec fn runs_for_half_a_day(covers: [Cover], start: Int, widest: Int) -> Bool {
+  require 0 <= start < covers.size
+
+  covers[covers.size - 1].opens - covers[start].opens >= 12 * 60
+    and (every i in start + 1..covers.size {
+      if covers[i - 1].opens - covers[start].opens < 12 * 60 { gap_at(covers, i) <= widest }
+    })
+}
+
+spec fn gap_at(covers: [Cover], index: Int) -> Int {
+  require 0 < index < covers.size
+
+  covers[index].opens - covers[index - 1].opens
+}
+
+spec fn Sitting.first_opens(self) -> Int { @covers[0].opens }
+spec fn Sitting.last_opens(self) -> Int { @covers[@covers.size - 1].opens }
+
+spec fn gap_between(earlier: Sitting, later: Sitting) -> Int {
+  later.first_opens() - earlier.last_opens()
+}
+
+// For 12 hours from the sitting's first window, the next one is never more than `gap` away.
+spec fn has_no_gap_over(gap: Int, sitting: Sitting, covers: [Cover]) -> Bool {
+  every minute in sitting.first_opens()..sitting.first_opens() + 12 * 60 {
+    opens_within(gap, minute, sitting.kind(), covers)
+  }
+}
+
+spec fn opens_within(gap: Int, minute: Int, kind: Str, covers: [Cover]) -> Bool {
+  any cover in covers {
+    cover.allowance.kind == kind and minute < cover.opens <= minute + gap
   }
 }
 

@@ -140,6 +140,7 @@ pub type Assessment {
     @spans.get(verdict.credited.span) is some(span) and verdict.credited.is_inside(span)
   }
   claim coverage.are_separate_meals(@verdicts.map(verdict => verdict.sitting))
+  claim coverage.end_at_widest_gaps(@verdicts.map(verdict => verdict.sitting), @covers())
 
 spec fn Assessment.covers(self) -> [Cover] {
   coverage.all_covers(@verdicts.map(verdict => verdict.sitting))
@@ -183,6 +184,7 @@ fn judge_all(flights: [Flight], take spans: List<Span>, covers: [Cover]) -> Asse
   verdicts = sittings.map(sitting => judge(sitting, servings))
   prove verdicts.map(verdict => verdict.sitting) == sittings
   prove every verdict in verdicts { covers.has(verdict.credited) }
+  proof coverage.widest_among_more(sittings, covers, coverage.all_covers(sittings))
   Assessment { spans, servings, verdicts }
 }
 

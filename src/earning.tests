@@ -103,5 +103,5 @@ test "two days' dinners stay two, though other cities' windows come between them
     "TYO 2027-03-02T00:00Z HEL 2027-03-02T12:00Z {served}",
     "HEL 2027-03-02T13:00Z LAX 2027-03-02T23:00Z",
     "LAX 2027-03-03T00:00Z TYO 2027-03-03T10:00Z",
-  ]) == ["360 {first}", "270 earned"]
+  ]) == ["360 {first}", "210 earned"]
 }

@@ -130,6 +130,7 @@ fn live(tables: Tables, flights: [Flight], stays: [Stay], kind: Str) -> Diary {
   }
 
   ticks = stays.flat_map(stay => ticks_of(tables, stay, kind)).sorted_by(tick => tick.opens)
+  firsts = first_openings(Set.of(ticks.map(tick => tick.opens)).keys())
   for index, tick in ticks {
     if tick.stay.activity is :layover
         and flights[tick.stay.landed - 1].hotel_meals.any(meal => meal == kind) {
@@ -139,12 +140,25 @@ fn live(tables: Tables, flights: [Flight], stays: [Stay], kind: Str) -> Diary {
       })
     }
 
-    if index == 0 or tick.opens - ticks[index - 1].opens >= 720 { groups.push([]) }
+    if firsts.has(tick.opens) and (index == 0 or ticks[index - 1].opens != tick.opens) {
+      groups.push([])
+    }
+
     groups[groups.size - 1].push(tick)
   }
 
   servings.sort_by(serving => serving.at)
   Diary { kind, meals: groups.map(group => meal_of(group, servings)), servings }
+}
+
+// Takes the moments at which windows open, in order, and returns those that begin a meal.
+fn first_openings(all: [Int]) -> List<Int> {
+  first = all.first() else return []
+  near = all.filter(opens => opens - first < 720)
+  if near == all { return [first] }
+  gaps = List.filled_by(near.size, i => (all[i + 1] - all[i], i + 1))
+  (_, next) = gaps.sorted()[gaps.size - 1]
+  [first] + first_openings(all[next..])
 }
 
 fn meal_of(ticks: [Tick], servings: [Serving]) -> Meal {
