@@ -105,3 +105,19 @@ test "two days' dinners stay two, though other cities' windows come between them
     "LAX 2027-03-03T00:00Z TYO 2027-03-03T10:00Z",
   ]) == ["360 {first}", "210 earned"]
 }
+
+test "a hotel's meal isn't paid, though the break is too short for a layover" {
+  (departs, span) = each(("14:30", "layover"), ("14:29", "duty"), ("13:01", "duty"))
+  back = "AKL 2027-03-02T{departs}+13:00 SYD 2027-03-02T16:00+11:00"
+  expect verdicts_on("lunch", ["SYD 2027-03-02T04:00+11:00 AKL 2027-03-02T09:00+13:00 lunch", back])
+    == ["2027-03-02 {span} AKL 120 provided(hotel)"]
+}
+
+test "a hotel's meal isn't paid, though the hotel is at base" {
+  expect verdicts_on("breakfast", [
+    to_auckland,
+    "AKL 2027-03-02T21:00+13:00 SYD 2027-03-02T22:30+11:00 breakfast",
+    "SYD 2027-03-03T08:30+11:00 AKL 2027-03-03T13:30+13:00",
+    "AKL 2027-03-03T15:00+13:00 SYD 2027-03-03T16:30+11:00",
+  ]) == ["2027-03-03 duty SYD 90 provided(hotel)"]
+}
