@@ -122,6 +122,16 @@ spec fn is_in_window(policy: Policy, span: Span, kind: Str, minute: Int) -> Bool
   }
 }
 
+// At this minute the city is inside a window of this kind, which is half over at `middle`.
+pub spec fn has_window_around(city: City, kind: Str, minute: Int, middle: Int) -> Bool {
+  offset = city.clock.in_force(minute)
+  any allowance in city.allowances {
+    allowance.kind == kind
+      and is_open(allowance.window, offset, minute)
+      and middle == last_opened(allowance.window, offset, minute) + allowance.window.length() / 2
+  }
+}
+
 spec fn is_due(offsets: OffsetTable, span: Span, allowance: Allowance, minute: Int) -> Bool {
   span.start <= minute < span.end
     and can_earn(span, allowance.kind)

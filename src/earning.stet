@@ -2,7 +2,7 @@
 import ./clock { Minute, day }
 import ./coverage { Cover, Sitting }
 import ./itinerary { Flight, Span }
-import ./policy { Policy }
+import ./policy { Name, Policy }
 
 pub type Provider = aboard | hotel
 pub data Serving { meal: Text, at: Minute, by: Provider }
@@ -146,10 +146,10 @@ spec fn Assessment.covers(self) -> [Cover] {
   coverage.all_covers(@verdicts.map(verdict => verdict.sitting))
 }
 
-spec fn Assessment.has_servings_of(self, flights: [Flight]) -> Bool {
+spec fn Assessment.has_servings_of(self, policy: Policy, flights: [Flight]) -> Bool {
   every serving: Serving {
     @servings.all.has(serving)
-      == (is_served_aboard(serving, flights) or is_served_by_hotel(serving, @spans, @covers()))
+      == (is_served_aboard(serving, flights) or is_served_by_hotel(serving, policy, flights))
   }
 }
 
@@ -157,7 +157,7 @@ spec fn Assessment.has_servings_of(self, flights: [Flight]) -> Bool {
 spec fn Assessment.is_of(self, policy: Policy, base: Str, flights: [Flight]) -> Bool {
   itinerary.are_spans_of(@spans, policy.duty, base, flights)
     and coverage.are_covers_of(@covers(), policy, @spans)
-    and @has_servings_of(flights)
+    and @has_servings_of(policy, flights)
 }
 
 // Judges every sitting that the flights cover. Those of each kind are in order of time.
@@ -177,7 +177,7 @@ fn judge_all(flights: [Flight], take spans: List<Span>, covers: [Cover]) -> Asse
   }
 
   claim result.spans == old spans and is_permutation(result.covers(), covers)
-  claim result.has_servings_of(flights)
+  claim result.servings == Servings(served_aboard(flights) + served_by_hotels(old spans, covers))
 
   servings = Servings(served_aboard(flights) + served_by_hotels(spans, covers))
   sittings = coverage.find_sittings(covers)
@@ -204,22 +204,38 @@ fn served_aboard(flights: [Flight]) -> List<Serving> {
   meals.map(served => Serving { meal: served.meal, at: served.at.minute, by: :aboard })
 }
 
-// A hotel is taken to serve in the middle of each window that its layover touches.
-spec fn is_served_by_hotel(serving: Serving, spans: [Span], covers: [Cover]) -> Bool {
+// A hotel is taken to serve in the middle of each window that's open between a release and the next
+// report.
+spec fn is_served_by_hotel(serving: Serving, policy: Policy, flights: [Flight]) -> Bool {
+  any i in 1..flights.size {
+    is_served_in(
+      serving,
+      policy,
+      flights[i - 1].to,
+      flights[i - 1].hotel_meals,
+      flights[i - 1].arrives.minute + policy.duty.release_minutes,
+      flights[i].departs.minute - policy.duty.report_minutes,
+    )
+  }
+}
+
+spec fn is_served_in(
+  serving: Serving,
+  policy: Policy,
+  name: Str,
+  meals: [Name],
+  start: Int,
+  end: Int,
+) -> Bool {
+  city = policy.city(name) else return false
   serving.by is :hotel
-    and (any cover in covers {
-      cover.allowance.kind == serving.meal
-        and serving.at == cover.opens + cover.allowance.window.length() / 2
-        and cover.span < spans.size
-        and (any meal in spans[cover.span].hotel_meals { meal == serving.meal })
+    and (any meal in meals { meal == serving.meal })
+    and (any minute in start..end {
+      coverage.has_window_around(city, serving.meal, minute, serving.at)
     })
 }
 
 fn served_by_hotels(spans: [Span], covers: [Cover]) -> List<Serving> {
-  claim every serving: Serving {
-    result.has(serving) == is_served_by_hotel(serving, spans, covers)
-  }
-
   included =
     covers.filter(cover => spans[cover.span].hotel_meals.any(meal => meal == cover.allowance.kind))
   included.map(cover => {
