@@ -8,7 +8,7 @@ SPEC.md is a short brief, so each of these was decided here. They all change wha
 3. **What is protected?** Each planned allowance by itself, and not the trip's total, whatever caused the change. So a trip that slips by a day keeps its first day's meals and adds its last day's, and a canceled trip keeps everything. A planned meal that ends up being provided isn't protected.
 4. **What if a delay moves a meal to another city?** It's paid once, where it was earned. If the planned rate was higher and in the same currency, the difference is protected. Rates in different currencies aren't compared, since no exchange rates are supplied.
 5. **What earns an overnight?** Enough minutes of a local night window, on a layover. A night on duty earns none.
-6. **Which meal does a provided one cancel?** One served aboard cancels the meal of that name if it's served in its window, or less than 6 hours from the window's middle. A hotel's cancels each meal of that name whose window the layover touches, even by a minute, and otherwise counts as served in the middle of that window.
+6. **Which meal does a provided one cancel?** One served aboard cancels the meal of that name if it's served in its window, or less than 6 hours from the window's middle. A hotel's cancels each meal of that name whose window is open between release and the next report, even for a minute, and otherwise counts as served in the middle of that window.
 7. **Is a planned meal protected if a diverted crew is served it in another city's window?** No, however few minutes of that window they cover, since the brief says "never when it was provided". One actual meal stands for only one planned meal, so a second planned one is still protected, unless the serving cancels it too by question 6. A serving that's near no planned or covered window cancels nothing.
 
 ## Rules that must always hold
@@ -27,7 +27,7 @@ SPEC.md is a short brief, so each of these was decided here. They all change wha
 - If an actual meal could stand for several planned ones, or the reverse, those with the closest windows are paired first. A tie goes to those whose lines' windows are closest, and then to the earliest.
 - A moved meal's higher rate isn't protected if a serving falls on its planned window.
 - A meal that's both provided and too short is shown as provided.
-- Hotel meals have no effect if no layover follows their flight.
+- Hotel meals count in any break, even one at base or too short for a layover. They have no effect after the last flight, or if there's no time between release and the next report.
 - A meal that the plan provided, and the actual trip didn't, counts as added.
 - Each list of flights has to lead from base back to base, in order. Enter a ground transfer as a flight. A canceled trip has `"actual": []`, and one from standby has `"planned": []`.
 - A table's first offset applies before its first change, and its last change lasts forever.

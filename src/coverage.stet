@@ -102,6 +102,9 @@ pub data Cover {
   minutes: Size,
 }
 
+// The minute at which the window is half over, whichever part of it is covered.
+pub fn Cover.middle(self) -> Minute { @opens + @allowance.window.length() / 2 }
+
 table counts_toward(span: SpanKind, is_overnight: Bool) -> Bool {
   :layover | _     => true
   :duty    | false => true

@@ -1,8 +1,10 @@
 // Decides which sittings one list of flights earns, and which span earns each.
+part proofs/earning
+
 import ./clock { Minute, day }
 import ./coverage { Cover, Sitting }
 import ./itinerary { Flight, Span }
-import ./policy { Name, Policy }
+import ./policy { DutyRules, Policy }
 
 pub type Provider = aboard | hotel
 pub data Serving { meal: Text, at: Minute, by: Provider }
@@ -167,19 +169,27 @@ pub fn assess(policy: Policy, base: Str, flights: [Flight]) -> Assessment {
 
   spans = itinerary.cut_spans(policy, base, flights)
   covers = coverage.find_covers(policy, spans)
-  judge_all(flights, spans, covers)
+  judge_all(flights, spans, covers, served_by_hotels(policy, flights))
 }
 
 // This isn't given the policy, so no clock can affect it.
-fn judge_all(flights: [Flight], take spans: List<Span>, covers: [Cover]) -> Assessment {
+fn judge_all(
+  flights: [Flight],
+  take spans: List<Span>,
+  covers: [Cover],
+  by_hotels: [Serving],
+) -> Assessment {
   proved require every cover in covers {
     spans.get(cover.span) is some(span) and cover.is_inside(span)
   }
 
   claim result.spans == old spans and is_permutation(result.covers(), covers)
-  claim result.servings == Servings(served_aboard(flights) + served_by_hotels(old spans, covers))
+  claim every serving: Serving {
+    result.servings.all.has(serving)
+      == (is_served_aboard(serving, flights) or by_hotels.has(serving))
+  }
 
-  servings = Servings(served_aboard(flights) + served_by_hotels(spans, covers))
+  servings = Servings(served_aboard(flights) + by_hotels)
   sittings = coverage.find_sittings(covers)
   verdicts = sittings.map(sitting => judge(sitting, servings))
   prove verdicts.map(verdict => verdict.sitting) == sittings
@@ -204,44 +214,57 @@ fn served_aboard(flights: [Flight]) -> List<Serving> {
   meals.map(served => Serving { meal: served.meal, at: served.at.minute, by: :aboard })
 }
 
-// A hotel is taken to serve in the middle of each window that's open between a release and the next
-// report.
 spec fn is_served_by_hotel(serving: Serving, policy: Policy, flights: [Flight]) -> Bool {
   any i in 1..flights.size {
-    is_served_in(
-      serving,
-      policy,
-      flights[i - 1].to,
-      flights[i - 1].hotel_meals,
-      flights[i - 1].arrives.minute + policy.duty.release_minutes,
-      flights[i].departs.minute - policy.duty.report_minutes,
-    )
+    is_served_between(serving, policy, flights[i - 1], flights[i])
   }
 }
 
-spec fn is_served_in(
-  serving: Serving,
-  policy: Policy,
-  name: Str,
-  meals: [Name],
-  start: Int,
-  end: Int,
-) -> Bool {
-  city = policy.city(name) else return false
+fn served_by_hotels(policy: Policy, flights: [Flight]) -> List<Serving> {
+  claim every serving: Serving {
+    result.has(serving) == is_served_by_hotel(serving, policy, flights)
+  }
+
+  var servings = List<Serving>()
+  for i in 1..flights.size {
+    servings.append(served_between(policy, flights[i - 1], flights[i]))
+  }
+
+  servings
+}
+
+// A hotel is taken to serve in the middle of each window that's open between a release and the next
+// report.
+spec fn is_served_between(serving: Serving, policy: Policy, flight: Flight, next: Flight) -> Bool {
+  city = policy.city(flight.to) else return false
+  release = flight.arrives.minute + policy.duty.release_minutes
+  report = next.departs.minute - policy.duty.report_minutes
   serving.by is :hotel
-    and (any meal in meals { meal == serving.meal })
-    and (any minute in start..end {
+    and (any meal in flight.hotel_meals { meal == serving.meal })
+    and (any minute in release..report {
       coverage.has_window_around(city, serving.meal, minute, serving.at)
     })
 }
 
-fn served_by_hotels(spans: [Span], covers: [Cover]) -> List<Serving> {
-  included =
-    covers.filter(cover => spans[cover.span].hotel_meals.any(meal => meal == cover.allowance.kind))
-  included.map(cover => {
-    at = cover.opens + cover.allowance.window.length() / 2
-    Serving { meal: cover.allowance.kind, at, by: :hotel }
-  })
+fn served_between(policy: Policy, flight: Flight, next: Flight) -> List<Serving> {
+  claim every serving: Serving {
+    result.has(serving) == is_served_between(serving, policy, flight, next)
+  }
+
+  stay = hotel_stay(policy.duty, flight, next) else return []
+  spec layover = stay
+  covers = coverage.find_covers(policy, [stay])
+  proof coverage.middles_of_layover(covers, policy, layover)
+  included = covers.filter(cover => flight.hotel_meals.any(meal => meal == cover.allowance.kind))
+  included.map(cover => Serving { meal: cover.allowance.kind, at: cover.middle(), by: :hotel })
+}
+
+// A hotel feeds the crew as on a layover, even if the break is too short for one or is at base.
+fn hotel_stay(duty: DutyRules, flight: Flight, next: Flight) -> Span? {
+  release = flight.arrives.minute + duty.release_minutes
+  report = next.departs.minute - duty.report_minutes
+  if flight.hotel_meals.is_empty() or release >= report { return none }
+  Span { kind: :layover, city: flight.to, start: release, end: report }
 }
 
 // Moving cities across the date line changes no verdict.
@@ -253,5 +276,6 @@ pub proof fn same_assessment(a: Policy, b: Policy, base: Str, flights: [Flight])
   }
 
   itinerary.same_spans(a, b, base, flights)
+  same_hotel_servings(a, b, flights)
   if itinerary.cut_spans(a, base, flights) returns spans { coverage.same_covers(a, b, spans) }
 }

@@ -11,7 +11,7 @@ pub data Flight {
   departs: Instant,
   arrives: Instant,
   meals: List<MealAboard> = [],
-  hotel_meals: List<Name> = [],  // These are provided on each day of the layover that follows.
+  hotel_meals: List<Name> = [],  // These are provided on each day of the break that follows.
 } where departs.minute < arrives.minute, "must arrive after it departs"
 
 // A canceled trip has no actual flights, and one flown from standby has no planned ones.
@@ -23,13 +23,7 @@ pub Trip is Json
 pub type SpanKind = duty | layover | home
 
 // A stretch of a trip that's spent on one city's clock and rates. It doesn't include `end`.
-pub data Span {
-  kind: SpanKind,
-  city: Text,
-  start: Minute,
-  end: Minute,
-  hotel_meals: List<Name> = [],
-} where start < end
+pub data Span { kind: SpanKind, city: Text, start: Minute, end: Minute } where start < end
 
 // Returns the span's start and end on its city's clock. The policy is the one that it was cut by.
 pub fn Span.local_times(self, policy: Policy) -> (LocalTime, LocalTime) {
@@ -86,7 +80,7 @@ spec fn is_resting(duty: DutyRules, flights: [Flight], landed: Int, minute: Int)
   release <= minute < report and report - release >= duty.min_layover_minutes
 }
 
-// At each of its minutes, the span says where the crew is, what they're doing and who feeds them.
+// At each of its minutes, the span says where the crew is and what they're doing.
 spec fn Span.follows(self, duty: DutyRules, base: Str, flights: [Flight], landed: Int) -> Bool {
   require 0 <= landed <= flights.size
 
@@ -95,13 +89,7 @@ spec fn Span.follows(self, duty: DutyRules, base: Str, flights: [Flight], landed
       have_landed(flights, landed, minute)
         and (@kind is not :duty) == is_resting(duty, flights, landed, minute)
     })
-    and (if @kind is :duty {
-      @hotel_meals.is_empty()
-    } else {
-      (@kind is :home) == (@city == base)
-        and landed > 0
-        and @hotel_meals == flights[landed - 1].hotel_meals
-    })
+    and (@kind is :duty or (@kind is :home) == (@city == base))
 }
 
 spec fn Span.is_right(self, duty: DutyRules, base: Str, flights: [Flight]) -> Bool {
@@ -163,9 +151,8 @@ pub fn cut_spans(policy: Policy, base: Str, flights: [Flight]) -> List<Span> {
     report = flight.departs.minute - policy.duty.report_minutes
     if index > 0 and report - release >= policy.duty.min_layover_minutes {
       kind: SpanKind = if city == base { :home } else { :layover }
-      hotel_meals = flights[index - 1].hotel_meals
       add_duty(edit spans, city, duty_start, release)
-      spans.push(Span { kind, city, start: release, end: report, hotel_meals })
+      spans.push(Span { kind, city, start: release, end: report })
       duty_start = report
     }
 

@@ -121,6 +121,20 @@ data Meal { ticks: List<Tick>, named: Tick, reason: Text? }
 // All that one list of flights brings of one kind of allowance.
 data Diary { kind: Text, meals: List<Meal>, servings: List<Serving> }
 
+// The breaks whose hotel has this meal, however short they are and wherever they're spent.
+fn hotel_stays(tables: Tables, flights: [Flight], kind: Str) -> List<Stay> {
+  var stays = List<Stay>()
+  for landed in 1..flights.size {
+    flight = flights[landed - 1]
+    if not flight.hotel_meals.any(meal => meal == kind) { continue }
+    start = flight.arrives.minute + tables.duty.release_minutes
+    end = flights[landed].departs.minute - tables.duty.report_minutes
+    stays.push(Stay { activity: :layover, landed, city: flight.to, start, end })
+  }
+
+  stays
+}
+
 fn live(tables: Tables, flights: [Flight], stays: [Stay], kind: Str) -> Diary {
   var servings = List<Serving>(), groups = List<List<Tick>>()
   for meal in flights.flat_map(flight => flight.meals) {
@@ -129,17 +143,13 @@ fn live(tables: Tables, flights: [Flight], stays: [Stay], kind: Str) -> Diary {
     }
   }
 
+  for tick in hotel_stays(tables, flights, kind).flat_map(stay => ticks_of(tables, stay, kind)) {
+    servings.push_unique(Serving { at: tick.opens + tick.length / 2, reason: "provided_by_hotel" })
+  }
+
   ticks = stays.flat_map(stay => ticks_of(tables, stay, kind)).sorted_by(tick => tick.opens)
   firsts = first_openings(Set.of(ticks.map(tick => tick.opens)).keys())
   for index, tick in ticks {
-    if tick.stay.activity is :layover
-        and flights[tick.stay.landed - 1].hotel_meals.any(meal => meal == kind) {
-      servings.push_unique(Serving {
-        at: tick.opens + tick.length / 2,
-        reason: "provided_by_hotel",
-      })
-    }
-
     if firsts.has(tick.opens) and (index == 0 or ticks[index - 1].opens != tick.opens) {
       groups.push([])
     }

@@ -19,6 +19,40 @@ proof fn permutation_by_counts(a: [Cover], b: [Cover]) {
   prove every cover in a + b { a.count_of(cover) == b.count_of(cover) }
 }
 
+pub proof fn middles_of_layover(covers: [Cover], policy: Policy, stay: Span) {
+  require stay.kind is :layover and are_covers_of(covers, policy, [stay])
+
+  claim every kind: Text {
+    every middle: Int {
+      (any cover in covers {
+        cover.allowance.kind == kind and cover.opens + cover.allowance.window.length() / 2 == middle
+      })
+        == (policy.city(stay.city) is some(city)
+          and (any minute in stay.start..stay.end {
+            has_window_around(city, kind, minute, middle)
+          }))
+    }
+  }
+
+  city = policy.city(stay.city) else return
+  prove every cover in covers {
+    has_window_around(
+      city,
+      cover.allowance.kind,
+      cover.start,
+      cover.opens + cover.allowance.window.length() / 2,
+    )
+  }
+
+  prove every kind: Text {
+    every minute in stay.start..stay.end {
+      if is_in_window(policy, stay, kind, minute) {
+        any cover in covers { cover.counts(kind, minute) }
+      }
+    }
+  }
+}
+
 proof fn cut_is_widest(in_order: [Cover], start: Int, gap: Int, sitting: Sitting, covers: [Cover]) {
   require 0 <= start < in_order.size and runs_for_half_a_day(in_order, start, gap)
   require sitting.first_opens() == in_order[start].opens
