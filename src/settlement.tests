@@ -105,3 +105,24 @@ test "one served meal cancels only the closer of two planned ones" {
   )
   expect settlement.paid("dinner") == ["2027-03-02 SYD 59.75 protected"]
 }
+
+// The plan's dinners open at 07:00Z in Sydney, where it's served aboard, and at 20:00Z. The actual
+// dinner has that same window in Sydney, and Tokyo's at 08:30Z.
+test "a meal that the plan provided doesn't use up another planned meal's protection" {
+  (served, expected) = each(
+    ("dinner@2027-03-02T08:00Z", "2027-03-02 PPG 30.00 protected"),
+    ("", "2027-03-02 SYD 59.75 added, 2027-03-02 PPG 30.00 protected"),
+  )
+  settlement = settled(
+    [
+      "SYD 2027-03-02T01:00Z PPG 2027-03-02T18:00Z dinner@2027-03-02T08:00Z",
+      "PPG 2027-03-02T19:00Z SYD 2027-03-03T06:00Z",
+    ],
+    [
+      "SYD 2027-03-02T01:00Z TYO 2027-03-02T11:00Z {served}",
+      "TYO 2027-03-02T13:00Z SYD 2027-03-02T23:00Z",
+    ],
+    policy_from(policy_json.replace("-11:00", "-02:00")),
+  )
+  expect settlement.paid("dinner").join(", ") == expected
+}
