@@ -4,7 +4,7 @@ import random
 import ./clock { Change, Instant, Offset }
 import ./earning { Verdict }
 import ./fixtures
-import ./itinerary { Trip }
+import ./itinerary { Flight, Trip }
 import ./json_report
 import ./model
 import ./policy { Policy, Tables }
@@ -182,4 +182,18 @@ fn check_protection(tables: Tables, trip: Trip) {
 
 fn share_a_window(a: Verdict, b: Verdict) -> Bool {
   a.sitting.covers.any(one => b.sitting.covers.any(other => one.opens == other.opens))
+}
+
+test "providing some of a plan's meals costs no other its protection" {
+  set_time_limit(120s)
+  for seed in 0..2000 {
+    Sample { tables, trip } = sample(u64(seed))
+    policy = Policy(tables)
+    unfed = trip.planned.map(flight => Flight { ..flight, meals: [], hotel_meals: [] })
+    promised = earning.assess(policy, trip.base, trip.planned).verdicts
+    lines = lines_of(policy, trip)
+    for line in lines_of(policy, Trip { ..trip, planned: unfed }) {
+      if line.basis is :protected and promised.has(line.verdict) { expect lines.has(line) }
+    }
+  }
 }
