@@ -28,7 +28,7 @@ SPEC.md is a short brief, so each of these was decided here. They all change wha
 - A moved meal's higher rate isn't protected if a serving falls on its planned window.
 - A meal that's both provided and too short is shown as provided.
 - Hotel meals count in any break, even one at base or too short for a layover. They have no effect after the last flight, or if there's no time between release and the next report.
-- A meal that the plan provided, and the actual trip didn't, counts as added.
+- A meal that the plan provided is paired like any other. If the actual trip didn't provide it, it counts as added.
 - Each list of flights has to lead from base back to base, in order. Enter a ground transfer as a flight. A canceled trip has `"actual": []`, and one from standby has `"planned": []`.
 - A table's first offset applies before its first change, and its last change lasts forever.
 - A trip's length has no limit, so a mistyped year that keeps the flights in order is paid as a long layover.

@@ -234,8 +234,8 @@ fn openings(meal: Meal) -> List<Int> {
 
 fn Statement.settle(edit self, tables: Tables, planned: Diary, actual: Diary) {
   kind = actual.kind
-  promised = planned.meals.filter(meal => meal.reason is none)
-  matches = matches_of(promised, actual.meals)
+  promised = planned.meals.filter(meal => meal.reason != "too_short")
+  matches = matches_of(promised, actual.meals).filter(each => promised[each.planned].reason is none)
   for index, meal in actual.meals {
     if meal.reason is some(reason) {
       @unearned.push(unearned(tables, kind, meal, reason))
@@ -247,7 +247,7 @@ fn Statement.settle(edit self, tables: Tables, planned: Diary, actual: Diary) {
   }
 
   for index, meal in promised {
-    if matches.any(each => each.planned == index) { continue }
+    if meal.reason is not none or matches.any(each => each.planned == index) { continue }
     match served_as(meal.ticks, actual.servings) {
       some(reason) => @unearned.push(unearned(tables, kind, meal, reason))
       none => @payments.push(payment(tables, kind, meal, "protected"))

@@ -170,14 +170,24 @@ fn check_protection(tables: Tables, trip: Trip) {
   expect lines.count(line => line.allowance().kind == "overnight")
     >= promised.count(payment => payment.line.kind == "overnight")
 
+  plan = earning.assess(Policy(tables), trip.base, trip.planned)
+  catered = plan.verdicts.filter(verdict => verdict.outcome is :provided(_))
   for kept in lines.filter(line => line.basis is :protected) {
     for other in lines.filter(line => line.basis is not :protected) {
       if kept.allowance().kind != other.allowance().kind { continue }
       gap = (kept.verdict.credited.opens - other.verdict.credited.opens).abs()
-      expect gap >= if other.basis is :added { 720 } else { 1 }
-      if other.basis is :added { expect not share_a_window(kept.verdict, other.verdict) }
+      is_new = other.basis is :added and not catered.any(meal => are_near(meal, other.verdict))
+      expect gap >= if is_new { 720 } else { 1 }
+      if is_new { expect not share_a_window(kept.verdict, other.verdict) }
     }
   }
+}
+
+fn are_near(a: Verdict, b: Verdict) -> Bool {
+  a.credited.allowance.kind == b.credited.allowance.kind
+    and a.sitting.covers.any(
+      one => b.sitting.covers.any(other => (one.opens - other.opens).abs() < 720)
+    )
 }
 
 fn share_a_window(a: Verdict, b: Verdict) -> Bool {

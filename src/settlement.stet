@@ -74,21 +74,26 @@ spec fn is_underpaid(planned: Verdict, actual: Verdict, servings: Servings) -> B
 
 spec fn rate_of(verdict: Verdict) -> Int { verdict.credited.allowance.rate.units }
 
+// The pair's planned meal, if the plan would have paid for it.
+spec fn promise_of(pair: Pair) -> Verdict? {
+  if pair.planned is some(planned) and planned.outcome is :earned { planned } else { none }
+}
+
 // The pair calls for this line, with just this label and amount.
 spec fn calls_for(pair: Pair, line: Line, servings: Servings) -> Bool {
   verdict = line.verdict
   is_full = line.amount.units == rate_of(verdict)
   is_earned = pair.actual == verdict and verdict.outcome is :earned and is_full
-  planned_city = pair.planned?.credited.allowance.city
+  planned_city = promise_of(pair)?.credited.allowance.city
   match line.basis {
     :as_planned => is_earned and planned_city == line.allowance().city
     :moved(from) => is_earned and planned_city == from and from != line.allowance().city
-    :added => is_earned and pair.planned is none
-    :protected => pair.planned == verdict
+    :added => is_earned and promise_of(pair) is none
+    :protected => promise_of(pair) == verdict
       and pair.actual is none
       and is_full
       and not is_provided(verdict.sitting, servings)
-    :protected_rate => pair.planned == verdict
+    :protected_rate => promise_of(pair) == verdict
       and pair.actual is some(actual)
       and is_underpaid(verdict, actual, servings)
       and line.amount.units == rate_of(verdict) - rate_of(actual)
@@ -98,7 +103,7 @@ spec fn calls_for(pair: Pair, line: Line, servings: Servings) -> Bool {
 // This is the pair's meal, and nothing is paid for it.
 spec fn goes_unpaid(pair: Pair, verdict: Verdict, servings: Servings) -> Bool {
   if pair.actual is some(actual) { return verdict == actual and actual.outcome is not :earned }
-  pair.planned is some(planned)
+  promise_of(pair) is some(planned)
     and servings.provider_of(planned.sitting) is some(by)
     and verdict == Verdict { ..planned, outcome: :provided(by) }
 }
@@ -135,12 +140,18 @@ spec fn is_enough_for(planned: Verdict, line: Line, lines: [Line]) -> Bool {
     })
 }
 
-// No meal is both added and protected.
-spec fn has_no_meal_twice(lines: [Line]) -> Bool {
+// No meal is both added and protected. An added one that's near a protected one stands for another
+// meal, which the plan provided.
+spec fn has_no_meal_twice(lines: [Line], pairs: [Pair]) -> Bool {
   every kept in lines {
     every extra in lines {
       if kept.basis is :protected and extra.basis is :added {
         not is_same_meal(extra.verdict, kept.verdict)
+          or (any pair in pairs {
+            pair.actual == extra.verdict
+              and pair.planned is some(other)
+              and other.outcome is :provided(_)
+          })
       }
     }
   }
@@ -157,15 +168,16 @@ spec fn was_not_served(planned: Verdict, pairs: [Pair], actual: Assessment) -> B
   }
 }
 
+// A meal that the plan provided is paired too, or its actual one could be taken for another.
 fn pairs_of(planned: Assessment, actual: Assessment) -> List<Pair> {
-  pairing.pair_up(planned.verdicts.filter(verdict => verdict.outcome is :earned), actual)
+  pairing.pair_up(planned.verdicts.filter(verdict => verdict.outcome is not :too_short), actual)
 }
 
 pub fn settle(planned: Assessment, actual: Assessment) -> Settlement {
   claim result.is_of(pairs_of(planned, actual), actual.servings)
 
   claim every line in result.lines { is_judged_in(line, planned, actual) }
-  claim has_no_meal_twice(result.lines)
+  claim has_no_meal_twice(result.lines, pairs_of(planned, actual))
   claim every line in result.lines {
     if line.basis is :protected {
       was_not_served(line.verdict, pairs_of(planned, actual), actual)
@@ -205,7 +217,7 @@ pub fn settle(planned: Assessment, actual: Assessment) -> Settlement {
     }
 
     invariant every done in pairs[..index] {
-      if done.planned is some(verdict) { settlement.accounts_for(verdict) }
+      if promise_of(done) is some(verdict) { settlement.accounts_for(verdict) }
     }
 
     settlement.add(pair, actual.servings)
@@ -215,6 +227,12 @@ pub fn settle(planned: Assessment, actual: Assessment) -> Settlement {
     is_sound(line, actual.servings) and is_judged_in(line, planned, actual)
   } by {
     line_is_sound(settlement, pairs, planned, actual, line)
+  }
+
+  prove every verdict in planned.verdicts {
+    if verdict.outcome is :earned {
+      any pair in pairs { pair.planned == verdict }
+    }
   }
 
   proof none_added_and_protected(settlement, pairs, planned, actual)
@@ -254,8 +272,12 @@ fn Settlement.add(edit self, pair: Pair, servings: Servings) {
     if (old self).accounts_for(verdict) { @accounts_for(verdict) }
   }
 
-  if pair.actual is some(verdict) { @add_actual(verdict, pair.planned) }
-  if pair.planned is some(verdict) { @protect(verdict, pair.actual, servings) }
+  if pair.planned is some(planned) and planned.outcome is :earned {
+    if pair.actual is some(verdict) { @add_actual(verdict, pair.planned) }
+    @protect(planned, pair.actual, servings)
+  } else if pair.actual is some(verdict) {
+    @add_actual(verdict, none)
+  }
 }
 
 fn Settlement.add_actual(edit self, verdict: Verdict, planned: Verdict?) {

@@ -7,8 +7,8 @@ spec fn settles(
   planned: Assessment,
   actual: Assessment,
 ) -> Bool {
-  promised = planned.verdicts.filter(verdict => verdict.outcome is :earned)
-  pairing.is_pairing(pairs, promised, actual.verdicts) and settlement.is_of(pairs, actual.servings)
+  meals = planned.verdicts.filter(verdict => verdict.outcome is not :too_short)
+  pairing.is_pairing(pairs, meals, actual.verdicts) and settlement.is_of(pairs, actual.servings)
 }
 
 proof fn line_has_pair(settlement: Settlement, pairs: [Pair], servings: Servings, line: Line) {
@@ -57,7 +57,7 @@ proof fn none_added_and_protected(
 ) {
   require settles(settlement, pairs, planned, actual)
 
-  claim has_no_meal_twice(settlement.lines)
+  claim has_no_meal_twice(settlement.lines, pairs)
 
   prove every line in settlement.lines {
     any pair in pairs { calls_for(pair, line, actual.servings) }
