@@ -126,3 +126,10 @@ test "a meal that the plan provided doesn't use up another planned meal's protec
   )
   expect settlement.paid("dinner").join(", ") == expected
 }
+
+test "a meal that moves to a city that pays nothing keeps its planned rate, in any currency" {
+  evening = "SYD 2027-03-02T18:00+11:00 AKL 2027-03-02T23:00+13:00"
+  policy = policy_from(policy_json.replace("59.75", "0"))
+  expect settled([outbound, inbound], [evening, inbound], policy).paid("dinner")
+    == ["2027-03-02 AKL 62.00 protected rate", "2027-03-02 SYD 0.00 moved from AKL"]
+}
