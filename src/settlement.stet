@@ -119,7 +119,8 @@ spec fn Settlement.is_of(self, pairs: [Pair], servings: Servings) -> Bool {
     })
 }
 
-// The planned meal was provided, or is paid in another currency, or is paid at least its own rate.
+// The planned meal was provided, or is paid something in another currency, or is paid at least its
+// own rate.
 spec fn is_made_good(planned: Verdict, lines: [Line], actual: Assessment) -> Bool {
   is_provided(planned.sitting, actual.servings)
     or (any served in actual.verdicts {
@@ -131,7 +132,7 @@ spec fn is_made_good(planned: Verdict, lines: [Line], actual: Assessment) -> Boo
 }
 
 spec fn is_enough_for(planned: Verdict, line: Line, lines: [Line]) -> Bool {
-  line.allowance().currency != planned.credited.allowance.currency
+  (line.allowance().currency != planned.credited.allowance.currency and line.amount.units > 0)
     or line.amount.units >= rate_of(planned)
     or (any top_up in lines {
       top_up != line
