@@ -6,7 +6,7 @@ SPEC.md is a short brief, so each of these was decided here. They all change wha
 1. **Whose clock and rates apply in the air?** Those of the city that the flight left, until it lands. A window that the clock jumps over on landing was never covered, so it isn't earned.
 2. **When are two windows the same meal?** When they open less than 12 hours apart in real time, whatever their dates. Lunch on Honolulu's Monday and lunch an hour later on Auckland's Tuesday are one meal, and so are London's lunch and New York's five hours later. Tuesday's dinner in Sydney and Tuesday's dinner in Los Angeles, 19 hours later, are two, even if the crew also covered Dubai's between them. Such a run of windows is cut at the widest gap that begins in its first 12 hours, or the later in a tie, so Dubai's dinner goes with Sydney's.
 3. **What is protected?** Each planned allowance by itself, and not the trip's total, whatever caused the change. So a trip that slips by a day keeps its first day's meals and adds its last day's, and a canceled trip keeps everything. A planned meal that ends up being provided isn't protected.
-4. **What if a delay moves a meal to another city?** It's paid once, where it was earned. If the planned rate was higher and in the same currency, the difference is protected. Rates in different currencies aren't compared, since no exchange rates are supplied.
+4. **What if a delay moves a meal to another city?** It's paid once, where it was earned. If the planned rate was higher and in the same currency, the difference is protected. Rates in different currencies aren't compared, since no exchange rates are supplied. But a rate of 0 is lower in any currency, so then the whole planned rate is protected.
 5. **What earns an overnight?** Enough minutes of a local night window, on a layover. A night on duty earns none.
 6. **Which meal does a provided one cancel?** One served aboard cancels the meal of that name if it's served in its window, or less than 6 hours from the window's middle. A hotel's cancels each meal of that name whose window is open between release and the next report, even for a minute, and otherwise counts as served in the middle of that window.
 7. **Is a planned meal protected if a diverted crew is served it in another city's window?** No, however few minutes of that window they cover, since the brief says "never when it was provided". One actual meal stands for only one planned meal, so a second planned one is still protected, unless the serving cancels it too by question 6. A serving that's near no planned or covered window cancels nothing.

@@ -14,7 +14,7 @@ The first run prints [examples/statement.txt](examples/statement.txt), and the s
 | moved from X | earned, but in another city than planned |
 | added | earned, though the plan didn't earn it |
 | protected | earned only by the plan, whose date, span and minutes it shows |
-| protected rate | moved to a cheaper city with the same currency. This line is the difference |
+| protected rate | moved to a cheaper city with the same currency, or to one whose rate is 0. This line is the difference |
 
 ## Input
 **The policy** ([example](examples/policy.json)) has:
@@ -47,7 +47,7 @@ These hold for every policy and trip for which `Statement(policy, trip)` returns
 - **One meal or two.** All the windows of one lunch, say, open less than 12 hours apart. Those of two lunches are closer than that only where a run of windows lasts 12 hours or more, and has no wider gap in its first 12.
 - **Earning.** A meal is earned exactly when its minutes reach the minimum of one of its windows, and no meal aboard or at a hotel provides it. Of the cities whose minimum is met, none has more minutes than the one that pays.
 - **Paying.** Whatever the actual flights earn is paid once, at its full rate. Nothing is paid, even as protected, if a serving falls on one of its own windows. Each line names a span of the right list of flights, in which some of its minutes were spent.
-- **Protection.** Each planned allowance is paired with at most one actual meal, which has a window less than 12 hours from one of its own and stands for no other. Those pairs fix every line's label and exact amount, and the meals that are shown as not earned. A planned allowance is provided, paid in another currency, or paid at least its planned rate. No meal is protected beside an added or a served one that could stand for it, unless that stands for another of the plan's meals, paid or provided.
+- **Protection.** Each planned allowance is paired with at most one actual meal, which has a window less than 12 hours from one of its own and stands for no other. Those pairs fix every line's label and exact amount, and the meals that are shown as not earned. A planned allowance is provided, paid something in another currency, or paid at least its planned rate. No meal is protected beside an added or a served one that could stand for it, unless that stands for another of the plan's meals, paid or provided.
 - **The date line.** Move any of the cities' offsets by 24 hours, and a trip has the same spans, lines and totals.
 - **Totals.** Each line is listed once, under its own currency and city. Every column of a city's or a currency's totals is exactly the sum of its lines.
 

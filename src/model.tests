@@ -261,7 +261,7 @@ fn replacing(tables: Tables, actual: Diary, promised: Meal, meal: Meal) -> List<
   if from == meal.named.stay.city { return [payment(tables, kind, meal, "as_planned")] }
   moved = payment(tables, kind, meal, "moved", moved_from: from)
   top_up = payment(tables, kind, promised, "protected_rate", less: moved.units)
-  is_owed = top_up.currency == moved.currency and top_up.units > 0
+  is_owed = (top_up.currency == moved.currency or moved.units == 0) and top_up.units > 0
   if is_owed and served_as(promised.ticks, actual.servings) is none {
     [moved, top_up]
   } else {

@@ -63,11 +63,12 @@ spec fn Settlement.accounts_for(self, planned: Verdict) -> Bool {
     })
 }
 
-// The actual meal was earned at a lower rate in the same currency, and the planned one wasn't
-// served.
+// The actual meal was earned at a lower rate in the same currency, or at 0 in any, and the
+// planned one wasn't served.
 spec fn is_underpaid(planned: Verdict, actual: Verdict, servings: Servings) -> Bool {
   actual.outcome is :earned
-    and actual.credited.allowance.currency == planned.credited.allowance.currency
+    and (actual.credited.allowance.currency == planned.credited.allowance.currency
+      or rate_of(actual) == 0)
     and rate_of(actual) < rate_of(planned)
     and not is_provided(planned.sitting, servings)
 }
@@ -301,7 +302,8 @@ fn Settlement.protect(edit self, planned: Verdict, actual: Verdict?, servings: S
   provider = servings.provider_of(planned.sitting)
   if actual is some(verdict) {
     paid = verdict.credited.allowance
-    is_cheaper = paid.currency == promised.currency and paid.rate < promised.rate
+    is_comparable = paid.currency == promised.currency or paid.rate == 0
+    is_cheaper = is_comparable and paid.rate < promised.rate
     if verdict.outcome is :earned and provider is none and is_cheaper {
       @lines.push(Line {
         verdict: planned,
