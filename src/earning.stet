@@ -73,24 +73,21 @@ pub data Verdict { sitting: Sitting, credited: Cover, minutes: Int, outcome: Out
 // The sitting is earned exactly when its minutes reach a minimum, and it wasn't provided.
 spec fn Verdict.is_right(self, servings: Servings) -> Bool {
   is_enough = any cover in @sitting.covers { @minutes >= cover.allowance.window.min_minutes }
+  eligible = @sitting.covers.filter(cover => @minutes >= cover.allowance.window.min_minutes)
   @minutes == @sitting.covers.sum(cover => cover.minutes)
     and (@outcome is :earned) == (is_enough and not is_provided(@sitting, servings))
     and (@outcome is :provided(_)) == is_provided(@sitting, servings)
     // No city pays for a meal that the crew had no part of there, or that is under its own minimum.
     and @sitting.covers.has(@credited)
     and (@outcome is not :earned or @minutes >= @credited.allowance.window.min_minutes)
+    // Of the cities whose minimum is met, none has more minutes than the one that pays.
+    and (every cover in eligible {
+      minutes_in_city(eligible, cover) <= minutes_in_city(eligible, @credited)
+    })
 }
 
 pub fn judge(sitting: Sitting, servings: Servings) -> Verdict {
   claim result.sitting == sitting and result.is_right(servings)
-
-  // Of the cities whose minimum is met, none has more minutes than the one that pays.
-  spec eligible = sitting.covers.filter(
-    cover => sitting.covers.sum(each => each.minutes) >= cover.allowance.window.min_minutes
-  )
-  claim every cover in eligible {
-    minutes_in_city(eligible, cover) <= minutes_in_city(eligible, result.credited)
-  }
 
   minutes = sitting.covers.sum(cover => cover.minutes)
   met = sitting.covers.filter(cover => minutes >= cover.allowance.window.min_minutes)

@@ -44,6 +44,7 @@ pub fn Statement.new(policy: Policy, trip: Trip) -> Statement fails TripError {
       and result.planned_spans == plan.spans
       and result.actual_spans == flown.spans
       and result.lists(settlement.settle(plan, flown))
+      and totals.are_totals_of(result.currencies, settlement.settle(plan, flown).lines)
   }
 
   // Each line's minutes are inside the span that it names.
@@ -55,9 +56,7 @@ pub fn Statement.new(policy: Policy, trip: Trip) -> Statement fails TripError {
     }
   }
 
-  claim if succeeds {
-    every section in result.currencies { section.adds_up() }
-  }
+  claim if succeeds { result.trip == trip.id }
 
   planned = earning.assess(policy, trip.base, trip.planned) catch e { fail :planned(e) }
   actual = earning.assess(policy, trip.base, trip.actual) catch e { fail :actual(e) }

@@ -51,32 +51,12 @@ fn add(edit sum: Amount, amount: Amount) {
 
 // Currencies and cities are in the order of their first lines.
 pub fn by_currency(lines: [Line]) -> List<CurrencySection> {
-  // Each currency's total equals the lines in that currency, and those that are listed under it.
-  claim if succeeds {
-    every section in result {
-      section.totals.match_lines(
-        lines.filter(line => line.allowance().currency == section.currency)
-      ) and section.adds_up()
-    }
-  }
+  claim if succeeds { are_totals_of(result, lines) }
 
   // Each line is listed once, and nothing else is.
   claim if succeeds {
     every line: Line {
       times_listed(result, line) == lines.count(each => each == line)
-    }
-  }
-
-  // No currency is left out, or listed twice.
-  claim if succeeds {
-    every line in lines {
-      any section in result { section.currency == line.allowance().currency }
-    }
-  }
-
-  claim if succeeds {
-    every i in 0..result.size {
-      every j in 0..i { result[i].currency != result[j].currency }
     }
   }
 
@@ -93,7 +73,22 @@ pub fn by_currency(lines: [Line]) -> List<CurrencySection> {
   sections
 }
 
-pub spec fn CurrencySection.adds_up(self) -> Bool {
+// Each currency's totals equal the lines in that currency, and those that are listed under it. No
+// currency is left out, or listed twice.
+pub spec fn are_totals_of(sections: [CurrencySection], lines: [Line]) -> Bool {
+  (every section in sections {
+    section.totals.match_lines(lines.filter(line => line.allowance().currency == section.currency))
+      and section.adds_up()
+  })
+    and (every line in lines {
+      any section in sections { section.currency == line.allowance().currency }
+    })
+    and (every i in 0..sections.size {
+      every j in 0..i { sections[i].currency != sections[j].currency }
+    })
+}
+
+spec fn CurrencySection.adds_up(self) -> Bool {
   @totals.total.units == @cities.sum(city => city.totals.total.units)
     and (every city in @cities {
       city.totals.match_lines(city.lines) and city.has_only_its_own(@currency)
