@@ -40,8 +40,8 @@ The lemmas that only the prover needs are in src/proofs/.
 
 ## What's proved
 These hold for every policy and trip for which `Statement(policy, trip)` returns. They start at the tables and trips that were read, and stop at the `Statement`, before it's laid out.
-- **The policy.** One that's accepted has each city's clock, currency, windows and rates as they were supplied.
-- **Routes.** A trip is refused if its flights don't lead from base back to base in order, name an unknown city or meal, or serve a meal outside their flight. The only other refusal is for a total that's too large.
+- **The policy.** Its tables are accepted just when each city has a payable rate for each of its windows, and no other. It then has each city's clock, currency, windows and rates as they were supplied.
+- **Routes.** A trip is refused if its flights don't lead from base back to base in order, name an unknown city or meal, or serve a meal outside their flight. The only other refusal is for a total that's too large, and never unless the lines come to over 922 trillion.
 - **Spans.** Every minute from the first report to the last release is in exactly one span, which has the right city and kind.
 - **Windows.** A minute counts toward a meal or a night exactly when its span can earn one and its city's clock is inside that window, through any changes of the clock. It counts once.
 - **One meal or two.** All the windows of one lunch, say, open less than 12 hours apart. Those of two lunches are closer than that only where a run of windows lasts 12 hours or more, and has no wider gap in its first 12.
@@ -55,7 +55,7 @@ These hold for every policy and trip for which `Statement(policy, trip)` returns
 - Which meals are paired when there's a choice, which city pays in a tie, which of that city's spans is named, the city of a meal that's too short, and whether a provided meal is put down to the flight or the hotel.
 - The dates that are shown, the order of the lines, and both layouts.
 - That no payment changes if a city's table gains a change that jumps the date line in mid-trip.
-- Reading input, which policies are refused, which names count as meals, when a total is too large, and the command's messages and exit codes.
+- Reading input, which rates are payable in a currency, which names count as meals, and the command's messages and exit codes.
 - That a call ends and doesn't panic. Overflow, indexes and lookups of a city are checked at run time where they aren't proved, as is the shape of a span or a sitting. test/large.sh runs 20,000 trips, and one that lasts a century.
 
 The JSON for over 1,000 random trips is compared, field by field, with [a model](src/model.tests) that lives through each trip minute by minute.

@@ -82,7 +82,14 @@ pub PolicyError is Shown {
   }
 }
 
+// The city has a rate for just the windows that it has, and each can be paid in its currency.
+spec fn CityTable.is_complete(self, common: Map<Name, Window>) -> Bool {
+  (every kind: Name { @rates.has(kind) == (@windows.has(kind) or common.has(kind)) })
+    and (every _, rate in @rates { money.is_payable(rate, @currency) })
+}
+
 pub fn Policy.new(tables: Tables) -> Policy {
+  claim succeeds == every _, supplied in tables.cities { supplied.is_complete(tables.windows) }
   claim if succeeds {
     result.duty == tables.duty
       and (every name, supplied in tables.cities {
@@ -96,6 +103,7 @@ pub fn Policy.new(tables: Tables) -> Policy {
 }
 
 fn city_of(name: Str, supplied: CityTable, common: Map<Name, Window>) -> City {
+  claim succeeds == supplied.is_complete(common)
   claim if succeeds { result.is_made_from(name, supplied, common) }
   claim if succeeds { result.has_each_kind_once() }
 

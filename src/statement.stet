@@ -37,6 +37,12 @@ pub fn Statement.new(policy: Policy, trip: Trip) -> Statement fails TripError {
   claim (succeeds or fails :total_too_large)
     == (is_route(policy, trip.base, trip.planned) and is_route(policy, trip.base, trip.actual))
 
+  claim if fails :total_too_large {
+    earning.assess(policy, trip.base, trip.planned) returns plan
+      and earning.assess(policy, trip.base, trip.actual) returns flown
+      and totals.are_too_large(settlement.settle(plan, flown).lines)
+  }
+
   // This carries the claims of `assess` and `settle` through to the statement.
   claim if succeeds {
     earning.assess(policy, trip.base, trip.planned) returns plan

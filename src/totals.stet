@@ -28,11 +28,30 @@ spec fn Totals.match_lines(self, lines: [Line]) -> Bool {
     and @total.units == @as_planned.units + @moved.units + @added.units + @protected.units
 }
 
+// The lines come to more than 922 trillion, which is all that an Amount can hold.
+pub spec fn are_too_large(lines: [Line]) -> Bool {
+  lines.sum(line => size_of(line)) > Int.max_value()
+}
+
+spec fn size_of(line: Line) -> Int { max(line.amount.units, -line.amount.units) }
+
 fn add_up(lines: [Line]) -> Totals {
+  claim if fails { are_too_large(lines) }
   claim if succeeds { result.match_lines(lines) }
 
   var totals = Totals {}
-  for line in lines {
+  for index, line in lines {
+    invariant totals.match_lines(lines[..index])
+    invariant every sum in [
+      totals.as_planned,
+      totals.moved,
+      totals.added,
+      totals.protected,
+      totals.total,
+    ] {
+      max(sum.units, -sum.units) <= lines[..index].sum(done => size_of(done))
+    }
+
     add(edit totals.total, line.amount)
     match line.basis {
       :as_planned => add(edit totals.as_planned, line.amount)
@@ -51,6 +70,7 @@ fn add(edit sum: Amount, amount: Amount) {
 
 // Currencies and cities are in the order of their first lines.
 pub fn by_currency(lines: [Line]) -> List<CurrencySection> {
+  claim if fails { are_too_large(lines) }
   claim if succeeds { are_totals_of(result, lines) }
 
   // Each line is listed once, and nothing else is.
@@ -115,6 +135,7 @@ spec fn CurrencySection.times_listed(self, line: Line) -> Int {
 fn currency_section(currency: Str, lines: [Line]) -> CurrencySection {
   proved require every line in lines { line.allowance().currency == currency }
 
+  claim if fails { are_too_large(lines) }
   claim if succeeds {
     result.currency == currency and result.totals.match_lines(lines) and result.adds_up()
   }
