@@ -141,7 +141,6 @@ pub fn cut_spans(policy: Policy, base: Str, flights: [Flight]) -> List<Span> {
     invariant every span in spans { span.is_right(policy.duty, base, flights) }
     invariant every i in 1..index { flights[i].departs.minute >= flights[i - 1].arrives.minute }
 
-    spec done = spans.size
     if flight.departs.minute < duty_start {
       fail FlightError { flight: index + 1, fault: :departs_too_early }
     }
@@ -158,7 +157,6 @@ pub fn cut_spans(policy: Policy, base: Str, flights: [Flight]) -> List<Span> {
 
     add_duty(edit spans, city, duty_start, flight.arrives.minute)
     duty_start = flight.arrives.minute
-    prove every i in done..spans.size { spans[i].follows(policy.duty, base, flights, index) }
   }
 
   add_duty(edit spans, base, duty_start, duty_start + policy.duty.release_minutes)

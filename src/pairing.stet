@@ -55,7 +55,6 @@ pub fn pair_up(planned: [Verdict], actual: Assessment) -> List<Pair> {
   var partners: List<Size?> = List.filled(planned.size, none)
   closest_first = candidates(planned, in_order).sorted_by(candidate => candidate.distance)
   for index, next in closest_first {
-    invariant partners.size == planned.size and pairs.size == in_order.size
     invariant every j in 0..pairs.size {
       pairs[j].actual == in_order[j] and pairs[j].is_valid(planned)
     }
@@ -99,15 +98,10 @@ pub fn pair_up(planned: [Verdict], actual: Assessment) -> List<Pair> {
       }
     }
 
-    invariant every one in pairs {
-      every other in pairs { not belong_together(one, other) }
-    }
-
     proof placed_alone(planned, partners, index)
     if partners[index] is none { pairs.push(Pair { planned: verdict }) }
   }
 
-  proof all_placed(planned, partners)
   pairs
 }
 

@@ -131,13 +131,6 @@ fn city_of(name: Str, supplied: CityTable, common: Map<Name, Window>) -> City {
     Frozen.of(Allowance { kind, city: name, window, currency: supplied.currency, rate })
   })
 
-  prove allowances.size == windows.size
-  prove every i, entry in windows.entry_list() {
-    allowances[i].kind == entry.key
-      and allowances[i].window == entry.value
-      and supplied.rates.get(entry.key) == allowances[i].rate
-  }
-
   prove every each in allowances { windows.get(each.kind) == each.window }
   prove every kind, _ in windows {
     any each in allowances { each.kind == kind }

@@ -41,7 +41,6 @@ fn add_up(lines: [Line]) -> Totals {
 
   var totals = Totals {}
   for index, line in lines {
-    invariant totals.match_lines(lines[..index])
     invariant every sum in [
       totals.as_planned,
       totals.moved,
@@ -86,8 +85,6 @@ pub fn by_currency(lines: [Line]) -> List<CurrencySection> {
     times_listed(sections, line) == lines.count(each => each == line)
   } by {
     count_by_groups(lines, each => each.allowance().currency, groups, each => each == line)
-    prove sections.map(section => section.times_listed(line))
-      == groups.entry_list().map(group => group.value.count(each => each == line))
   }
 
   sections

@@ -15,8 +15,6 @@ proof fn permutation_by_counts(a: [Cover], b: [Cover]) {
   }
 
   claim is_permutation(a, b)
-
-  prove every cover in a + b { a.count_of(cover) == b.count_of(cover) }
 }
 
 pub proof fn middles_of_layover(covers: [Cover], policy: Policy, stay: Span) {

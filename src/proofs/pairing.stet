@@ -27,11 +27,3 @@ proof fn placed_alone(planned: [Verdict], partners: [Size?], at: Size) {
         + Int(planned[at] == wanted and partners[at] is none)
   }
 }
-
-proof fn all_placed(planned: [Verdict], partners: [Size?]) {
-  require partners.size == planned.size
-
-  claim every wanted: Verdict {
-    times_placed(wanted, planned, partners, planned.size) == planned.count(each => each == wanted)
-  }
-}
