@@ -52,7 +52,7 @@ These hold for every policy and trip for which `Statement(policy, trip)` returns
 - **Totals.** Each line is listed once, under its own currency and city. Every column of a city's or a currency's totals is exactly the sum of its lines.
 
 ## What's only tested
-- Which meals are paired when there's a choice, which city pays in a tie, which of that city's spans is named, the city of a meal that's too short, and whether a provided meal is put down to the flight or the hotel.
+- Which of two equal gaps a run of windows is cut at, which meals are paired when there's a choice, which city pays in a tie, which of that city's spans is named, the city of a meal that's too short, and whether a provided meal is put down to the flight or the hotel.
 - The dates that are shown, the order of the lines, and both layouts.
 - That no payment changes if a city's table gains a change that jumps the date line in mid-trip.
 - Reading input, which rates are payable in a currency, which names count as meals, and the command's messages and exit codes.

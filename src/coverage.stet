@@ -368,7 +368,7 @@ pub fn group_sittings(covers: [Cover]) -> List<Sitting> {
     every cover in sitting.covers { covers.has(cover) }
   }
 
-  // One meal never becomes two.
+  // One meal never becomes two, though a long run of windows has to be cut somewhere.
   claim are_in_order(result) and end_at_widest_gaps(result, covers)
 
   // Two meals never become one.
