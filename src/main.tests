@@ -141,3 +141,34 @@ test "a reader that goes away ends the tool with 141" with scenarios {
     expect process.wait_for_exit(1m) == 141
   })
 }
+
+// The allowance team's own cases, which share a policy.
+const cases = embed "../test/cases/"
+
+fn case_file(name: Str) -> Text {
+  (_, bytes) = cases.first_where(file => file.0 == name) else panic("no such file")
+  bytes.utf8_lossy()
+}
+
+fn run_case(name: Str) -> CommandResult {
+  write_file("policy", case_file("policy.json"))
+  run_command("policy -", input: case_file("{name}.json"))
+}
+
+fn check_statement(name: Str) {
+  with_tool(() => {
+    expect run_case(name) == CommandResult { stdout: case_file("{name}.txt") }
+  })
+}
+
+test "a dinner aboard doesn't cancel a layover's dinner hours later" with scenarios {
+  check_statement("layover_dinner")
+}
+
+test "a layover meal's minimum, and its six hours, hold to the minute" with scenarios {
+  check_statement("layover_limits")
+}
+
+test "a layover's dinner is protected if the flight that served one lands too late" with scenarios {
+  check_statement("layover_missed")
+}
