@@ -86,6 +86,44 @@ spec fn Verdict.is_right(self, servings: Servings) -> Bool {
     })
 }
 
+spec fn minutes_in_span(covers: [Cover], cover: Cover) -> Int {
+  covers.filter(other => other.span == cover.span).sum(other => other.minutes)
+}
+
+// The cover's span is a layover whose minutes of the meal reach its city's minimum by themselves.
+spec fn is_enough_alone(cover: Cover, covers: [Cover], spans: [Span]) -> Bool {
+  spans.get(cover.span) is some(span)
+    and span.kind is :layover
+    and minutes_in_span(covers, cover) >= cover.allowance.window.min_minutes
+}
+
+pub spec fn Verdict.has_layover_in(self, spans: [Span]) -> Bool {
+  any cover in @sitting.covers { is_enough_alone(cover, @sitting.covers, spans) }
+}
+
+// A serving is in or near the window of the span that's credited.
+pub spec fn Verdict.is_served_there(self, servings: Servings) -> Bool {
+  any cover in @sitting.covers {
+    cover.span == @credited.span and (any serving in servings.all { feeds(serving, cover) })
+  }
+}
+
+// A layover meal goes to the layover with the most minutes, or the later in a tie. It's earned
+// unless it's served there.
+spec fn Verdict.keeps_to_its_layover(self, spans: [Span], servings: Servings) -> Bool {
+  covers = @sitting.covers
+  most = minutes_in_span(covers, @credited)
+  if not @has_layover_in(spans) { return true }
+  is_enough_alone(@credited, covers, spans)
+    and (every cover in covers {
+      if is_enough_alone(cover, covers, spans) {
+        minutes_in_span(covers, cover) < most
+          or (minutes_in_span(covers, cover) == most and cover.span <= @credited.span)
+      }
+    })
+    and (@outcome is :earned) != @is_served_there(servings)
+}
+
 pub fn judge(sitting: Sitting, servings: Servings) -> Verdict {
   claim result.sitting == sitting and result.is_right(servings)
 
@@ -135,6 +173,7 @@ pub type Assessment {
   pub readonly verdicts: List<Verdict>,
 }
   claim every verdict in @verdicts { verdict.is_right(@servings) }
+  claim every verdict in @verdicts { verdict.keeps_to_its_layover(@spans, @servings) }
   claim every verdict in @verdicts {
     @spans.get(verdict.credited.span) is some(span) and verdict.credited.is_inside(span)
   }

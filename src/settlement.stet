@@ -127,9 +127,13 @@ spec fn is_made_good(planned: Verdict, lines: [Line], actual: Assessment) -> Boo
     or (any served in actual.verdicts {
       is_same_meal(served, planned) and is_provided(served.sitting, actual.servings)
     })
-    or (any line in lines {
-      is_same_meal(line.verdict, planned) and is_enough_for(planned, line, lines)
-    })
+    or is_paid_for(planned, lines)
+}
+
+spec fn is_paid_for(planned: Verdict, lines: [Line]) -> Bool {
+  any line in lines {
+    is_same_meal(line.verdict, planned) and is_enough_for(planned, line, lines)
+  }
 }
 
 spec fn is_enough_for(planned: Verdict, line: Line, lines: [Line]) -> Bool {
@@ -189,6 +193,13 @@ pub fn settle(planned: Assessment, actual: Assessment) -> Settlement {
   // The crew loses nothing that the plan earned.
   claim every verdict in planned.verdicts {
     if verdict.outcome is :earned { is_made_good(verdict, result.lines, actual) }
+  }
+
+  // Nothing but a serving at its own layover's window takes a planned layover meal away.
+  claim every verdict in planned.verdicts {
+    if verdict.outcome is :earned and verdict.has_layover_in(planned.spans) {
+      verdict.is_served_there(actual.servings) or is_paid_for(verdict, result.lines)
+    }
   }
 
   // Nothing is paid that was too short or was provided, and nothing above its rate.
