@@ -10,6 +10,7 @@ None.
 4. Every minute from report to release is in exactly one span.
 5. Every allowance that was earned is paid once, and no planned one vanishes: it's earned, protected or shown as provided.
 6. Each currency's total equals its lines exactly.
+7. A layover meal is paid unless a serving is in its layover's window, or less than 6 hours from the middle. Then it's never paid.
 
 ## Other rules
 ### Earning
@@ -19,11 +20,12 @@ None.
 - Two windows are one meal when they open less than 12 hours apart in real time, whatever their dates. So lunch on Honolulu's Monday and lunch an hour later on Auckland's Tuesday are one. Tuesday's dinner in Sydney and Tuesday's dinner in Los Angeles, 19 hours later, are two.
 - A run of windows that lasts 12 hours is cut at the widest gap that begins in its first 12, or the later in a tie. So a dinner in Dubai between those two goes with Sydney's.
 - A meal's minutes add up across spans and cities, so 30 of London's lunch and 30 of New York's earn a lunch that needs 60. They're those that really passed, so an hour that the clocks repeat counts twice.
-- Of the cities whose minimum that sum meets, the one with the most minutes pays, and its span with the most is named. A tie goes to the later.
+- A meal is a *layover meal* if its minutes in one layover reach that city's minimum by themselves. It's shown under that layover's city, span and date, with all its minutes, and paid at that city's rate. If two layovers do, it's the one with more minutes, or the later in a tie. A night's city is chosen likewise.
+- For any other meal or night, of the cities whose minimum its minutes meet, the one with the most minutes pays, and its span with the most is named. A tie goes to the later.
 - A line's date is the local date on which its window opened, so a night has its evening's date. If the named span has several of the meal's windows, it's the first whose minimum is met. A city that has crossed the date line since then shows the date that it had.
 
 ### Provided meals
-- A serving cancels the meal of that name if it's in one of the meal's windows, or less than 6 hours from that window's middle. One that's that near two meals cancels both, and one that's near no planned or covered window cancels nothing.
+- A serving cancels the meal of that name if it's in one of the meal's windows, or less than 6 hours from that window's middle. For a layover meal, only that layover's window counts, so dinner aboard out of New York doesn't cancel that evening's in Tokyo. A serving that's that near two meals cancels both, and one that's near no planned or covered window cancels nothing.
 - A hotel serves its meal in the middle of each window that's open between release and the next report, even for a minute.
 - Hotel meals count in any break, even one at base or too short for a layover. They have no effect after the last flight, or if there's no time between release and the next report.
 - A meal that's both provided and too short is shown as provided.
@@ -32,7 +34,7 @@ None.
 - Each planned allowance is protected by itself, and not the trip's total, whatever caused the change. So a trip that slips by a day keeps its first day's meals and adds its last day's, and a canceled trip keeps everything.
 - A meal that moves to another city is paid once, where it was earned. If the planned rate was higher and in the same currency, the difference is protected. Rates in different currencies aren't compared, but a rate of 0 is lower in any, so then the whole planned rate is protected.
 - A planned meal loses its protection, or its protected rate, if an actual serving cancels it. A serving that's near only the planned window doesn't cancel the meal that was earned in its place.
-- Nor is a planned meal protected if a provided actual meal stands for it, even in another city, however few of its minutes were covered. One actual meal stands for only one planned meal.
+- Nor is a planned meal protected if a provided actual meal stands for it, even in another city, however few of its minutes were covered. But none stands for a layover meal that no actual serving cancels. One actual meal stands for only one planned meal.
 - If an actual meal could stand for several planned ones, or the reverse, those with the closest windows are paired first. A tie goes to those whose lines' windows are closest, and then to the earliest.
 - A meal that the plan provided is paired like any other. If the actual trip didn't provide it, it counts as added.
 

@@ -45,14 +45,15 @@ These hold for every policy and trip for which `Statement(policy, trip)` returns
 - **Spans.** Every minute from the first report to the last release is in exactly one span, which has the right city and kind.
 - **Windows.** A minute counts toward a meal or a night exactly when its span can earn one and its city's clock is inside that window, through any changes of the clock. It counts once.
 - **One meal or two.** All the windows of one lunch, say, open less than 12 hours apart. Those of two lunches are closer than that only where a run of windows lasts 12 hours or more, and has no wider gap in its first 12.
-- **Earning.** A meal is earned exactly when its minutes reach the minimum of one of its windows, and no meal aboard or at a hotel provides it. Of the cities whose minimum is met, none has more minutes than the one that pays.
-- **Paying.** Whatever the actual flights earn is paid once, at its full rate. Nothing is paid, even as protected, if a serving falls on one of its own windows. Each line names a span of the right list of flights, in which some of its minutes were spent.
-- **Protection.** Each planned allowance is paired with at most one actual meal, which has a window less than 12 hours from one of its own and stands for no other. Those pairs fix every line's label and exact amount, and the meals that are shown as not earned. A planned allowance is provided, paid something in another currency, or paid at least its planned rate. No meal is protected beside an added or a served one that could stand for it, unless that stands for another of the plan's meals, paid or provided.
+- **Earning.** A meal is earned exactly when its minutes reach the minimum of one of its windows, and no meal aboard or at a hotel provides it. Unless it's a layover meal, no city whose minimum is met has more minutes than the one that pays.
+- **Layover meals.** A meal or a night that has enough minutes in one layover goes to such a layover: the one with the most, or the later in a tie. It's earned exactly when no serving is in that layover's window or less than 6 hours from its middle. A planned one loses its protection to such a serving, and to no other.
+- **Paying.** Whatever the actual flights earn is paid once, at its full rate. Nothing is paid, even as protected, if a serving falls on its layover's window, or for any other meal, on any of its windows. Each line names a span of the right list of flights, in which some of its minutes were spent.
+- **Protection.** Each planned allowance is paired with at most one actual meal, which has a window less than 12 hours from one of its own and stands for no other. Those pairs fix every line's label and exact amount, and the meals that are shown as not earned. A planned allowance is provided, paid something in another currency, or paid at least its planned rate. No meal is protected beside an added one that could stand for it, nor any but a layover meal beside a served one, unless that stands for another of the plan's meals, paid or provided.
 - **The date line.** Move any of the cities' offsets by 24 hours, and a trip has the same spans, lines and totals.
 - **Totals.** Each line is listed once, under its own currency and city. Every column of a city's or a currency's totals is exactly the sum of its lines.
 
 ## What's only tested
-- Which of two equal gaps a run of windows is cut at, which meals are paired when there's a choice, which city pays in a tie, which of that city's spans is named, the city of a meal that's too short, and whether a provided meal is put down to the flight or the hotel.
+- Which of two equal gaps a run of windows is cut at, which meals are paired when there's a choice, which city pays in a tie and which of its spans is named if no layover is enough by itself, the city of a meal that's too short, and whether a provided meal is put down to the flight or the hotel.
 - The dates that are shown, the order of the lines, and both layouts.
 - That no payment changes if a city's table gains a change that jumps the date line in mid-trip.
 - Reading input, which rates are payable in a currency, which names count as meals, and the command's messages and exit codes.

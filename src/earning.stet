@@ -29,8 +29,9 @@ pub spec fn feeds(serving: Serving, cover: Cover) -> Bool {
     and (opens <= serving.at < closes or (2 * serving.at - opens - closes).abs() < 2 * 6 * 60)
 }
 
-pub spec fn is_provided(sitting: Sitting, servings: Servings) -> Bool {
-  any cover in sitting.covers {
+pub spec fn is_provided(verdict: Verdict, servings: Servings) -> Bool {
+  if verdict.is_layover_meal { return verdict.is_served_there(servings) }
+  any cover in verdict.sitting.covers {
     any serving in servings.all { feeds(serving, cover) }
   }
 }
@@ -54,10 +55,11 @@ fn Servings.provider_for(self, cover: Cover) -> Provider? {
   none
 }
 
-pub fn Servings.provider_of(self, sitting: Sitting) -> Provider? {
-  claim (result is not none) == is_provided(sitting, self)
+pub fn Servings.provider_of(self, verdict: Verdict) -> Provider? {
+  claim (result is not none) == is_provided(verdict, self)
 
-  for cover in sitting.covers {
+  for cover in verdict.sitting.covers {
+    if verdict.is_layover_meal and cover.span != verdict.credited.span { continue }
     if @provider_for(cover) is some(provider) { return provider }
   }
 
@@ -67,34 +69,42 @@ pub fn Servings.provider_of(self, sitting: Sitting) -> Provider? {
 pub type Outcome = earned | provided(Provider) | too_short
 
 // `credited` is the cover whose span and city the sitting belongs to, and `minutes` counts them
-// all.
-pub data Verdict { sitting: Sitting, credited: Cover, minutes: Int, outcome: Outcome }
+// all. It's a layover meal if that span is a layover that has enough of them by itself.
+pub data Verdict {
+  sitting: Sitting,
+  credited: Cover,
+  minutes: Int,
+  is_layover_meal: Bool,
+  outcome: Outcome,
+}
 
 // The sitting is earned exactly when its minutes reach a minimum, and it wasn't provided.
-spec fn Verdict.is_right(self, servings: Servings) -> Bool {
+spec fn Verdict.is_right(self, spans: [Span], servings: Servings) -> Bool {
   is_enough = any cover in @sitting.covers { @minutes >= cover.allowance.window.min_minutes }
   eligible = @sitting.covers.filter(cover => @minutes >= cover.allowance.window.min_minutes)
   @minutes == @sitting.covers.sum(cover => cover.minutes)
-    and (@outcome is :earned) == (is_enough and not is_provided(@sitting, servings))
-    and (@outcome is :provided(_)) == is_provided(@sitting, servings)
+    and (@outcome is :earned) == (is_enough and not is_provided(self, servings))
+    and (@outcome is :provided(_)) == is_provided(self, servings)
     // No city pays for a meal that the crew had no part of there, or that is under its own minimum.
     and @sitting.covers.has(@credited)
     and (@outcome is not :earned or @minutes >= @credited.allowance.window.min_minutes)
-    // Of the cities whose minimum is met, none has more minutes than the one that pays.
-    and (every cover in eligible {
-      minutes_in_city(eligible, cover) <= minutes_in_city(eligible, @credited)
-    })
+    and @is_layover_meal == @has_layover_in(spans)
+    // For any other meal, no city whose minimum is met has more minutes than the one that pays.
+    and (@is_layover_meal
+      or (every cover in eligible {
+        minutes_in_city(eligible, cover) <= minutes_in_city(eligible, @credited)
+      }))
 }
 
-spec fn minutes_in_span(covers: [Cover], cover: Cover) -> Int {
-  covers.filter(other => other.span == cover.span).sum(other => other.minutes)
+spec fn minutes_in_span(covers: [Cover], span: Int) -> Int {
+  covers.filter(cover => cover.span == span).sum(cover => cover.minutes)
 }
 
 // The cover's span is a layover whose minutes of the meal reach its city's minimum by themselves.
 spec fn is_enough_alone(cover: Cover, covers: [Cover], spans: [Span]) -> Bool {
   spans.get(cover.span) is some(span)
     and span.kind is :layover
-    and minutes_in_span(covers, cover) >= cover.allowance.window.min_minutes
+    and minutes_in_span(covers, cover.span) >= cover.allowance.window.min_minutes
 }
 
 pub spec fn Verdict.has_layover_in(self, spans: [Span]) -> Bool {
@@ -108,37 +118,60 @@ pub spec fn Verdict.is_served_there(self, servings: Servings) -> Bool {
   }
 }
 
-// A layover meal goes to the layover with the most minutes, or the later in a tie. It's earned
-// unless it's served there.
-spec fn Verdict.keeps_to_its_layover(self, spans: [Span], servings: Servings) -> Bool {
-  covers = @sitting.covers
-  most = minutes_in_span(covers, @credited)
-  if not @has_layover_in(spans) { return true }
-  is_enough_alone(@credited, covers, spans)
+// Of the layovers that are enough, this one has the most minutes, or is the later in a tie.
+spec fn is_best_layover(best: Cover, covers: [Cover], spans: [Span]) -> Bool {
+  most = minutes_in_span(covers, best.span)
+  is_enough_alone(best, covers, spans)
     and (every cover in covers {
       if is_enough_alone(cover, covers, spans) {
-        minutes_in_span(covers, cover) < most
-          or (minutes_in_span(covers, cover) == most and cover.span <= @credited.span)
+        minutes_in_span(covers, cover.span) < most
+          or (minutes_in_span(covers, cover.span) == most and cover.span <= best.span)
       }
     })
+}
+
+// A layover meal belongs to its layover, and is earned unless it's served there.
+spec fn Verdict.keeps_to_its_layover(self, spans: [Span], servings: Servings) -> Bool {
+  if not @has_layover_in(spans) { return true }
+  is_best_layover(@credited, @sitting.covers, spans)
     and (@outcome is :earned) != @is_served_there(servings)
 }
 
-pub fn judge(sitting: Sitting, servings: Servings) -> Verdict {
-  claim result.sitting == sitting and result.is_right(servings)
+pub fn judge(sitting: Sitting, spans: [Span], servings: Servings) -> Verdict {
+  claim result.sitting == sitting and result.is_right(spans, servings)
+  claim result.keeps_to_its_layover(spans, servings)
 
   minutes = sitting.covers.sum(cover => cover.minutes)
   met = sitting.covers.filter(cover => minutes >= cover.allowance.window.min_minutes)
-  credited = if met.is_empty() { largest(sitting.covers) } else { largest(met) }
+  layover = best_layover(sitting.covers, spans)
+  is_layover_meal = layover is not none
+  credited = layover else if met.is_empty() { largest(sitting.covers) } else { largest(met) }
+  outcome: Outcome = if met.is_empty() { :too_short } else { :earned }
+  var verdict = Verdict { sitting, credited, minutes, is_layover_meal, outcome }
 
-  // Being provided comes first. A meal that's only too short leaves its planned one protected.
-  outcome: Outcome = match servings.provider_of(sitting) {
-    some(by) => :provided(by)
-    none if met.is_empty() => :too_short
-    none => :earned
-  }
+  // Being provided outranks being too short, which would leave a planned meal protected.
+  if servings.provider_of(verdict) is some(by) { verdict.outcome = :provided(by) }
+  verdict
+}
 
-  Verdict { sitting, credited, minutes, outcome }
+// Of the layovers that have enough minutes by themselves, picks the one with the most. A tie goes
+// to the later.
+fn best_layover(covers: [Cover], spans: [Span]) -> Cover? {
+  claim (result is not none) == any cover in covers { is_enough_alone(cover, covers, spans) }
+  claim if result is some(best) { covers.has(best) and is_best_layover(best, covers, spans) }
+
+  enough = covers.filter(cover => {
+    spans[cover.span].kind is :layover
+      and span_minutes(covers, cover.span) >= cover.allowance.window.min_minutes
+  })
+
+  enough.max_by(cover => (span_minutes(covers, cover.span), cover.span))
+}
+
+fn span_minutes(covers: [Cover], span: Size) -> Int {
+  claim result == minutes_in_span(covers, span)
+
+  covers.sum(cover => if cover.span == span { cover.minutes } else { 0 })
 }
 
 spec fn minutes_in_city(covers: [Cover], cover: Cover) -> Int {
@@ -172,7 +205,7 @@ pub type Assessment {
   pub readonly servings: Servings,
   pub readonly verdicts: List<Verdict>,
 }
-  claim every verdict in @verdicts { verdict.is_right(@servings) }
+  claim every verdict in @verdicts { verdict.is_right(@spans, @servings) }
   claim every verdict in @verdicts { verdict.keeps_to_its_layover(@spans, @servings) }
   claim every verdict in @verdicts {
     @spans.get(verdict.credited.span) is some(span) and verdict.credited.is_inside(span)
@@ -227,7 +260,7 @@ fn judge_all(
 
   servings = Servings(served_aboard(flights) + by_hotels)
   sittings = coverage.find_sittings(covers)
-  verdicts = sittings.map(sitting => judge(sitting, servings))
+  verdicts = sittings.map(sitting => judge(sitting, spans, servings))
   prove verdicts.map(verdict => verdict.sitting) == sittings
   prove every verdict in verdicts { covers.has(verdict.credited) }
   proof coverage.widest_among_more(sittings, covers, coverage.all_covers(sittings))

@@ -40,9 +40,33 @@ fn dinner_cover(name: Str, span: Size, minutes: Size) -> Cover {
   Cover { span, allowance, opens: 0, start: 0, minutes }
 }
 
+// Judges a sitting whose covers are each in their own span of this kind.
+fn judge_on(kind: itinerary.SpanKind, sitting: Sitting) -> Verdict {
+  spans = sitting.covers.map(cover => {
+    Span { kind, city: cover.allowance.city, start: cover.start, end: cover.start + cover.minutes }
+  })
+
+  judge(sitting, spans, Servings([]))
+}
+
+test "of two layovers that are enough, the one with more minutes pays, or the later in a tie" {
+  (minutes, city) = each((89, "SYD"), (90, "AKL"), (91, "AKL"))
+  sitting = Sitting { covers: [dinner_cover("SYD", 0, 90), dinner_cover("AKL", 1, minutes)] }
+  expect judge_on(:layover, sitting).credited.allowance.city == city
+}
+
+test "a layover that's enough by itself pays, though two in another city have more minutes" {
+  sitting = Sitting {
+    covers: [dinner_cover("SYD", 0, 59), dinner_cover("AKL", 1, 60), dinner_cover("SYD", 2, 59)],
+  }
+
+  verdict = judge_on(:layover, sitting)
+  expect verdict.credited.allowance.city == "AKL" and verdict.minutes == 178
+}
+
 test "a city whose minimum is met pays, though another has more minutes" {
   sitting = Sitting { covers: [dinner_cover("TYO", 0, 10), dinner_cover("SYD", 1, 40)] }
-  verdict = judge(sitting, Servings([]))
+  verdict = judge_on(:duty, sitting)
   expect verdict.outcome == :earned and verdict.credited.allowance.city == "TYO"
 }
 
@@ -51,7 +75,7 @@ test "a tie between cities goes to the one that the crew was in last" {
     covers: [dinner_cover("SYD", 0, 20), dinner_cover("AKL", 1, 30), dinner_cover("SYD", 2, 10)],
   }
 
-  expect judge(sitting, Servings([])).credited == sitting.covers[0]
+  expect judge_on(:duty, sitting).credited == sitting.covers[0]
 }
 
 test "an overnight needs enough of the night on a layover" {

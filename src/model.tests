@@ -115,8 +115,15 @@ fn ticks_of(tables: Tables, stay: Stay, kind: Str) -> List<Tick> {
 
 data Serving { at: Int, reason: Text }
 
-// `named` is the tick whose city, span and date are shown. `reason` says why it isn't earned.
-data Meal { ticks: List<Tick>, named: Tick, reason: Text? }
+// `named` is the tick whose city, span and date are shown. A serving has to be near the window of
+// one of the `deciding` ticks. `reason` says why it isn't earned.
+data Meal {
+  ticks: List<Tick>,
+  named: Tick,
+  is_on_layover: Bool,
+  deciding: List<Tick>,
+  reason: Text?,
+}
 
 // All that one list of flights brings of one kind of allowance.
 data Diary { kind: Text, meals: List<Meal>, servings: List<Serving> }
@@ -172,12 +179,32 @@ fn first_openings(all: [Int]) -> List<Int> {
 }
 
 fn meal_of(ticks: [Tick], servings: [Serving]) -> Meal {
+  resting = ticks.filter(tick => tick.stay.activity is :layover)
+  layovers = resting.group_by(tick => tick.stay.start).values()
+  long_enough = layovers.filter(layover => layover.size >= layover[0].needed)
+  if not long_enough.is_empty() {
+    deciding = biggest(long_enough)
+    return Meal {
+      ticks,
+      named: deciding[0],
+      is_on_layover: true,
+      deciding,
+      reason: served_as(deciding, servings),
+    }
+  }
+
   is_enough = ticks.any(tick => tick.needed <= ticks.size)
   eligible = ticks.filter(tick => tick.needed <= ticks.size or not is_enough)
   in_city = biggest(eligible.group_by(tick => tick.stay.city).values())
   in_stay = biggest(in_city.group_by(tick => tick.stay.start).values())
   shortfall: Text? = if is_enough { none } else { "too_short" }
-  Meal { ticks, named: in_stay[0], reason: served_as(ticks, servings) else shortfall }
+  Meal {
+    ticks,
+    named: in_stay[0],
+    is_on_layover: false,
+    deciding: ticks,
+    reason: served_as(ticks, servings) else shortfall,
+  }
 }
 
 fn biggest(groups: [List<Tick>]) -> List<Tick> {
@@ -202,10 +229,12 @@ fn served_as(ticks: [Tick], servings: [Serving]) -> Text? {
 // The indexes of a planned meal and an actual one that could stand for it.
 data Match { planned: Int, actual: Int, gaps: (Int, Int) }
 
-fn matches_of(planned: [Meal], actual: [Meal]) -> List<Match> {
+fn matches_of(planned: [Meal], actual: Diary) -> List<Match> {
   var possible = List<Match>(), chosen = List<Match>()
   for i, promised in planned {
-    for j, meal in actual {
+    is_still_owed = promised.is_on_layover and served_as(promised.deciding, actual.servings) is none
+    for j, meal in actual.meals {
+      if is_still_owed and meal.reason is not none { continue }
       gaps = (closest_gap(promised, meal), (promised.named.opens - meal.named.opens).abs())
       if gaps.0 < 720 and meal.reason != "too_short" {
         possible.push(Match { planned: i, actual: j, gaps })
@@ -235,7 +264,7 @@ fn openings(meal: Meal) -> List<Int> {
 fn Statement.settle(edit self, tables: Tables, planned: Diary, actual: Diary) {
   kind = actual.kind
   promised = planned.meals.filter(meal => meal.reason != "too_short")
-  matches = matches_of(promised, actual.meals).filter(each => promised[each.planned].reason is none)
+  matches = matches_of(promised, actual).filter(each => promised[each.planned].reason is none)
   for index, meal in actual.meals {
     if meal.reason is some(reason) {
       @unearned.push(unearned(tables, kind, meal, reason))
@@ -248,7 +277,7 @@ fn Statement.settle(edit self, tables: Tables, planned: Diary, actual: Diary) {
 
   for index, meal in promised {
     if meal.reason is not none or matches.any(each => each.planned == index) { continue }
-    match served_as(meal.ticks, actual.servings) {
+    match served_as(meal.deciding, actual.servings) {
       some(reason) => @unearned.push(unearned(tables, kind, meal, reason))
       none => @payments.push(payment(tables, kind, meal, "protected"))
     }
@@ -262,7 +291,7 @@ fn replacing(tables: Tables, actual: Diary, promised: Meal, meal: Meal) -> List<
   moved = payment(tables, kind, meal, "moved", moved_from: from)
   top_up = payment(tables, kind, promised, "protected_rate", less: moved.units)
   is_owed = (top_up.currency == moved.currency or moved.units == 0) and top_up.units > 0
-  if is_owed and served_as(promised.ticks, actual.servings) is none {
+  if is_owed and served_as(promised.deciding, actual.servings) is none {
     [moved, top_up]
   } else {
     [moved]

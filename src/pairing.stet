@@ -2,7 +2,7 @@
 part proofs/pairing
 
 import ./coverage { half_day }
-import ./earning { Assessment, Verdict }
+import ./earning { Assessment, Servings, Verdict, is_provided }
 
 // One meal or night, as planned and as it happened.
 pub data Pair { planned: Verdict? = none, actual: Verdict? = none }
@@ -14,49 +14,56 @@ pub spec fn is_same_meal(a: Verdict, b: Verdict) -> Bool {
     })
 }
 
-spec fn can_replace(actual: Verdict, planned: Verdict) -> Bool {
-  is_same_meal(actual, planned) and actual.outcome is not :too_short
+// A provided meal stands for a layover meal only if the actual servings provide that one too.
+spec fn can_replace(actual: Verdict, planned: Verdict, servings: Servings) -> Bool {
+  is_same_meal(actual, planned) and match actual.outcome {
+    :earned => true
+    :provided(_) => not planned.is_layover_meal or is_provided(planned, servings)
+    :too_short => false
+  }
 }
 
-spec fn Pair.is_valid(self, plan: [Verdict]) -> Bool {
+spec fn Pair.is_valid(self, plan: [Verdict], servings: Servings) -> Bool {
   planned = @planned else return true
-  plan.has(planned) and (if @actual is some(actual) { can_replace(actual, planned) } else { true })
+  plan.has(planned)
+    and (if @actual is some(actual) { can_replace(actual, planned, servings) } else { true })
 }
 
 // Each sitting is in one pair, and no two that could be paired are both left alone.
-pub spec fn is_pairing(pairs: [Pair], planned: [Verdict], actual: [Verdict]) -> Bool {
+pub spec fn is_pairing(pairs: [Pair], planned: [Verdict], actual: Assessment) -> Bool {
   (every wanted: Verdict {
     pairs.count(pair => pair.planned == wanted) == planned.count(each => each == wanted)
   })
     and (every wanted: Verdict {
-      pairs.count(pair => pair.actual == wanted) == actual.count(each => each == wanted)
+      pairs.count(pair => pair.actual == wanted) == actual.verdicts.count(each => each == wanted)
     })
-    and (every pair in pairs { pair.is_valid(planned) })
+    and (every pair in pairs { pair.is_valid(planned, actual.servings) })
     and (every one in pairs {
-      every other in pairs { not belong_together(one, other) }
+      every other in pairs { not belong_together(one, other, actual.servings) }
     })
 }
 
-spec fn belong_together(one: Pair, other: Pair) -> Bool {
+spec fn belong_together(one: Pair, other: Pair, servings: Servings) -> Bool {
   one.actual is none
     and other.planned is none
     and one.planned is some(planned)
     and other.actual is some(actual)
-    and can_replace(actual, planned)
+    and can_replace(actual, planned, servings)
 }
 
 // After a change of route, a sitting may be within half a day of two others. The closest are paired
 // first, and no sitting is paired twice.
 pub fn pair_up(planned: [Verdict], actual: Assessment) -> List<Pair> {
-  claim is_pairing(result, planned, actual.verdicts)
+  claim is_pairing(result, planned, actual)
 
   in_order = by_kind_and_time(actual)
   var pairs = in_order.map(verdict => Pair { actual: verdict })
   var partners: List<Size?> = List.filled(planned.size, none)
-  closest_first = candidates(planned, in_order).sorted_by(candidate => candidate.distance)
+  closest_first =
+    candidates(planned, in_order, actual.servings).sorted_by(candidate => candidate.distance)
   for index, next in closest_first {
     invariant every j in 0..pairs.size {
-      pairs[j].actual == in_order[j] and pairs[j].is_valid(planned)
+      pairs[j].actual == in_order[j] and pairs[j].is_valid(planned, actual.servings)
     }
 
     invariant every wanted: Verdict {
@@ -76,7 +83,7 @@ pub fn pair_up(planned: [Verdict], actual: Assessment) -> List<Pair> {
 
   prove every i in 0..planned.size {
     every j in 0..pairs.size {
-      if can_replace(in_order[j], planned[i]) {
+      if can_replace(in_order[j], planned[i], actual.servings) {
         partners[i] is not none or pairs[j].planned is not none
       }
     }
@@ -94,7 +101,8 @@ pub fn pair_up(planned: [Verdict], actual: Assessment) -> List<Pair> {
 
     invariant every i in 0..planned.size {
       every other in pairs {
-        partners[i] is not none or not belong_together(Pair { planned: planned[i] }, other)
+        partners[i] is not none
+          or not belong_together(Pair { planned: planned[i] }, other, actual.servings)
       }
     }
 
@@ -126,10 +134,10 @@ fn by_kind_and_time(actual: Assessment) -> List<Verdict> {
 // closest windows, and then between those that they're credited to.
 data Candidate { planned: Size, actual: Size, distance: (Int, Int) }
 
-fn candidates(planned: [Verdict], actual: [Verdict]) -> List<Candidate> {
+fn candidates(planned: [Verdict], actual: [Verdict], servings: Servings) -> List<Candidate> {
   proved require is_in_order(actual)
-  claim every found in result { found.is_valid(planned, actual) }
-  claim every i in 0..planned.size { has_all_for(result, i, planned[i], actual) }
+  claim every found in result { found.is_valid(planned, actual, servings) }
+  claim every i in 0..planned.size { has_all_for(result, i, planned[i], actual, servings) }
 
   var all = List<Candidate>()
   for index, promised in planned {
@@ -140,13 +148,13 @@ fn candidates(planned: [Verdict], actual: [Verdict]) -> List<Candidate> {
 
     // The two searches leave out nothing that could be paired.
     prove every j in 0..actual.size {
-      if can_replace(actual[j], promised) { start <= j < end }
+      if can_replace(actual[j], promised, servings) { start <= j < end }
     }
 
     for at in start..end {
-      invariant has_all_for(all, index, promised, actual[..at])
+      invariant has_all_for(all, index, promised, actual[..at], servings)
 
-      if distance_between(actual[at], promised) is some(distance) {
+      if distance_between(actual[at], promised, servings) is some(distance) {
         all.push(Candidate { planned: index, actual: at, distance })
       }
     }
@@ -155,25 +163,42 @@ fn candidates(planned: [Verdict], actual: [Verdict]) -> List<Candidate> {
   all
 }
 
-spec fn has_all_for(found: [Candidate], index: Int, promised: Verdict, actual: [Verdict]) -> Bool {
+spec fn has_all_for(
+  found: [Candidate],
+  index: Int,
+  promised: Verdict,
+  actual: [Verdict],
+  servings: Servings,
+) -> Bool {
   every j in 0..actual.size {
-    if can_replace(actual[j], promised) {
+    if can_replace(actual[j], promised, servings) {
       any each in found { each.planned == index and each.actual == j }
     }
   }
 }
 
-spec fn Candidate.is_valid(self, planned: [Verdict], actual: [Verdict]) -> Bool {
+spec fn Candidate.is_valid(
+  self,
+  planned: [Verdict],
+  actual: [Verdict],
+  servings: Servings,
+) -> Bool {
   @planned < planned.size
     and @actual < actual.size
-    and can_replace(actual[@actual], planned[@planned])
+    and can_replace(actual[@actual], planned[@planned], servings)
 }
 
-fn distance_between(actual: Verdict, planned: Verdict) -> (Int, Int)? {
-  claim (result is not none) == can_replace(actual, planned)
+fn distance_between(actual: Verdict, planned: Verdict, servings: Servings) -> (Int, Int)? {
+  claim (result is not none) == can_replace(actual, planned, servings)
 
   if actual.outcome is :too_short { return none }
   if actual.credited.allowance.kind != planned.credited.allowance.kind { return none }
+  if actual.outcome is :provided(_)
+      and planned.is_layover_meal
+      and servings.provider_of(planned) is none {
+    return none
+  }
+
   gaps = actual.sitting.covers.flat_map(one => {
     planned.sitting.covers.map(other => (one.opens - other.opens).abs())
   })

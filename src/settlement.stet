@@ -38,7 +38,7 @@ pub data Settlement { lines: List<Line> = [], unearned: List<Verdict> = [] }
 
 spec fn is_sound(line: Line, servings: Servings) -> Bool {
   line.verdict.minutes >= line.verdict.credited.allowance.window.min_minutes
-    and not is_provided(line.verdict.sitting, servings)
+    and not is_provided(line.verdict, servings)
     and 0 <= line.amount <= line.verdict.credited.allowance.rate
 }
 
@@ -70,7 +70,7 @@ spec fn is_underpaid(planned: Verdict, actual: Verdict, servings: Servings) -> B
     and (actual.credited.allowance.currency == planned.credited.allowance.currency
       or rate_of(actual) == 0)
     and rate_of(actual) < rate_of(planned)
-    and not is_provided(planned.sitting, servings)
+    and not is_provided(planned, servings)
 }
 
 spec fn rate_of(verdict: Verdict) -> Int { verdict.credited.allowance.rate.units }
@@ -93,7 +93,7 @@ spec fn calls_for(pair: Pair, line: Line, servings: Servings) -> Bool {
     :protected => promise_of(pair) == verdict
       and pair.actual is none
       and is_full
-      and not is_provided(verdict.sitting, servings)
+      and not is_provided(verdict, servings)
     :protected_rate => promise_of(pair) == verdict
       and pair.actual is some(actual)
       and is_underpaid(verdict, actual, servings)
@@ -105,7 +105,7 @@ spec fn calls_for(pair: Pair, line: Line, servings: Servings) -> Bool {
 spec fn goes_unpaid(pair: Pair, verdict: Verdict, servings: Servings) -> Bool {
   if pair.actual is some(actual) { return verdict == actual and actual.outcome is not :earned }
   promise_of(pair) is some(planned)
-    and servings.provider_of(planned.sitting) is some(by)
+    and servings.provider_of(planned) is some(by)
     and verdict == Verdict { ..planned, outcome: :provided(by) }
 }
 
@@ -123,10 +123,11 @@ spec fn Settlement.is_of(self, pairs: [Pair], servings: Servings) -> Bool {
 // The planned meal was provided, or is paid something in another currency, or is paid at least its
 // own rate.
 spec fn is_made_good(planned: Verdict, lines: [Line], actual: Assessment) -> Bool {
-  is_provided(planned.sitting, actual.servings)
-    or (any served in actual.verdicts {
-      is_same_meal(served, planned) and is_provided(served.sitting, actual.servings)
-    })
+  is_provided(planned, actual.servings)
+    or (not planned.is_layover_meal
+      and (any served in actual.verdicts {
+        is_same_meal(served, planned) and is_provided(served, actual.servings)
+      }))
     or is_paid_for(planned, lines)
 }
 
@@ -166,7 +167,7 @@ spec fn has_no_meal_twice(lines: [Line], pairs: [Pair]) -> Bool {
 // Any served meal that could be this planned one stands for another.
 spec fn was_not_served(planned: Verdict, pairs: [Pair], actual: Assessment) -> Bool {
   every served in actual.verdicts {
-    if is_provided(served.sitting, actual.servings) and is_same_meal(served, planned) {
+    if is_provided(served, actual.servings) and is_same_meal(served, planned) {
       any pair in pairs {
         pair.actual == served and pair.planned is some(other) and other != planned
       }
@@ -185,7 +186,7 @@ pub fn settle(planned: Assessment, actual: Assessment) -> Settlement {
   claim every line in result.lines { is_judged_in(line, planned, actual) }
   claim has_no_meal_twice(result.lines, pairs_of(planned, actual))
   claim every line in result.lines {
-    if line.basis is :protected {
+    if line.basis is :protected and not line.verdict.is_layover_meal {
       was_not_served(line.verdict, pairs_of(planned, actual), actual)
     }
   }
@@ -250,7 +251,9 @@ pub fn settle(planned: Assessment, actual: Assessment) -> Settlement {
 
   proof none_added_and_protected(settlement, pairs, planned, actual)
   prove every line in settlement.lines {
-    if line.basis is :protected { was_not_served(line.verdict, pairs, actual) }
+    if line.basis is :protected and not line.verdict.is_layover_meal {
+      was_not_served(line.verdict, pairs, actual)
+    }
   } by {
     served_meal_is_paired(settlement, pairs, planned, actual, line)
   }
@@ -310,7 +313,7 @@ fn Settlement.protect(edit self, planned: Verdict, actual: Verdict?, servings: S
   claim if actual is none { @accounts_for(planned) }
 
   promised = planned.credited.allowance
-  provider = servings.provider_of(planned.sitting)
+  provider = servings.provider_of(planned)
   if actual is some(verdict) {
     paid = verdict.credited.allowance
     is_comparable = paid.currency == promised.currency or paid.rate == 0

@@ -79,31 +79,40 @@ test "a meal that moves across the date line isn't both added and protected" {
 
 // The plan earns Los Angeles's dinner, which opens at 02:00Z. The crew turns back at Auckland, and
 // is served dinner at 11:00Z, which is close to Sydney's window and not to the planned one.
-test "a planned meal isn't protected if it's served elsewhere, however little of it is covered" {
+test "only a layover meal is protected if it's served elsewhere, however little is covered" {
+  (leaves, expected) = each(("03:00", ""), ("20:00", "2027-03-02 LAX 46.25 protected"))
   departs = each("10:00", "10:01", "10:59")  // That covers 60 minutes, 59 or 1.
   settlement = settled(
-    ["SYD 2027-03-02T11:00Z LAX 2027-03-03T01:00Z", "LAX 2027-03-03T20:00Z SYD 2027-03-04T01:00Z"],
+    [
+      "SYD 2027-03-02T11:00Z LAX 2027-03-03T01:00Z",
+      "LAX 2027-03-03T{leaves}Z SYD 2027-03-04T01:00Z",
+    ],
     [
       "SYD 2027-03-03T{departs}Z AKL 2027-03-03T14:00Z dinner@2027-03-03T11:00Z",
       "AKL 2027-03-03T15:00Z SYD 2027-03-03T18:00Z",
     ],
   )
-  expect settlement.paid("dinner") == []
+  expect settlement.paid("dinner").join(", ") == expected
   dinners = settlement.unearned.filter(verdict => verdict.credited.allowance.kind == "dinner")
   expect dinners.map(verdict => verdict.outcome) == [:provided(:aboard)]
 }
 
 // The plan's dinners open at 07:00Z and 02:00Z, and the hotel's opens between them, at 17:00Z.
-test "one served meal cancels only the closer of two planned ones" {
+// Leaving Los Angeles at 06:00Z makes the second a layover meal.
+test "one served meal cancels only the closer of the planned ones that it can stand for" {
+  (leaves, kept) = each(("02:00", "SYD 59.75"), ("06:00", "LAX 46.25"))
   settlement = settled(
-    ["SYD 2027-03-02T07:00Z LAX 2027-03-02T21:00Z", "LAX 2027-03-03T06:00Z SYD 2027-03-03T20:00Z"],
+    [
+      "SYD 2027-03-02T07:00Z LAX 2027-03-02T21:00Z",
+      "LAX 2027-03-03T{leaves}Z SYD 2027-03-03T20:00Z",
+    ],
     [
       "SYD 2027-03-02T11:00Z PPG 2027-03-02T16:00Z dinner",
       "PPG 2027-03-02T23:00Z SYD 2027-03-03T04:00Z",
     ],
     policy_from(policy_json.replace("-11:00", "+01:00")),
   )
-  expect settlement.paid("dinner") == ["2027-03-02 SYD 59.75 protected"]
+  expect settlement.paid("dinner") == ["2027-03-02 {kept} protected"]
 }
 
 // The plan's dinners open at 07:00Z in Sydney, where it's served aboard, and at 20:00Z. The actual
@@ -132,4 +141,24 @@ test "a meal that moves to a city that pays nothing keeps its planned rate, in a
   policy = policy_from(policy_json.replace("59.75", "0"))
   expect settled([outbound, inbound], [evening, inbound], policy).paid("dinner")
     == ["2027-03-02 AKL 62.00 protected rate", "2027-03-02 SYD 0.00 moved from AKL"]
+}
+
+// The planned dinner has Los Angeles's window, whose middle is at 03:30Z, and Honolulu's, at
+// 05:30Z. The crew has it in Pago Pago, at 06:30Z.
+test "a layover meal's rate is protected unless a serving is near that layover's own window" {
+  (served, protected) = each(("23:30", "2027-03-02 HNL 25.00 protected rate, "), ("23:31", ""))
+  first = "SYD 2027-03-02T11:00Z LAX 2027-03-02T21:00Z"
+  settlement = settled(
+    [
+      first,
+      "LAX 2027-03-02T22:00Z HNL 2027-03-03T03:00Z",
+      "HNL 2027-03-03T14:00Z SYD 2027-03-04T00:00Z",
+    ],
+    [
+      first,
+      "LAX 2027-03-02T22:00Z PPG 2027-03-03T04:00Z dinner@2027-03-02T{served}Z",
+      "PPG 2027-03-03T14:00Z SYD 2027-03-04T00:00Z",
+    ],
+  )
+  expect settlement.paid("dinner").join(", ") == "{protected}2027-03-02 PPG 30.00 moved from HNL"
 }

@@ -8,7 +8,7 @@ spec fn settles(
   actual: Assessment,
 ) -> Bool {
   meals = planned.verdicts.filter(verdict => verdict.outcome is not :too_short)
-  pairing.is_pairing(pairs, meals, actual.verdicts) and settlement.is_of(pairs, actual.servings)
+  pairing.is_pairing(pairs, meals, actual) and settlement.is_of(pairs, actual.servings)
 }
 
 proof fn line_has_pair(settlement: Settlement, pairs: [Pair], servings: Servings, line: Line) {
@@ -80,7 +80,9 @@ proof fn served_meal_is_paired(
   kept: Line,
 ) {
   require settles(settlement, pairs, planned, actual)
-  require settlement.lines.has(kept) and kept.basis is :protected
+  require settlement.lines.has(kept)
+    and kept.basis is :protected
+    and not kept.verdict.is_layover_meal
 
   claim was_not_served(kept.verdict, pairs, actual)
 
