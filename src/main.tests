@@ -172,3 +172,7 @@ test "a layover meal's minimum, and its six hours, hold to the minute" with scen
 test "a layover's dinner is protected if the flight that served one lands too late" with scenarios {
   check_statement("layover_missed")
 }
+
+test "a hotel's breakfast that there's no time to eat doesn't cancel the allowance" with scenarios {
+  check_statement("hotel_breakfast")
+}
