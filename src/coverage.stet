@@ -135,6 +135,24 @@ pub spec fn has_window_around(city: City, kind: Str, minute: Int, middle: Int) -
   }
 }
 
+// At this minute the city is inside the window of this kind that's half over at `middle`, or one
+// that's the same meal because a change of its clock has moved it by less than 12 hours.
+spec fn has_window_near(city: City, kind: Str, minute: Int, middle: Int) -> Bool {
+  offset = city.clock.in_force(minute)
+  any allowance in city.allowances {
+    allowance.kind == kind
+      and is_open(allowance.window, offset, minute)
+      and (
+        last_opened(allowance.window, offset, minute) + allowance.window.length() / 2 - middle
+      ).abs() < 12 * 60
+  }
+}
+
+// How many minutes from `start` to `end` that window is open for.
+pub spec fn minutes_open(city: City, kind: Str, middle: Int, start: Int, end: Int) -> Int {
+  range_list(start, end).count(minute => has_window_near(city, kind, minute, middle))
+}
+
 spec fn is_due(offsets: OffsetTable, span: Span, allowance: Allowance, minute: Int) -> Bool {
   span.start <= minute < span.end
     and can_earn(span, allowance.kind)

@@ -302,8 +302,8 @@ fn served_by_hotels(policy: Policy, flights: [Flight]) -> List<Serving> {
   servings
 }
 
-// A hotel is taken to serve in the middle of each window that's open between a release and the next
-// report.
+// A hotel is taken to serve in the middle of each window that's open for its city's minimum between
+// a release and the next report.
 spec fn is_served_between(serving: Serving, policy: Policy, flight: Flight, next: Flight) -> Bool {
   city = policy.city(flight.to) else return false
   release = flight.arrives.minute + policy.duty.release_minutes
@@ -312,6 +312,11 @@ spec fn is_served_between(serving: Serving, policy: Policy, flight: Flight, next
     and (any meal in flight.hotel_meals { meal == serving.meal })
     and (any minute in release..report {
       coverage.has_window_around(city, serving.meal, minute, serving.at)
+    })
+    and (any allowance in city.allowances {
+      allowance.kind == serving.meal
+        and coverage.minutes_open(city, serving.meal, serving.at, release, report)
+          >= allowance.window.min_minutes
     })
 }
 
