@@ -47,6 +47,7 @@ These hold for every policy and trip for which `Statement(policy, trip)` returns
 - **One meal or two.** All the windows of one lunch, say, open less than 12 hours apart. Those of two lunches are closer than that only where a run of windows lasts 12 hours or more, and has no wider gap in its first 12.
 - **Earning.** A meal is earned exactly when its minutes reach the minimum of one of its windows, and no meal aboard or at a hotel provides it. Unless it's a layover meal, no city whose minimum is met has more minutes than the one that pays.
 - **Layover meals.** A meal or a night that has enough minutes in one layover goes to such a layover: the one with the most, or the later in a tie. It's earned exactly when no serving is in that layover's window or less than 6 hours from its middle. A planned one loses its protection to such a serving, and to no other.
+- **Hotels.** A hotel serves a meal that's listed in exactly those windows that are open for its city's minimum between release and the next report, through any changes of the clock.
 - **Paying.** Whatever the actual flights earn is paid once, at its full rate. Nothing is paid, even as protected, if a serving falls on its layover's window, or for any other meal, on any of its windows. Each line names a span of the right list of flights, in which some of its minutes were spent.
 - **Protection.** Each planned allowance is paired with at most one actual meal, which has a window less than 12 hours from one of its own and stands for no other. Those pairs fix every line's label and exact amount, and the meals that are shown as not earned. A planned allowance is provided, paid something in another currency, or paid at least its planned rate. No meal is protected beside an added one that could stand for it, nor any but a layover meal beside a served one, unless that stands for another of the plan's meals, paid or provided.
 - **The date line.** Move any of the cities' offsets by 24 hours, and a trip has the same spans, lines and totals.

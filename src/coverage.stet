@@ -148,8 +148,15 @@ spec fn has_window_near(city: City, kind: Str, minute: Int, middle: Int) -> Bool
   }
 }
 
-// How many minutes from `start` to `end` that window is open for.
-pub spec fn minutes_open(city: City, kind: Str, middle: Int, start: Int, end: Int) -> Int {
+// That window is open for at least the city's minimum from `start` to `end`.
+pub spec fn is_open_enough(city: City, kind: Str, middle: Int, start: Int, end: Int) -> Bool {
+  minutes = minutes_open(city, kind, middle, start, end)
+  any allowance in city.allowances {
+    allowance.kind == kind and minutes >= allowance.window.min_minutes
+  }
+}
+
+spec fn minutes_open(city: City, kind: Str, middle: Int, start: Int, end: Int) -> Int {
   range_list(start, end).count(minute => has_window_near(city, kind, minute, middle))
 }
 
@@ -270,6 +277,20 @@ fn covers_of(
   }
 
   covers
+}
+
+// Returns true if one span's covers, of which this is one, have the minimum of this one's window. A
+// change of the clock splits a window into several covers, and may move its middle.
+pub fn Cover.has_minimum_among(self, covers: [Cover]) -> Bool {
+  claim if covers.has(self) { result == @adds_up_to_minimum(covers) }
+
+  needed = @allowance.window.min_minutes
+  if @minutes >= needed { return true }  // This spares a long stay a search for each of its days.
+  parts = covers.filter(
+    other => other.allowance.kind == @allowance.kind
+      and (other.middle() - @middle()).abs() < half_day
+  )
+  parts.sum(part => part.minutes) >= needed
 }
 
 // Returns the local date on which the window opened. The policy is the one that it was found by.

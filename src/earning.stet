@@ -313,11 +313,7 @@ spec fn is_served_between(serving: Serving, policy: Policy, flight: Flight, next
     and (any minute in release..report {
       coverage.has_window_around(city, serving.meal, minute, serving.at)
     })
-    and (any allowance in city.allowances {
-      allowance.kind == serving.meal
-        and coverage.minutes_open(city, serving.meal, serving.at, release, report)
-          >= allowance.window.min_minutes
-    })
+    and coverage.is_open_enough(city, serving.meal, serving.at, release, report)
 }
 
 fn served_between(policy: Policy, flight: Flight, next: Flight) -> List<Serving> {
@@ -328,8 +324,11 @@ fn served_between(policy: Policy, flight: Flight, next: Flight) -> List<Serving>
   stay = hotel_stay(policy.duty, flight, next) else return []
   spec layover = stay
   covers = coverage.find_covers(policy, [stay])
-  proof coverage.middles_of_layover(covers, policy, layover)
-  included = covers.filter(cover => flight.hotel_meals.any(meal => meal == cover.allowance.kind))
+  proof coverage.windows_with_minimum(covers, policy, layover)
+  included = covers.filter(cover => {
+    flight.hotel_meals.any(meal => meal == cover.allowance.kind) and cover.has_minimum_among(covers)
+  })
+
   included.map(cover => Serving { meal: cover.allowance.kind, at: cover.middle(), by: :hotel })
 }
 

@@ -86,11 +86,30 @@ test "an overnight needs enough of the night on a layover" {
 }
 
 test "a hotel provides its meal on each day that the crew is there for it" {
-  back = "AKL 2027-03-04T07:00+13:00 SYD 2027-03-04T10:00+11:00"
+  (departs, last) = each(
+    ("07:00", "duty AKL 180 earned"),
+    ("07:01", "duty AKL 180 earned"),
+    ("07:59", "duty AKL 180 earned"),
+    ("08:00", "layover AKL 180 provided(hotel)"),
+  )
+  back = "AKL 2027-03-04T{departs}+13:00 SYD 2027-03-04T10:00+11:00"
   expect verdicts_on("breakfast", ["{to_auckland} breakfast", back])
-    == ["2027-03-03 layover AKL 180 provided(hotel)", "2027-03-04 duty AKL 180 earned"]
-  expect verdicts_on("breakfast", ["{to_auckland} breakfast", back.replace("07:00", "07:01")])[1]
-    == "2027-03-04 duty AKL 180 provided(hotel)"
+    == ["2027-03-03 layover AKL 180 provided(hotel)", "2027-03-04 {last}"]
+}
+
+// Breakfast opens at 17:00Z, and half an hour later the clock goes forward or back by an hour.
+test "a hotel's minutes add up across a change of the clock" {
+  (offset, departs, outcome) = each(
+    ("+14:00", "18:59", "earned"),
+    ("+14:00", "19:00", "provided(hotel)"),
+    ("+12:00", "19:29", "earned"),
+    ("+12:00", "19:30", "provided(hotel)"),
+  )
+  tables = fixtures.policy_json.replace("04-03T14:00Z", "03-02T17:30Z").replace("+12:00", offset)
+  route = flights(["{to_auckland} breakfast", "AKL 2027-03-02T{departs}Z SYD 2027-03-02T23:00Z"])
+  verdicts = assess(fixtures.policy_from(tables), "SYD", route).verdicts
+  breakfasts = verdicts.filter(verdict => verdict.credited.allowance.kind == "breakfast")
+  expect breakfasts.map(verdict => "{verdict.outcome}") == [outcome]
 }
 
 test "a meal aboard cancels its own sitting, and not the other on that date" {
@@ -130,18 +149,26 @@ test "two days' dinners stay two, though other cities' windows come between them
   ]) == ["360 {first}", "210 earned"]
 }
 
-test "a hotel's meal isn't paid, though the break is too short for a layover" {
-  (departs, span) = each(("14:30", "layover"), ("14:29", "duty"), ("13:01", "duty"))
+test "a hotel's meal takes the same minimum, though the break is too short for a layover" {
+  (departs, span, outcome) = each(
+    ("14:30", "layover", "provided(hotel)"),
+    ("14:29", "duty", "provided(hotel)"),
+    ("14:00", "duty", "provided(hotel)"),
+    ("13:59", "duty", "earned"),
+    ("13:01", "duty", "earned"),
+  )
   back = "AKL 2027-03-02T{departs}+13:00 SYD 2027-03-02T16:00+11:00"
   expect verdicts_on("lunch", ["SYD 2027-03-02T04:00+11:00 AKL 2027-03-02T09:00+13:00 lunch", back])
-    == ["2027-03-02 {span} AKL 120 provided(hotel)"]
+    == ["2027-03-02 {span} AKL 120 {outcome}"]
 }
 
-test "a hotel's meal isn't paid, though the hotel is at base" {
+test "a hotel's meal takes the same minimum, though the hotel is at base" {
+  (departs, expected) =
+    each(("08:30", "90 provided(hotel)"), ("08:00", "120 provided(hotel)"), ("07:59", "121 earned"))
   expect verdicts_on("breakfast", [
     to_auckland,
     "AKL 2027-03-02T21:00+13:00 SYD 2027-03-02T22:30+11:00 breakfast",
-    "SYD 2027-03-03T08:30+11:00 AKL 2027-03-03T13:30+13:00",
+    "SYD 2027-03-03T{departs}+11:00 AKL 2027-03-03T13:30+13:00",
     "AKL 2027-03-03T15:00+13:00 SYD 2027-03-03T16:30+11:00",
-  ]) == ["2027-03-03 duty SYD 90 provided(hotel)"]
+  ]) == ["2027-03-03 duty SYD {expected}"]
 }

@@ -150,8 +150,12 @@ fn live(tables: Tables, flights: [Flight], stays: [Stay], kind: Str) -> Diary {
     }
   }
 
-  for tick in hotel_stays(tables, flights, kind).flat_map(stay => ticks_of(tables, stay, kind)) {
-    servings.push_unique(Serving { at: tick.opens + tick.length / 2, reason: "provided_by_hotel" })
+  for stay in hotel_stays(tables, flights, kind) {
+    at_hotel = ticks_of(tables, stay, kind)
+    for opens, window in at_hotel.group_by(tick => tick.opens) {
+      if at_hotel.count(tick => (tick.opens - opens).abs() < 720) < window[0].needed { continue }
+      servings.push(Serving { at: opens + window[0].length / 2, reason: "provided_by_hotel" })
+    }
   }
 
   ticks = stays.flat_map(stay => ticks_of(tables, stay, kind)).sorted_by(tick => tick.opens)
