@@ -176,3 +176,10 @@ test "a layover's dinner is protected if the flight that served one lands too la
 test "a hotel's breakfast that there's no time to eat doesn't cancel the allowance" with scenarios {
   check_statement("hotel_breakfast")
 }
+
+test "a hotel's breakfast that's listed on the flight home is refused" with scenarios {
+  reason = "it's the last flight, and hotel meals go on the flight before the stay"
+  with_tool(() => {
+    expect run_case("hotel_on_last_flight") == refusal("trip FRA-2: actual flight 2: {reason}")
+  })
+}
