@@ -119,9 +119,16 @@ spec fn is_round_trip(policy: Policy, base: Str, flights: [Flight]) -> Bool {
     and (flights.is_empty() or (flights[0].from == base and flights[flights.size - 1].to == base))
 }
 
-// The flights lead from base back to base, in order, and name only what the policy has.
+// Each hotel meal has a break to be served in.
+spec fn have_their_stays(flights: [Flight]) -> Bool {
+  every i, flight in flights { flight.hotel_meals.is_empty() or i + 1 < flights.size }
+}
+
+// The flights lead from base back to base, in order, and name only what the policy has and what
+// could have been served.
 pub spec fn is_route(policy: Policy, base: Str, flights: [Flight]) -> Bool {
   is_round_trip(policy, base, flights)
+    and have_their_stays(flights)
     and (every i in 1..flights.size { flights[i].departs.minute >= flights[i - 1].arrives.minute })
 }
 
