@@ -27,7 +27,7 @@ None.
 ### Provided meals
 - A serving cancels the meal of that name if it's in one of the meal's windows, or less than 6 hours from that window's middle. For a layover meal, only that layover's window counts, so dinner aboard out of New York doesn't cancel that evening's in Tokyo. A serving that's that near two meals cancels both, and one that's near no planned or covered window cancels nothing.
 - A hotel serves its meal in the middle of each window of which at least that city's minimum minutes fall between release and the next report, and serves nothing in any other. If the clock changes during a window, its minutes on both sides add up.
-- Hotel meals count in any break, even one at base or too short for a layover. They have no effect after the last flight, or if there's no time between release and the next report.
+- Hotel meals count in any break, even one at base or too short for a layover. They have no effect if there's no time between release and the next report.
 - A meal that's both provided and too short is shown as provided.
 
 ### Protection
@@ -40,6 +40,7 @@ None.
 
 ### Input
 - Each list of flights has to lead from base back to base, in order. Enter a ground transfer as a flight. A canceled trip has `"actual": []`, and one from standby has `"planned": []`.
+- A trip is refused if its last planned or last actual flight lists a hotel meal. An empty list is fine.
 - A table's first offset applies before its first change, and its last change lasts forever.
 - Any three capital letters are a currency, and one that isn't known has two decimal places.
 - An unknown field, a flight's unknown city or meal, a repeated trip id, or a rate finer than its currency's smallest unit is refused. If any trip is refused, no statement is printed.

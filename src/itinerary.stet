@@ -38,6 +38,7 @@ pub type Fault =
   | crew_is_in(Text)
   | departs_too_early
   | ends_away_from(Text)
+  | hotel_meals_without_stay
 
 // Flights are numbered from 1.
 pub data FlightError { flight: Int, fault: Fault }
@@ -51,6 +52,8 @@ pub FlightError is Shown {
       :crew_is_in(city) => "it must leave from {city}, where the crew is"
       :departs_too_early => "it departs before the previous flight arrives"
       :ends_away_from(base) => "the last flight must return to {base}"
+      :hotel_meals_without_stay =>
+        "it's the last flight, and hotel meals go on the flight before the stay"
     }
 
     "flight {@flight}: {reason}"
@@ -164,6 +167,11 @@ pub fn cut_spans(policy: Policy, base: Str, flights: [Flight]) -> List<Span> {
 
     add_duty(edit spans, city, duty_start, flight.arrives.minute)
     duty_start = flight.arrives.minute
+  }
+
+  // A meal that's listed a flight too late would otherwise be paid for as well as provided.
+  if flights.last() is some(last) and not last.hotel_meals.is_empty() {
+    fail FlightError { flight: flights.size, fault: :hotel_meals_without_stay }
   }
 
   add_duty(edit spans, base, duty_start, duty_start + policy.duty.release_minutes)

@@ -154,7 +154,7 @@ test "a rerouted meal isn't both added and protected" {
     "A 1969-12-31T11:30Z A 1969-12-31T20:29Z",
     "A 1970-01-01T01:29Z A 1970-01-01T04:59Z lunch",
     "A 1970-01-01T11:59Z A 1970-01-01T17:29Z",
-    "A 1970-01-01T19:29Z A 1970-01-02T08:29Z lunch",
+    "A 1970-01-01T19:29Z A 1970-01-02T08:29Z",
   ])
   check_protection(json.decode_strict<Tables>(rerouted_policy), Trip {
     id: "T",

@@ -16,7 +16,13 @@ pub fn sample(seed: u64) -> Sample {
   tables = some_tables(edit rng)
   planned = some_flights(edit rng)
   actual = if rng.below(3) == 0 { delayed(edit rng, planned) } else { some_flights(edit rng) }
-  Sample { tables, trip: Trip { id: "T", base, planned, actual } }
+  Sample { tables, trip: Trip { id: "T", base, planned: ended(planned), actual: ended(actual) } }
+}
+
+// No hotel follows the last flight.
+fn ended(take flights: List<Flight>) -> List<Flight> {
+  if not flights.is_empty() { flights[flights.size - 1].hotel_meals = [] }
+  flights
 }
 
 // Times are mostly whole hours, so that ties and exact boundaries are common.

@@ -37,3 +37,17 @@ test "a total that would overflow is refused" {
   policy = policy_from(policy_json.replace("22.50", "900000000000000"))
   expect Statement(policy, delayed_trip()) fails :total_too_large
 }
+
+test "either list's last flight is refused for hotel meals, even if it's the only one" {
+  trip = delayed_trip()
+  turned_back = flights(["SYD 2027-03-02T01:00Z SYD 2027-03-02T02:00Z dinner"])
+  expect Statement(pacific(), Trip { ..trip, planned: turned_back }) fails :planned(FlightError {
+    flight: 1,
+    fault: :hotel_meals_without_stay,
+  })
+
+  expect Statement(pacific(), Trip { ..trip, actual: turned_back }) fails :actual(FlightError {
+    flight: 1,
+    fault: :hotel_meals_without_stay,
+  })
+}
