@@ -183,3 +183,18 @@ test "a hotel's breakfast that's listed on the flight home is refused" with scen
     expect run_case("hotel_on_last_flight") == refusal("trip FRA-2: actual flight 2: {reason}")
   })
 }
+
+test "a trip with a mistyped year is refused" with scenarios {
+  reason = "it lasts more than 60 days, from 2027-02-02T16:00Z to 2072-02-04T15:00Z"
+  with_tool(() => {
+    expect run_case("mistyped_year") == refusal("trip TYO-2: {reason}")
+  })
+}
+
+test "the planned and actual flights may take 60 days, and not a minute more" with scenarios {
+  reason = "it lasts more than 60 days, from 2027-02-02T10:00Z to 2027-04-03T10:01Z"
+  with_tool(() => {
+    expect run_case("sixty_days") == CommandResult { stdout: case_file("sixty_days.txt") }
+    expect run_case("over_sixty_days") == refusal("trip FRA-4: {reason}")
+  })
+}
