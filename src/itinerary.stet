@@ -19,6 +19,13 @@ pub data Trip { id: Name, base: Name, planned: List<Flight>, actual: List<Flight
 
 pub Trip is Json
 
+// No flight of either list arrives more than 60 days after any departs.
+pub spec fn Trip.is_within_60_days(self) -> Bool {
+  every first in @planned + @actual {
+    every last in @planned + @actual { last.arrives.minute - first.departs.minute <= 86_400 }
+  }
+}
+
 // A break at base in the middle of a trip is spent at `home`, and earns nothing.
 pub type SpanKind = duty | layover | home
 

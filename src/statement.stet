@@ -35,7 +35,12 @@ spec fn Statement.lists(self, settled: Settlement) -> Bool {
 
 pub fn Statement.new(policy: Policy, trip: Trip) -> Statement fails TripError {
   claim (succeeds or fails :total_too_large)
-    == (is_route(policy, trip.base, trip.planned) and is_route(policy, trip.base, trip.actual))
+    == (trip.is_within_60_days()
+      and is_route(policy, trip.base, trip.planned)
+      and is_route(policy, trip.base, trip.actual))
+
+  // However wrong a year is, no time or memory is spent on its days.
+  claim if not trip.is_within_60_days() { earning.assess never called }
 
   claim if fails :total_too_large {
     earning.assess(policy, trip.base, trip.planned) returns plan
