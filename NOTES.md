@@ -11,6 +11,7 @@ None.
 5. Every allowance that was earned is paid once, and no planned one vanishes: it's earned, protected or shown as provided.
 6. Each currency's total equals its lines exactly.
 7. A layover meal is paid unless a serving is in its layover's window, or less than 6 hours from the middle. Then it's never paid.
+8. No trip of over 60 days is paid.
 
 ## Other rules
 ### Earning
@@ -41,6 +42,7 @@ None.
 ### Input
 - Each list of flights has to lead from base back to base, in order. Enter a ground transfer as a flight. A canceled trip has `"actual": []`, and one from standby has `"planned": []`.
 - A trip is refused if its last planned or last actual flight lists a hotel meal. An empty list is fine.
+- A trip is refused if it lasts more than 86,400 minutes from its earliest departure to its latest arrival, planned or actual. That's checked before its routes, and the message gives both times in UTC.
 - A table's first offset applies before its first change, and its last change lasts forever.
 - Any three capital letters are a currency, and one that isn't known has two decimal places.
 - An unknown field, a flight's unknown city or meal, a repeated trip id, or a rate finer than its currency's smallest unit is refused. If any trip is refused, no statement is printed.

@@ -22,7 +22,7 @@ The first run prints [examples/statement.txt](examples/statement.txt), and the s
 - `windows`: each meal's local hours, and the `min_minutes` of them that earn it. Meals can have any names, and `overnight` is the night's window.
 - `cities`: each one's `clock` (a first offset from UTC, and any `changes`), its `currency`, its `rates` for every window, and any `windows` of its own.
 
-**The trips** ([example](examples/trips.json)) each have an `id`, a `base`, and their `planned` and `actual` flights. A flight may list the `meals` served aboard, and the `hotel_meals` of the break after it, so the last flight can't have any. Times are whole minutes in the years 1 to 9998, with `Z` or any offset.
+**The trips** ([example](examples/trips.json)) each have an `id`, a `base`, and their `planned` and `actual` flights. A flight may list the `meals` served aboard, and the `hotel_meals` of the break after it, so the last flight can't have any. Times are whole minutes in the years 1 to 9998, with `Z` or any offset. A trip may last at most 60 days, taking its planned and actual flights together.
 
 ## The library
 `Policy(tables)` checks a policy, and `Statement(policy, trip)` works out a trip. Neither reads a file or a clock. [examples/demo.stet](examples/demo.stet) shows both. A trip passes through these modules in src/:
@@ -41,7 +41,7 @@ The lemmas that only the prover needs are in src/proofs/.
 ## What's proved
 These hold for every policy and trip for which `Statement(policy, trip)` returns. They start at the tables and trips that were read, and stop at the `Statement`, before it's laid out.
 - **The policy.** Its tables are accepted just when each city has a payable rate for each of its windows, and no other. It then has each city's clock, currency, windows and rates as they were supplied.
-- **Routes.** A trip is refused if its flights don't lead from base back to base in order, name an unknown city or meal, serve a meal outside their flight, or list a hotel meal on the last one. The only other refusal is for a total that's too large, and never unless the lines come to over 922 trillion.
+- **Routes.** A trip is refused if its flights don't lead from base back to base in order, name an unknown city or meal, serve a meal outside their flight, or list a hotel meal on the last one. One that lasts over 60 days is refused before any of it is worked out. The only other refusal is for a total that's too large, and never unless the lines come to over 922 trillion.
 - **Spans.** Every minute from the first report to the last release is in exactly one span, which has the right city and kind.
 - **Windows.** A minute counts toward a meal or a night exactly when its span can earn one and its city's clock is inside that window, through any changes of the clock. It counts once.
 - **One meal or two.** All the windows of one lunch, say, open less than 12 hours apart. Those of two lunches are closer than that only where a run of windows lasts 12 hours or more, and has no wider gap in its first 12.
@@ -58,6 +58,6 @@ These hold for every policy and trip for which `Statement(policy, trip)` returns
 - The dates that are shown, the order of the lines, and both layouts.
 - That no payment changes if a city's table gains a change that jumps the date line in mid-trip.
 - Reading input, which rates are payable in a currency, which names count as meals, and the command's messages and exit codes.
-- That a call ends and doesn't panic. Overflow, indexes and lookups of a city are checked at run time where they aren't proved, as is the shape of a span or a sitting. test/large.sh runs 20,000 trips, and one that lasts a century.
+- That a call ends and doesn't panic. Overflow, indexes and lookups of a city are checked at run time where they aren't proved, as is the shape of a span or a sitting. test/large.sh runs 20,000 trips, one of nearly 60 days, and years mistyped up to 9998.
 
 The JSON for over 1,000 random trips is compared, field by field, with [a model](src/model.tests) that lives through each trip minute by minute.

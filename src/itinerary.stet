@@ -19,6 +19,18 @@ pub data Trip { id: Name, base: Name, planned: List<Flight>, actual: List<Flight
 
 pub Trip is Json
 
+// Returns the earliest departure and the latest arrival, planned or actual, if there's any flight.
+pub fn Trip.extent(self) -> (Instant, Instant)? {
+  claim @is_within_60_days()
+    == not (result is some((start, end)) and end.minute - start.minute > 86_400)
+
+  departures =
+    @planned.map(flight => flight.departs.minute) + @actual.map(flight => flight.departs.minute)
+  arrivals =
+    @planned.map(flight => flight.arrives.minute) + @actual.map(flight => flight.arrives.minute)
+  (Instant { minute: try departures.min() }, Instant { minute: try arrivals.max() })
+}
+
 // No flight of either list arrives more than 60 days after any departs.
 pub spec fn Trip.is_within_60_days(self) -> Bool {
   every first in @planned + @actual {

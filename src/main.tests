@@ -125,13 +125,15 @@ test "a damaged policy is refused or gives a statement" (position: u16, new_byte
   expect text_report.render(policy, statement).contains("Totals")
 }
 
-// This stops at the spans, since a damaged year can make a valid trip that lasts for centuries.
-test "damaged trips are refused or cut into spans" (position: u16, new_byte: u8?) {
+test "damaged trips are refused or give a statement" (position: u16, new_byte: u8?) {
   trips = json.decode_strict<List<Trip>>(damaged(trips_json, position, new_byte)) catch _ { return }
   for flights in [trips[0].planned, trips[0].actual] {
     spans = itinerary.cut_spans(pacific(), trips[0].base, flights) catch _ { continue }
     expect spans.all(span => span.start < span.end)
   }
+
+  statement = Statement(pacific(), trips[0]) catch _ { return }
+  expect text_report.render(pacific(), statement).contains("Totals")
 }
 
 test "a reader that goes away ends the tool with 141" with scenarios {

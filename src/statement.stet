@@ -1,4 +1,5 @@
 // The library's main call, which works out what a crew is paid for a trip.
+import ./clock { Instant, day }
 import ./earning { Verdict }
 import ./itinerary { FlightError, Span, Trip, is_route }
 import ./policy { Policy, same_meals }
@@ -13,13 +14,20 @@ pub data Statement {
   unearned: List<Verdict>,
 }
 
-pub type TripError = planned(FlightError) | actual(FlightError) | total_too_large
+const max_trip_days = 60
+
+pub type TripError =
+  | planned(FlightError)
+  | actual(FlightError)
+  | too_long(start: Instant, end: Instant)
+  | total_too_large
 
 pub TripError is Shown {
   fn text(self) -> Text {
     match self {
       :planned(problem) => "planned {problem}"
       :actual(problem) => "actual {problem}"
+      :too_long(start, end) => "it lasts more than {max_trip_days} days, from {start} to {end}"
       :total_too_large => "a total is too large to hold exactly"
     }
   }
@@ -68,6 +76,10 @@ pub fn Statement.new(policy: Policy, trip: Trip) -> Statement fails TripError {
   }
 
   claim if succeeds { result.trip == trip.id }
+
+  if trip.extent() is some((start, end)) and end.minute - start.minute > max_trip_days * day {
+    fail :too_long(start, end)
+  }
 
   planned = earning.assess(policy, trip.base, trip.planned) catch e { fail :planned(e) }
   actual = earning.assess(policy, trip.base, trip.actual) catch e { fail :actual(e) }

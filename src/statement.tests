@@ -51,3 +51,14 @@ test "either list's last flight is refused for hotel meals, even if it's the onl
     fault: :hotel_meals_without_stay,
   })
 }
+
+test "a wrong year is refused in either list, whether or not the other has flights" {
+  (leaves, returns) = each(("2027", "9998"), ("0001", "2027"))
+  mistyped = flights([
+    "SYD {leaves}-03-02T01:00Z AKL {leaves}-03-02T04:00Z",
+    "AKL {returns}-03-03T01:00Z SYD {returns}-03-03T04:00Z",
+  ])
+  other = each(delayed_trip().planned, [])
+  (planned, actual) = each((mistyped, other), (other, mistyped))
+  expect Statement(pacific(), Trip { ..delayed_trip(), planned, actual }) fails :too_long(_, _)
+}
