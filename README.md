@@ -22,6 +22,8 @@ The first run prints [examples/statement.txt](examples/statement.txt), and the s
 - `windows`: each meal's local hours, and the `min_minutes` of them that earn it. Meals can have any names, and `overnight` is the night's window.
 - `cities`: each one's `clock` (a first offset from UTC, and any `changes`), its `currency`, its `rates` for every window, and any `windows` of its own.
 
+**Keep the offset tables up to date.** A table's last change lasts forever, so a trip after a change that the table lacks is worked out on the wrong clock, with no warning.
+
 **The trips** ([example](examples/trips.json)) each have an `id`, a `base`, and their `planned` and `actual` flights. A flight may list the `meals` served aboard, and the `hotel_meals` of the break after it, so the last flight can't have any. Times are whole minutes in the years 1 to 9998, with `Z` or any offset. A trip may last at most 60 days, taking its planned and actual flights together.
 
 ## The library
