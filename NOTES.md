@@ -1,9 +1,11 @@
 # Notes
 
 ## Open questions
-None.
+1. Should a meal that's provided on one trip cancel another trip's allowance? A serving counts only in its own trip, and a payslip withholds only against a line that pays. So a canceled trip's dinner is still paid if the trip that replaced it served dinner aboard.
+2. Should a protected rate be withheld against a payment that its own meal was already withheld against? It is now. If one trip earns a lunch at 18, and another earns it at 18 with 2 protected, the member gets 18, though the second trip alone pays 20.
 
 ## Rules that must always hold
+On a trip's statement:
 1. A meal is earned when enough minutes of its local window are covered, and only then.
 2. A meal that was provided is never paid, not even as a protected one, however few of its minutes were covered.
 3. Crossing the date line neither duplicates nor loses an earned meal.
@@ -12,6 +14,12 @@ None.
 6. Each currency's total equals its lines exactly.
 7. A layover meal is paid unless a serving is in its layover's window, or less than 6 hours from the middle. Then it's never paid.
 8. No trip of over 60 days is paid.
+
+On payslips, which are made from the statements' lines:
+
+9. However time is cut into periods, each of a member's lines, withholdings and advances counts in exactly one, with the same amount.
+10. No member is paid twice for one meal.
+11. Paid less carried is exactly the converted balances less owed. Neither is negative, and one is 0.
 
 ## Other rules
 ### Earning
@@ -46,3 +54,22 @@ None.
 - A table's first offset applies before its first change, and its last change lasts forever.
 - Any three capital letters are a currency, and one that isn't known has two decimal places.
 - An unknown field, a flight's unknown city or meal, a repeated trip id, or a rate finer than its currency's smallest unit is refused. If any trip is refused, no statement is printed.
+
+### Payslips
+- A line's *moment* is the real time at which the window that gives its date opened. A line and its withholding count in the period that holds that moment, and an advance in the one that holds its `at`.
+- A change of the clock during a window doesn't move its moment, even for a crew that arrives after the change. A window whose opening the clock skips opens at the change, and one whose opening it repeats opens the first time.
+- A member's lines are taken in this order, in the period or not: earned before protected (protected rates included), then by moment, then in the member's order of trips, and then in their statement's order.
+- A line *repeats* each earlier one that's from another trip, has its kind, has a moment less than 12 hours away, and still pays something. If all those are in its currency, the sum that they still pay is withheld, up to its own amount. Otherwise all of it is.
+- Each currency with a line or an advance in the period, even one of 0, has a balance: allowances less withheld less advances. It's multiplied exactly by its rate, and rounded once to the home currency's smallest unit, halves away from zero. Rates are never inverted or chained.
+- The total of the converted balances, less what's owed, is paid. If that's negative, nothing is paid and the shortfall is carried.
+- Trips has a row for each trip and currency with a line in the period, before withholding. Trips are in the member's order, and currencies are always alphabetical. Withheld lists amounts above 0, in the lines' order. The text leaves out empty blocks.
+
+### Payroll refusals
+If anything is refused, no payslip is printed. Every trip is checked as for a statement, whether or not a member lists it. These are refused too:
+- An unknown field, a blank id, or a period that doesn't end after it starts.
+- An exchange rate that isn't above 0, has over 8 decimals or is for the home currency itself, even if nobody needs it.
+- A repeated member, an unknown trip, or a trip that one member lists twice.
+- An advance or a debt that's negative or finer than its currency's smallest unit, in the period or not.
+- Two trips of one member whose actual spans share a minute, in the period or not. Time at home in the middle of a trip is one of its spans.
+- A balance, even of 0, with no rate.
+- An amount of over 922 trillion, whether it's supplied or would be shown, or an exchange rate of over 92 billion. Those are the most that can be held exactly.
