@@ -304,6 +304,16 @@ pub fn Cover.date(self, policy: Policy) -> time.Date {
   LocalTime { minute: @opens, offset: if has_changed_sides { at_opening } else { offset } }.date()
 }
 
+// Returns the real time at which the window opened. That isn't `opens` if the clock was changed in
+// between, since `opens` counts back from `start` as if it hadn't been.
+pub fn Cover.moment(self, policy: Policy) -> Minute {
+  city = policy.city(@allowance.city) else panic("an allowance is one of its policy's")
+  periods = city.clock.periods(@opens - half_day, @start + 1)
+  parts = periods.flat_map(period => overlaps(@allowance.window, period))
+  starts = parts.filter(part => (part.opens - @opens).abs() < half_day).map(part => part.start)
+  starts.min() else panic("a cover starts inside its window")
+}
+
 // One meal or one night as the crew lives it. It has several covers if a span ends or the clock
 // changes during its window, or if the crew meets that window again after flying west. Its first
 // cover opens earliest, and its last latest.
