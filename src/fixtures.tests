@@ -1,8 +1,11 @@
 // Helpers that several modules' tests share.
 import json
-import ./clock { Instant }
+import time
+import ./clock { Instant, TimeOfDay }
 import ./itinerary { Flight, MealAboard }
-import ./policy { Policy, Tables }
+import ./ledger { Due }
+import ./money { Amount }
+import ./policy { Allowance, Policy, Tables, Window }
 
 pub const policy_json: Str = embed "../examples/policy.json"
 
@@ -29,3 +32,22 @@ fn flight(line: Str) -> Flight {
 }
 
 pub fn flights(lines: [Str]) -> List<Flight> { lines.map(flight) }
+
+pub fn amount(text: Str) -> Amount { Amount.read(text) else panic("not an amount") }
+
+// Reads a line such as "A earned lunch 720 USD 28.50", where A is its trip and 720 its moment.
+fn due(line: Str) -> Due {
+  [trip, basis, kind, minute, currency, digits] = line.words().list() else panic("not a line")
+  (moment, rate) = (minute.to_int() else panic("not a moment"), amount(digits))
+  window = Window { from: TimeOfDay { minute: 0 }, to: TimeOfDay { minute: 60 }, min_minutes: 60 }
+  Due {
+    trip,
+    allowance: Frozen.of(Allowance { kind, city: "LAX", window, currency, rate }),
+    date: time.Date.from_day_number(moment.floor_div(1440)),
+    moment,
+    is_protected: basis == "protected",
+    amount: rate,
+  }
+}
+
+pub fn dues(lines: [Str]) -> List<Due> { lines.map(due) }

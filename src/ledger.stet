@@ -1,0 +1,51 @@
+// What payslips need of a trip's statement. It's worked out once, however many members share the
+// trip.
+import time
+import ./clock { Minute }
+import ./money { Rate }
+import ./policy { Allowance, Policy }
+import ./settlement { Line }
+import ./statement { Statement }
+
+// A statement's line, with the moment that decides which period it's paid in.
+pub data Due {
+  trip: Text,
+  allowance: Frozen<Allowance>,
+  date: time.Date,
+  moment: Minute,
+  is_protected: Bool,
+  amount: Rate,
+}
+
+// The time that a trip's actual spans fill. It doesn't include `end`.
+pub data Absence { trip: Text, start: Minute, end: Minute } where start < end
+
+// A canceled trip has no absence.
+pub data Ledger { dues: List<Due>, absence: Absence? }
+
+// The policy is the one that the statement was made by.
+pub fn Ledger.new(policy: Policy, statement: Statement) -> Ledger {
+  lines = statement.currencies.flat_map(section => section.cities.flat_map(city => city.lines))
+  Ledger {
+    dues: lines.map(line => due_of(policy, statement.trip, line)),
+    absence: absence_of(statement),
+  }
+}
+
+fn due_of(policy: Policy, trip: Str, line: Line) -> Due {
+  cover = line.verdict.credited
+  Due {
+    trip,
+    allowance: cover.allowance,
+    date: cover.date(policy),
+    moment: cover.moment(policy),
+    is_protected: line.basis.is_protected(),
+    amount: line.amount,
+  }
+}
+
+fn absence_of(statement: Statement) -> Absence? {
+  first = try statement.actual_spans.first()
+  last = try statement.actual_spans.last()
+  Absence { trip: statement.trip, start: first.start, end: last.end }
+}
