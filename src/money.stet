@@ -11,6 +11,11 @@ pub type Amount = Decimal(4)
 
 pub type Rate = Amount where it >= 0
 
+pub type Factor = Decimal(8)
+
+// What one unit of a currency is worth in another.
+pub type ExchangeRate = Factor where it > 0, "must be above 0"
+
 // Writes an amount with its currency's usual decimal places. It never rounds.
 pub fn format(amount: Amount, currency: Str) -> Text { Money.of(amount, currency).amount }
 
@@ -21,7 +26,29 @@ pub fn is_payable(amount: Amount, currency: Str) -> Bool {
 
 fn places(digits: Str) -> Int { digits.cut('.').1?.size else 0 }
 
+// Rounds once to the smallest unit of the currency `to`, with halves away from zero. Returns none
+// if the result is too large to hold.
+pub fn convert(amount: Amount, rate: ExchangeRate, to: Str) -> Amount? {
+  amount.mul_to_places(rate, places(format(0, to)), :half_up)
+}
+
+// Returns none if the sum is too large to hold, and not if it only passes the limit on the way.
+pub fn sum(amounts: [Amount]) -> Amount? {
+  var units: i128 = 0
+  for amount in amounts { units += i128(amount.units) }
+  Amount.units(try Int.of(units))
+}
+
 expect format(12.5, "USD") == "12.50"
 expect format(3000, "JPY") == "3000"
 expect format(7.25, "KWD") == "7.250"
 expect is_payable(7.125, "KWD") and not is_payable(7.125, "USD") and not is_payable(0.5, "JPY")
+
+expect convert(0.25, 0.86, "GBP") == 0.22 and convert(-0.25, 0.86, "GBP") == -0.22
+expect convert(1, 162.5, "JPY") == 163 and convert(1, 0.3075, "KWD") == 0.308
+expect convert(1, 0.00499999, "USD") == 0  // Rounding to four places first would make it a cent.
+expect convert(900_000_000_000_000, 0.99999999, "USD") == 899_999_991_000_000
+expect convert(900_000_000_000_000, 2, "USD") is none
+
+expect sum([900_000_000_000_000, 900_000_000_000_000]) is none
+expect sum([900_000_000_000_000, 900_000_000_000_000, -900_000_000_000_000]) == 900_000_000_000_000

@@ -1,0 +1,79 @@
+import json
+import ./fixtures { dues }
+
+const rates = `{"GBP": {"USD": 0.5, "EUR": 2}, "USD": {"JPY": 0.01}, "AUD": {"GBP": 2}}`
+
+fn advance(minute: Int, currency: Str, amount: Amount) -> Advance {
+  Advance { at: Instant { minute }, currency, amount }
+}
+
+// The payslip of a member who's paid in GBP, for the minutes from 0 to 10,000.
+fn payslip_of(lines: [Str], advances: [Advance] = [], owed: Amount = 0) -> Payslip {
+  period = PayPeriod { from: Instant { minute: 0 }, to: Instant { minute: 10_000 } }
+  member = Member { id: "C1", currency: "GBP", trips: ["B", "A"], advances, owed }
+  Payslip(period, json.decode_strict<Exchange>(rates), member, dues(lines))
+}
+
+test "a period includes its first minute, and not its last" {
+  (minute, total) = each((-1, 0), (0, 15), (9999, 15), (10_000, 0))
+  payslip = payslip_of(["A earned lunch {minute} GBP 20"], [advance(minute, "GBP", 5)])
+  expect payslip.total == Amount(total)
+  expect payslip.trips.size == total.sign() and payslip.currencies.size == total.sign()
+}
+
+test "a withholding is in its own line's period, wherever the line that it repeats is" {
+  inside = payslip_of(["B earned lunch -1 GBP 20", "A protected lunch 0 GBP 30"])
+  expect inside.total == 10 and inside.withheld.map(payment => payment.withheld) == [20]
+  outside = payslip_of(["B earned lunch 0 GBP 20", "A protected lunch -1 GBP 30"])
+  expect outside.total == 20 and outside.withheld.is_empty()
+}
+
+test "trips are in the member's order, and currencies are alphabetical" {
+  payslip = payslip_of([
+    "B earned lunch 2000 USD 1",
+    "B earned lunch 4000 USD 2",
+    "B earned lunch 6000 EUR 4",
+    "A earned lunch 0 GBP 8",
+  ])
+  expect payslip.trips.map(row => "{row.trip} {row.currency} {row.amount}")
+    == ["B EUR 4.0000", "B USD 3.0000", "A GBP 8.0000"]
+  expect payslip.currencies.map(account => account.currency) == ["EUR", "GBP", "USD"]
+}
+
+test "a balance is rounded, and not each of its lines" {
+  expect payslip_of(["A earned lunch 0 USD 0.01", "A earned dinner 0 USD 0.01"]).total == 0.01
+}
+
+test "a shortfall is carried, and nothing is paid" {
+  (owed, paid, carried) = each((19, 1, 0), (20, 0, 0), (21, 0, 1))
+  payslip = payslip_of(["A earned lunch 0 GBP 20"], owed: Amount(owed))
+  expect payslip.paid == Amount(paid) and payslip.carried == Amount(carried)
+}
+
+test "a balance of 0 needs a rate, which is never inverted or chained" {
+  currency = each("AUD", "JPY")
+  expect payslip_of(["A earned lunch 0 {currency} 0"]) fails PayslipError.no_rate(_, "GBP")
+  expect payslip_of([], [advance(0, currency, 0)]) fails PayslipError.no_rate(_, "GBP")
+  expect payslip_of(["A earned lunch -1 {currency} 5"], [advance(-1, currency, 5)]).total == 0
+}
+
+const huge: Amount = 900_000_000_000_000
+
+test "any amount that's too large to hold is refused" {
+  expect payslip_of([
+    "B earned lunch 0 USD {huge}",
+    "A earned dinner 0 USD {huge}",
+  ]) fails PayslipError.too_large("USD")
+  expect payslip_of(
+    [],
+    [advance(0, "USD", huge), advance(0, "USD", huge)],
+  ) fails PayslipError.too_large("USD")
+  expect payslip_of(["A earned lunch 0 EUR {huge}"]) fails PayslipError.too_large("GBP")
+  expect payslip_of([
+    "B earned lunch 0 USD {huge}",
+    "A earned dinner 0 GBP {huge}",
+  ]) fails PayslipError.too_large("GBP")
+  expect payslip_of([], [advance(0, "GBP", huge)], owed: huge) fails PayslipError.too_large("GBP")
+  expect payslip_of(["A earned lunch 0 GBP {huge}"], [advance(0, "GBP", huge)], huge).carried
+    == huge
+}
