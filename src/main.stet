@@ -7,7 +7,7 @@ import json
 import system
 import ./itinerary { Trip }
 import ./json_report
-import ./policy { Policy, Tables }
+import ./policy { Policy, Tables, first_repeat }
 import ./statement { Statement }
 import ./text_report
 
@@ -33,10 +33,8 @@ fn read_trips(file: cli.FileOrDash) -> List<Trip> {
   trips = json.decode_strict<List<Trip>>(source) catch e { fail Failure.invalid("trips: {e}") }
 
   // A trip that was pasted twice would be paid twice.
-  var seen = Set<Text>()
-  for trip in trips {
-    if seen.has(trip.id) { fail Failure.invalid("trip {trip.id} is listed twice") }
-    seen.add(trip.id)
+  if first_repeat(trips.map(trip => trip.id)) is some(id) {
+    fail Failure.invalid("trip {id} is listed twice")
   }
 
   trips

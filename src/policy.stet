@@ -4,8 +4,18 @@ import json { Json }
 import ./clock { OffsetTable, TimeOfDay, day }
 import ./money { Currency, Rate }
 
-// The name of a city, a meal or a trip.
+// The name of a city, a meal, a trip or a crew member.
 pub type Name = Text where not it.is_blank(), "can't be blank"
+
+pub fn first_repeat(names: [Name]) -> Name? {
+  var seen = Set<Name>()
+  for name in names {
+    if seen.has(name) { return name }
+    seen.add(name)
+  }
+
+  none
+}
 
 // Each kind of allowance has a name. This one is the night's, and any other is a meal's.
 pub const overnight = "overnight"

@@ -1,0 +1,105 @@
+// The library's call for payslips, which checks a payroll against the trips and works them out.
+import json { Json }
+import ./clock { Instant }
+import ./itinerary { Trip }
+import ./ledger { Absence, Due, Ledger }
+import ./money
+import ./payslip { Exchange, Member, PayPeriod, Payslip, PayslipError }
+import ./policy { Policy, first_repeat }
+import ./statement { Statement, TripError }
+
+pub data Payroll { period: PayPeriod, exchange: Exchange = Map(), crew: List<Member> }
+
+pub Payroll is Json
+
+pub type PayrollError =
+  | repeated_trip(Text)
+  | trip(id: Text, problem: TripError)
+  | home_rate(currency: Text)
+  | repeated_member(Text)
+  | member(id: Text, problem: MemberError)
+
+pub PayrollError is Shown {
+  fn text(self) -> Text {
+    match self {
+      :repeated_trip(id) => "trip {id} is listed twice"
+      :trip(id, problem) => "trip {id}: {problem}"
+      :home_rate(currency) => "the exchange rate from {currency} to itself is 1, and can't be given"
+      :repeated_member(id) => "member {id} is listed twice"
+      :member(id, problem) => "member {id}: {problem}"
+    }
+  }
+}
+
+// Advances are numbered from 1.
+pub type MemberError =
+  | unknown_trip(Text)
+  | repeated_trip(Text)
+  | unpayable_advance(Int)
+  | unpayable_debt
+  | overlap(earlier: Text, later: Text)
+  | payslip(PayslipError)
+
+pub MemberError is Shown {
+  fn text(self) -> Text {
+    match self {
+      :unknown_trip(id) => "there's no trip {id}"
+      :repeated_trip(id) => "trip {id} is listed twice"
+      :unpayable_advance(number) => "advance {number} has more decimals than its currency"
+      :unpayable_debt => "what's owed has more decimals than the home currency"
+      :overlap(earlier, later) => "trips {earlier} and {later} overlap"
+      :payslip(problem) => "{problem}"
+    }
+  }
+}
+
+// Returns each member's payslip, in the payroll's order. Every trip is checked, listed or not.
+pub fn Payroll.payslips(self, policy: Policy, trips: [Trip]) -> List<Payslip> fails PayrollError {
+  ledgers = ledgers_of(policy, trips)
+  for home, rates in @exchange {
+    if rates.has(home) { fail :home_rate(home) }
+  }
+
+  if first_repeat(@crew.map(member => member.id)) is some(id) { fail :repeated_member(id) }
+  @crew.map(member => {
+    @payslip_of(member, ledgers) catch e { fail PayrollError.member(member.id, e) }
+  })
+}
+
+fn ledgers_of(policy: Policy, trips: [Trip]) -> Map<Text, Ledger> fails PayrollError {
+  if first_repeat(trips.map(trip => trip.id)) is some(id) { fail :repeated_trip(id) }
+  var ledgers = Map<Text, Ledger>()
+  for trip in trips {
+    statement = Statement(policy, trip) catch e { fail :trip(trip.id, e) }
+    ledgers[trip.id] = Ledger(policy, statement)
+  }
+
+  ledgers
+}
+
+fn Payroll.payslip_of(self, member: Member, ledgers: Map<Text, Ledger>) -> Payslip
+    fails MemberError {
+  check_member(member, ledgers)
+  dues = member.trips.flat_map(id => ledgers[id].dues)
+  Payslip(@period, @exchange, member, dues) catch e { fail :payslip(e) }
+}
+
+fn check_member(member: Member, ledgers: Map<Text, Ledger>) fails MemberError {
+  if member.trips.first_where(each => not ledgers.has(each)) is some(id) { fail :unknown_trip(id) }
+  if first_repeat(member.trips) is some(id) { fail :repeated_trip(id) }
+  for index, advance in member.advances {
+    if not money.is_payable(advance.amount, advance.currency) { fail :unpayable_advance(index + 1) }
+  }
+
+  if not money.is_payable(member.owed, member.currency) { fail :unpayable_debt }
+  check_apart(member.trips.filter_map(id => ledgers[id].absence))
+}
+
+// Nobody can fly two trips at once.
+fn check_apart(absences: [Absence]) fails MemberError {
+  in_order = absences.sorted_by(absence => absence.start)
+  for i in 1..in_order.size {
+    (earlier, later) = (in_order[i - 1], in_order[i])
+    if later.start < earlier.end { fail :overlap(earlier.trip, later.trip) }
+  }
+}
