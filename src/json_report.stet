@@ -1,13 +1,15 @@
-// Writes a statement as JSON, for payroll. Amounts are strings, so that no reader rounds them.
+// Writes a statement or a payslip as JSON. Amounts are strings, so that no reader rounds them.
 import json { Json }
 import time
 import ./earning { Verdict }
 import ./itinerary { Span }
 import ./money
+import ./payslip { Account, Payslip, TripTotal }
 import ./policy { Policy }
 import ./settlement { Line }
 import ./statement { Statement }
 import ./totals { CurrencySection, Totals }
+import ./withholding { Payment }
 
 data StatementView {
   trip: Text,
@@ -104,5 +106,86 @@ fn unearned_view(policy: Policy, verdict: Verdict) -> UnearnedView {
       :too_short => "too_short"
       :earned => panic("an earned sitting is always paid")
     },
+  }
+}
+
+data PayslipView {
+  member: Text,
+  currency: Text,
+  trips: List<TripView>,
+  withheld: List<WithheldView>,
+  currencies: List<AccountView>,
+  total: Text,
+  owed: Text,
+  paid: Text,
+  carried: Text,
+}
+
+PayslipView is Json
+
+data TripView { trip: Text, currency: Text, amount: Text }
+
+data WithheldView {
+  trip: Text,
+  city: Text,
+  date: time.Date,
+  kind: Text,
+  currency: Text,
+  amount: Text,
+}
+
+data AccountView {
+  currency: Text,
+  allowances: Text,
+  withheld: Text,
+  advances: Text,
+  balance: Text,
+  rate: Text,
+  converted: Text,
+}
+
+// Returns one line of JSON, without a line ending.
+pub fn render_payslip(payslip: Payslip) -> Text {
+  home = payslip.currency
+  json.encode(PayslipView {
+    member: payslip.member,
+    currency: home,
+    trips: payslip.trips.map(trip_view),
+    withheld: payslip.withheld.map(withheld_view),
+    currencies: payslip.currencies.map(account => account_view(account, home)),
+    total: money.format(payslip.total, home),
+    owed: money.format(payslip.owed, home),
+    paid: money.format(payslip.paid, home),
+    carried: money.format(payslip.carried, home),
+  })
+}
+
+fn trip_view(total: TripTotal) -> TripView {
+  currency = total.currency
+  TripView { trip: total.trip, currency, amount: money.format(total.amount, currency) }
+}
+
+fn withheld_view(payment: Payment) -> WithheldView {
+  allowance = payment.due.allowance
+  WithheldView {
+    trip: payment.due.trip,
+    city: allowance.city,
+    date: payment.due.date,
+    kind: allowance.kind,
+    currency: allowance.currency,
+    amount: money.format(payment.withheld, allowance.currency),
+  }
+}
+
+fn account_view(account: Account, home: Str) -> AccountView {
+  currency = account.currency
+  AccountView {
+    currency,
+    allowances: money.format(account.allowances, currency),
+    withheld: money.format(account.withheld, currency),
+    advances: money.format(account.advances, currency),
+    balance: money.format(account.balance, currency),
+    rate: money.format_rate(account.rate),
+    converted: money.format(account.converted, home),
   }
 }

@@ -1,4 +1,4 @@
-// allowances [--json] POLICY TRIPS
+// allowances [--json] [--payroll FILE] POLICY TRIPS
 //
 // The command that drives the library. It's the only module that reads or prints anything.
 import cli
@@ -7,6 +7,7 @@ import json
 import system
 import ./itinerary { Trip }
 import ./json_report
+import ./payroll { Payroll }
 import ./policy { Policy, Tables, first_repeat }
 import ./statement { Statement }
 import ./text_report
@@ -15,10 +16,13 @@ import ./text_report
 data Options {
   policy: cli.File,       // a JSON file of windows, clock offsets and city rates
   trips: cli.FileOrDash,  // a JSON file of planned and actual flights, or - for standard input
-  json: Bool,             // print each statement as one line of JSON
+  json: Bool,             // print each statement or payslip as one line of JSON
+  payroll: cli.File?,     // print payslips instead, for the period and crew in this JSON file
 }
 
-Options is cli.Cli { policy as "POLICY", trips as "TRIPS" }
+Options is cli.Cli {
+  policy as "POLICY", trips as "TRIPS", payroll as "--payroll FILE"
+}
 
 // The ways that a run can fail. Each one holds the message for the user.
 type Failure = invalid(Text) | read_failed(Text) | write_failed(Text)
@@ -30,28 +34,54 @@ fn read_policy(file: cli.File) -> Policy {
 
 fn read_trips(file: cli.FileOrDash) -> List<Trip> {
   source = io.reader_or_stdin(file.path()).read_all() catch e { fail Failure.read_failed("{e}") }
-  trips = json.decode_strict<List<Trip>>(source) catch e { fail Failure.invalid("trips: {e}") }
+  json.decode_strict<List<Trip>>(source) catch e { fail Failure.invalid("trips: {e}") }
+}
 
+fn read_payroll(file: cli.File) -> Payroll {
+  source = io.read(file.path()) catch e { fail Failure.read_failed("{e}") }
+  json.decode_strict<Payroll>(source) catch e {
+    // The error's own text hides a map's keys, and so wouldn't say which exchange rate is wrong.
+    place = if e.path.is_empty() { "payroll" } else { "payroll: {json.quote(e.path)}" }
+    fail Failure.invalid("{place}: {e.reason}")
+  }
+}
+
+fn statement_reports(policy: Policy, trips: [Trip], as_json: Bool) -> List<Text> {
   // A trip that was pasted twice would be paid twice.
   if first_repeat(trips.map(trip => trip.id)) is some(id) {
     fail Failure.invalid("trip {id} is listed twice")
   }
 
-  trips
-}
-
-fn run(options: Options) {
-  policy = read_policy(options.policy)
-
-  // Nothing is printed until every trip has been accepted, so that half a batch is never paid.
-  reports = read_trips(options.trips).map(trip => {
+  trips.map(trip => {
     statement = Statement(policy, trip) catch e { fail Failure.invalid("trip {trip.id}: {e}") }
-    if options.json {
+    if as_json {
       json_report.render(policy, statement) + "\n"
     } else {
       text_report.render(policy, statement)
     }
   })
+}
+
+fn payslip_reports(policy: Policy, trips: [Trip], payroll: Payroll, as_json: Bool) -> List<Text> {
+  payslips = payroll.payslips(policy, trips) catch e { fail Failure.invalid("{e}") }
+  payslips.map(payslip => {
+    if as_json {
+      json_report.render_payslip(payslip) + "\n"
+    } else {
+      text_report.render_payslip(payslip)
+    }
+  })
+}
+
+fn run(options: Options) {
+  policy = read_policy(options.policy)
+  trips = read_trips(options.trips)
+
+  // Nothing is printed until everything has been accepted, so that half a batch is never paid.
+  reports = match options.payroll {
+    some(file) => payslip_reports(policy, trips, read_payroll(file), options.json)
+    none => statement_reports(policy, trips, options.json)
+  }
 
   separator = if options.json { "" } else { "\n" }
   io.with_stdout(printer => printer(reports.join(separator))) catch e {

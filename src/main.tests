@@ -200,3 +200,100 @@ test "the planned and actual flights may take 60 days, and not a minute more" wi
     expect run_case("over_sixty_days") == refusal("trip FRA-4: {reason}")
   })
 }
+
+// The payroll team's own cases, which share a policy and their trips.
+const payroll_cases = embed "../test/payroll/"
+
+fn payroll_file(name: Str) -> Text {
+  (_, bytes) = payroll_cases.first_where(file => file.0 == name) else panic("no such file")
+  bytes.utf8_lossy()
+}
+
+fn run_payroll(payroll: Str, trips: Str? = none, flags: Str = "") -> CommandResult {
+  write_file("policy", payroll_file("policy.json"))
+  write_file("payroll", payroll)
+  usual_trips = payroll_file("trips.json")
+  run_command("{flags} --payroll payroll policy -", input: trips else usual_trips)
+}
+
+fn check_payslips(name: Str, flags: Str = "") {
+  with_tool(() => {
+    expect run_payroll(payroll_file("{name}.json"), flags: flags)
+      == CommandResult { stdout: payroll_file("{name}.txt") }
+  })
+}
+
+test "each member gets a payslip in their home currency, even with no trips" with scenarios {
+  check_payslips("three_members")
+}
+
+test "a date that the crew lives twice is split between periods by real time" with scenarios {
+  check_payslips(each("period_ends", "period_begins"))
+}
+
+test "a meal that two of a member's trips pay is withheld from one" with scenarios {
+  check_payslips("replaced")
+}
+
+test "--json prints a line for each payslip" with scenarios {
+  check_payslips("replaced_json", "--json")
+}
+
+test "advances and debts that exceed the allowances are carried" with scenarios {
+  check_payslips("shortfall")
+}
+
+test "if one member's trips overlap by a minute, nobody's payslip is printed" with scenarios {
+  trips = payroll_file("trips.json").replace("2027-02-10T14:00Z", "2027-02-10T13:59Z")
+  with_tool(() => {
+    expect run_payroll(payroll_file("overlap.json"), trips)
+      == refusal("member C7: trips MAN-AM and MAN-PM overlap")
+  })
+}
+
+test "a rate the other way round isn't used" with scenarios {
+  with_tool(() => {
+    expect run_payroll(payroll_file("inverse_rate.json"))
+      == refusal("member C1: there's no exchange rate from USD to GBP")
+  })
+}
+
+test "a mistake in the payroll file says where it is" with scenarios {
+  (good, bad, message) = each(
+    ("owed", "owes", `"crew[1].owes": line 11: owes isn't allowed here. Did you mean owed?`),
+    ("0.7875", "0", `"exchange.GBP.USD": must be above 0`),
+    ("0.7875", "0.123456789", `"exchange.GBP.USD": must have at most 8 digits after the point`),
+    ("2027-03-01T00:00Z", "2027-02-01T01:00+01:00", `"period": must end after it starts`),
+    ("100", "-100", `"crew[0].advances[0].amount": can't be negative`),
+    ("1500", "-1", `"crew[1].owed": can't be negative`),
+    ("1500", "1e15", `"crew[1].owed": is out of range`),
+  )
+  with_tool(() => {
+    expect run_payroll(payroll_file("three_members.json").replace(good, bad))
+      == refusal("payroll: {message}")
+  })
+}
+
+test "a payroll file that can't be read exits with 2" with scenarios {
+  with_tool(() => {
+    expect run_command("--payroll x policy trips")
+      == CommandResult { exit_code: 2, stderr: "allowances: \"x\": no such file or folder\n" }
+  })
+}
+
+test "a member's or a trip's id can't add a line to a payslip" with scenarios {
+  payroll = payroll_file("replaced.json").replace("C5", `C\n5`).replace("-OFF", `\nOFF`)
+  with_tool(() => {
+    output = run_payroll(payroll, payroll_file("trips.json").replace("-OFF", `\nOFF`)).stdout
+    expect output.lines().size == payroll_file("replaced.txt").lines().size
+  })
+}
+
+test "a damaged payroll is refused or gives payslips" (position: u16, new_byte: u8?) {
+  source = damaged(payroll_file("three_members.json"), position, new_byte)
+  payroll = json.decode_strict<Payroll>(source) catch _ { return }
+  policy = policy_from(payroll_file("policy.json"))
+  trips = json.decode_strict<List<Trip>>(payroll_file("trips.json"))
+  payslips = payroll.payslips(policy, trips) catch _ { return }
+  expect payslips.count(payslip => text_report.render_payslip(payslip).contains("carried")) == 3
+}

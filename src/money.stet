@@ -19,6 +19,8 @@ pub type ExchangeRate = Factor where it > 0, "must be above 0"
 // Writes an amount with its currency's usual decimal places. It never rounds.
 pub fn format(amount: Amount, currency: Str) -> Text { Money.of(amount, currency).amount }
 
+pub fn format_rate(rate: ExchangeRate) -> Text { rate.text().without_trailing_zeros() }
+
 // Returns false for an amount such as half a cent or half a yen.
 pub fn is_payable(amount: Amount, currency: Str) -> Bool {
   places(format(amount, currency)) == places(format(0, currency))
@@ -42,6 +44,7 @@ pub fn sum(amounts: [Amount]) -> Amount? {
 expect format(12.5, "USD") == "12.50"
 expect format(3000, "JPY") == "3000"
 expect format(7.25, "KWD") == "7.250"
+expect format_rate(0.7875) == "0.7875" and format_rate(100) == "100"
 expect is_payable(7.125, "KWD") and not is_payable(7.125, "USD") and not is_payable(0.5, "JPY")
 
 expect convert(0.25, 0.86, "GBP") == 0.22 and convert(-0.25, 0.86, "GBP") == -0.22

@@ -1,13 +1,15 @@
-// Lays a statement out for people to read.
+// Lays a statement or a payslip out for people to read.
 import printf
 import unicode
 import ./earning { Verdict }
 import ./itinerary { Span }
 import ./money
+import ./payslip { Account, Payslip, TripTotal }
 import ./policy { Policy }
 import ./settlement { Line }
 import ./statement { Statement }
 import ./totals { CurrencySection, Totals }
+import ./withholding { Payment }
 
 pub fn render(policy: Policy, statement: Statement) -> Text {
   var text = "Trip {printf.replace_control_chars(statement.trip)}\n"
@@ -74,4 +76,59 @@ fn total_row(currency: Str, label: Str, totals: Totals) -> List<Text> {
   labels: List<Text> = [currency, label]
   amounts = [totals.as_planned, totals.moved, totals.added, totals.protected, totals.total]
   labels + amounts.map(amount => money.format(amount, currency))
+}
+
+pub fn render_payslip(payslip: Payslip) -> Text {
+  trips = payslip.trips.map(trip_row)
+  withheld = payslip.withheld.map(withheld_row)
+  "Payslip {printf.replace_control_chars(payslip.member)}\n"
+    + block("Trips", trips, [:left, :left, :right])
+    + block("Withheld", withheld, [:left, :left, :left, :left, :left, :right])
+    + currencies_block(payslip.currencies, payslip.currency)
+    + pay_block(payslip)
+}
+
+fn trip_row(total: TripTotal) -> List<Text> {
+  [total.trip, total.currency, money.format(total.amount, total.currency)]
+}
+
+fn withheld_row(payment: Payment) -> List<Text> {
+  due = payment.due
+  currency = due.allowance.currency
+  amount = money.format(payment.withheld, currency)
+  [due.trip, due.allowance.city, "{due.date}", due.allowance.kind, currency, amount]
+}
+
+fn currencies_block(accounts: [Account], home: Str) -> Text {
+  if accounts.is_empty() { return "" }
+  var rows: List<List<Text>> = [
+    ["", "allowances", "withheld", "advances", "balance", "rate", "in {home}"],
+  ]
+  rows += accounts.map(account => account_row(account, home))
+  block("Currencies", rows, [:left, :right, :right, :right, :right, :right, :right])
+}
+
+fn account_row(account: Account, home: Str) -> List<Text> {
+  currency = account.currency
+  [
+    currency,
+    money.format(account.allowances, currency),
+    money.format(account.withheld, currency),
+    money.format(account.advances, currency),
+    money.format(account.balance, currency),
+    money.format_rate(account.rate),
+    money.format(account.converted, home),
+  ]
+}
+
+fn pay_block(payslip: Payslip) -> Text {
+  home = payslip.currency
+  rows: List<List<Text>> = [
+    ["total", money.format(payslip.total, home)],
+    ["owed", money.format(payslip.owed, home)],
+    ["paid", money.format(payslip.paid, home)],
+    ["carried", money.format(payslip.carried, home)],
+  ]
+
+  block("Pay in {home}", rows, [:left, :right])
 }

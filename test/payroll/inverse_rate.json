@@ -1,0 +1,5 @@
+{
+  "period": {"from": "2027-02-01T00:00Z", "to": "2027-03-01T00:00Z"},
+  "exchange": {"USD": {"GBP": 1.27}},
+  "crew": [{"id": "C1", "currency": "GBP", "trips": ["JFK-1"]}]
+}

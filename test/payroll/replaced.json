@@ -1,0 +1,9 @@
+{
+  "period": {"from": "2027-02-01T00:00Z", "to": "2027-03-01T00:00Z"},
+  "exchange": {"GBP": {"USD": 0.7875, "EUR": 0.86}},
+  "crew": [
+    {"id": "C5", "currency": "GBP", "trips": ["JFK-OFF", "LAX-1"]},
+    {"id": "C6", "currency": "GBP", "trips": ["JFK-OFF", "FRA-2"]},
+    {"id": "C7", "currency": "GBP", "trips": ["MAN-PM", "MAN-AM"]}
+  ]
+}
