@@ -23,7 +23,7 @@ pub data Unearned { city: Text, date: Text, kind: Text, minutes: Int, reason: Te
 pub data Totals { as_planned: Text, moved: Text, added: Text, protected: Text, total: Text }
 
 // A unit is a ten-thousandth of the currency.
-pub data Payment { currency: Text, city: Text, units: Int, line: Line }
+pub data Payment { currency: Text, city: Text, units: Int, moment: Int, line: Line }
 
 pub data Statement {
   planned_spans: List<Span>,
@@ -323,7 +323,15 @@ fn payment(
     moved_from,
   }
 
-  Payment { currency: city.currency, city: stay.city, units, line }
+  moment = moment_of(tables, kind, meal.named)
+  Payment { currency: city.currency, city: stay.city, units, moment, line }
+}
+
+// The first minute of the tick's window, for someone who had been in its city all along.
+fn moment_of(tables: Tables, kind: Str, tick: Tick) -> Int {
+  stay = Stay { ..tick.stay, activity: :layover, start: tick.opens - 1440, end: tick.minute + 1 }
+  first = ticks_of(tables, stay, kind).first_where(each => (each.opens - tick.opens).abs() < 720)
+  first?.minute else panic("the tick itself is in its window")
 }
 
 fn unearned(tables: Tables, kind: Str, meal: Meal, reason: Str) -> Unearned {

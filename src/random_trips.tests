@@ -19,6 +19,36 @@ pub fn sample(seed: u64) -> Sample {
   Sample { tables, trip: Trip { id: "T", base, planned: ended(planned), actual: ended(actual) } }
 }
 
+// Trips that were all planned for the same days. Those that are flown follow each other closely,
+// and a few of them overlap by a minute.
+pub fn roster(edit rng: random.Rng, duty: DutyRules) -> List<Trip> {
+  var trips = List<Trip>(), released = -1440
+  for number in 0..2 + rng.below(3) {
+    var actual = ended(some_flights(edit rng))
+    if actual.is_empty() or rng.below(3) == 0 {
+      actual = []
+    } else {
+      report = released + [-1, 0, 0, 0, 1, 30, 60, 600][rng.below(8)]
+      delay = report + duty.report_minutes - actual[0].departs.minute
+      actual = actual.map(flight => moved_by(delay, flight))
+      released = actual[actual.size - 1].arrives.minute + duty.release_minutes
+    }
+
+    trips.push(Trip { id: "T{number}", base, planned: ended(some_flights(edit rng)), actual })
+  }
+
+  trips
+}
+
+fn moved_by(minutes: Int, take flight: Flight) -> Flight {
+  for edit meal in flight.meals { meal.at.minute += minutes }
+  Flight {
+    ..flight,
+    departs: Instant { minute: flight.departs.minute + minutes },
+    arrives: Instant { minute: flight.arrives.minute + minutes },
+  }
+}
+
 // No hotel follows the last flight.
 fn ended(take flights: List<Flight>) -> List<Flight> {
   if not flights.is_empty() { flights[flights.size - 1].hotel_meals = [] }
