@@ -304,14 +304,58 @@ pub fn Cover.date(self, policy: Policy) -> time.Date {
   LocalTime { minute: @opens, offset: if has_changed_sides { at_opening } else { offset } }.date()
 }
 
+// The clock is inside this cover's window, which a change may have moved by less than 12 hours.
+spec fn Cover.is_open_at(self, offsets: OffsetTable, minute: Int) -> Bool {
+  offset = offsets.in_force(minute)
+  is_open(@allowance.window, offset, minute)
+    and (last_opened(@allowance.window, offset, minute) - @opens).abs() < 12 * 60
+}
+
 // Returns the real time at which the window opened. That isn't `opens` if the clock was changed in
 // between, since `opens` counts back from `start` as if it hadn't been.
 pub fn Cover.moment(self, policy: Policy) -> Minute {
+  claim policy.city(@allowance.city) is some(place)
+    and @is_open_at(place.clock, result)
+    and (every minute: Int { minute >= result or not @is_open_at(place.clock, minute) })
+
   city = policy.city(@allowance.city) else panic("an allowance is one of its policy's")
-  periods = city.clock.periods(@opens - half_day, @start + 1)
-  parts = periods.flat_map(period => overlaps(@allowance.window, period))
+  parts = open_times(@allowance.window, city.clock, @opens - half_day, @start + 1)
   starts = parts.filter(part => (part.opens - @opens).abs() < half_day).map(part => part.start)
   starts.min() else panic("a cover starts inside its window")
+}
+
+// Returns the parts of the time from `start` to `end` during which this clock is in the window.
+fn open_times(window: Window, offsets: OffsetTable, start: Minute, end: Minute) -> List<Overlap> {
+  require start < end
+
+  claim every part in result {
+    part.start < part.end <= end
+      and (every minute in part.start..part.end {
+        is_open(window, offsets.in_force(minute), minute)
+          and part.opens == last_opened(window, offsets.in_force(minute), minute)
+      })
+  }
+
+  claim every minute in start..end {
+    if is_open(window, offsets.in_force(minute), minute) {
+      any part in result { part.start <= minute < part.end }
+    }
+  }
+
+  periods = offsets.periods(start, end)
+  var parts = List<Overlap>()
+  for index, period in periods {
+    invariant every minute: Int {
+      if is_open(window, offsets.in_force(minute), minute) {
+        parts.count(part => part.start <= minute < part.end)
+          == periods[..index].count(done => done.start <= minute < done.end)
+      }
+    }
+
+    parts.append(overlaps(window, period))
+  }
+
+  parts
 }
 
 // One meal or one night as the crew lives it. It has several covers if a span ends or the clock

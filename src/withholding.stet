@@ -7,16 +7,78 @@ import ./money { Amount }
 
 pub data Payment { due: Due, withheld: Amount } where 0 <= withheld <= due.amount
 
+spec fn Payment.still_pays(self) -> Int { @due.amount.units - @withheld.units }
+
+// Two trips each have a line for the same meal or night.
+spec fn are_one_meal(a: Due, b: Due) -> Bool {
+  a.trip != b.trip
+    and a.allowance.kind == b.allowance.kind
+    and (a.moment - b.moment).abs() < 12 * 60
+}
+
+spec fn repeated_by(due: Due, earlier: [Payment]) -> [Payment] {
+  earlier.filter(other => are_one_meal(due, other.due) and other.still_pays() > 0)
+}
+
+// Just what the rule calls for is withheld, given the lines that this one repeats.
+spec fn Payment.allows_for(self, repeated: [Payment]) -> Bool {
+  if every other in repeated { other.due.allowance.currency == @due.allowance.currency } {
+    @withheld.units == min(@due.amount.units, repeated.sum(other => other.still_pays()))
+  } else {
+    @withheld == @due.amount
+  }
+}
+
+// Both pay for one meal, in two currencies or for more than the dearer of them allows.
+spec fn pay_twice(a: Payment, b: Payment) -> Bool {
+  are_one_meal(a.due, b.due)
+    and a.still_pays() > 0
+    and b.still_pays() > 0
+    and (a.due.allowance.currency != b.due.allowance.currency
+      or a.still_pays() + b.still_pays() > max(a.due.amount.units, b.due.amount.units))
+}
+
+spec fn Payment.is_filed_under(self, utc_day: Int) -> Bool {
+  @still_pays() > 0 and 0 <= utc_day - (@due.moment - half_day).floor_div(day) <= 1
+}
+
 // Takes a member's lines in their order of trips, and returns them in the order that they're paid.
 pub fn withhold(dues: [Due]) -> List<Payment> {
+  claim is_permutation(result.map(payment => payment.due), dues)
+  claim every j, later in result {
+    every earlier in result[..j] {
+      (earlier.due.is_protected, earlier.due.moment) <= (later.due.is_protected, later.due.moment)
+    }
+  }
+
+  claim every i, payment in result { payment.allows_for(repeated_by(payment.due, result[..i])) }
+
+  // No member is paid twice for one meal.
+  claim every j in 0..result.size {
+    every i in 0..j { not pay_twice(result[i], result[j]) }
+  }
+
   in_order = dues.sorted_by(due => (due.is_protected, due.moment))
   var payments = List<Payment>()
 
   // Each line that still pays is filed under the two days in UTC on which another could repeat it,
   // so that no line has to be compared with all those before it.
   var by_day = Map<Int, List<Payment>>()
-  for due in in_order {
-    payment = pay(due, by_day.get_or_insert(due.moment.floor_div(day), []))
+  for index, due in in_order {
+    invariant payments.map(done => done.due) == in_order[..index]
+    invariant every i, done in payments { done.allows_for(repeated_by(done.due, payments[..i])) }
+    invariant every j in 0..payments.size {
+      every i in 0..j { not pay_twice(payments[i], payments[j]) }
+    }
+
+    invariant every utc_day: Int {
+      (by_day.get(utc_day) else []) == payments.filter(done => done.is_filed_under(utc_day))
+    }
+
+    nearby: [Payment] = by_day.get(due.moment.floor_div(day)) else []
+    payment = pay(due, nearby)
+    proof day_has_all_repeated(due, payments, nearby)
+    proof is_paid_once(payment, payments)
     if payment.withheld < due.amount {
       first_day = (due.moment - half_day).floor_div(day)
       by_day.get_or_insert(first_day, []).push(payment)
@@ -30,8 +92,13 @@ pub fn withhold(dues: [Due]) -> List<Payment> {
 }
 
 fn pay(due: Due, earlier: [Payment]) -> Payment {
+  claim result.due == due and result.allows_for(repeated_by(due, earlier))
+
   var withheld: Amount = 0
-  for other in earlier {
+  for index, other in earlier {
+    invariant withheld.units
+      == min(due.amount.units, repeated_by(due, earlier[..index]).sum(done => done.still_pays()))
+
     if not repeats(due, other) { continue }
     if other.due.allowance.currency != due.allowance.currency {
       return Payment { due, withheld: due.amount }
@@ -48,4 +115,16 @@ fn repeats(due: Due, earlier: Payment) -> Bool {
     and due.allowance.kind == earlier.due.allowance.kind
     and due.trip != earlier.due.trip
     and earlier.withheld < earlier.due.amount
+}
+
+proof fn day_has_all_repeated(due: Due, earlier: [Payment], filed: [Payment]) {
+  require filed == earlier.filter(other => other.is_filed_under(due.moment.floor_div(day)))
+
+  claim repeated_by(due, filed) == repeated_by(due, earlier)
+}
+
+proof fn is_paid_once(payment: Payment, earlier: [Payment]) {
+  require payment.allows_for(repeated_by(payment.due, earlier))
+
+  claim every other in earlier { not pay_twice(other, payment) }
 }
