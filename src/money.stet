@@ -23,19 +23,46 @@ pub fn format_rate(rate: ExchangeRate) -> Text { rate.text().without_trailing_ze
 
 // Returns false for an amount such as half a cent or half a yen.
 pub fn is_payable(amount: Amount, currency: Str) -> Bool {
-  places(format(amount, currency)) == places(format(0, currency))
+  places(format(amount, currency)) == usual_places(currency)
 }
 
+fn usual_places(currency: Str) -> Int { places(format(0, currency)) }
+
 fn places(digits: Str) -> Int { digits.cut('.').1?.size else 0 }
+
+// The currency's smallest unit, in ten-thousandths.
+spec fn coin_of(currency: Str) -> Int {
+  match usual_places(currency) {
+    0 => 10_000
+    1 => 1000
+    2 => 100
+    3 => 10
+    else => 1
+  }
+}
+
+// It's the nearest whole number of coins to the exact product, or the further from zero of two.
+pub spec fn is_conversion(converted: Amount, amount: Amount, rate: ExchangeRate, to: Str) -> Bool {
+  (exact, rounded) = (amount.units * rate.units, converted.units * 100_000_000)
+  (error, half_coin) = ((rounded - exact).abs(), coin_of(to) * 50_000_000)
+  converted.units % coin_of(to) == 0
+    and (error < half_coin or (error == half_coin and rounded.abs() > exact.abs()))
+}
 
 // Rounds once to the smallest unit of the currency `to`, with halves away from zero. Returns none
 // if the result is too large to hold.
 pub fn convert(amount: Amount, rate: ExchangeRate, to: Str) -> Amount? {
-  amount.mul_to_places(rate, places(format(0, to)), :half_up)
+  claim if result is some(converted) { is_conversion(converted, amount, rate, to) }
+
+  amount.mul_to_places(rate, usual_places(to), :half_up)
 }
 
 // Returns none if the sum is too large to hold, and not if it only passes the limit on the way.
 pub fn sum(amounts: [Amount]) -> Amount? {
+  spec exact = amounts.sum(amount => amount.units)
+  claim (result is not none) == (Int.min_value() <= exact <= Int.max_value())
+  claim if result is some(total) { total.units == exact }
+
   var units: i128 = 0
   for amount in amounts { units += i128(amount.units) }
   Amount.units(try Int.of(units))

@@ -1,4 +1,6 @@
 // Works out what one crew member is paid for one period, in their home currency.
+part proofs/payslip
+
 import ./clock { Instant, Minute }
 import ./ledger { Due }
 import ./money { Amount, Currency, ExchangeRate }
@@ -63,9 +65,81 @@ pub PayslipError is Shown {
   }
 }
 
+spec fn PayPeriod.payments_among(self, payments: [Payment]) -> [Payment] {
+  payments.filter(payment => @from.minute <= payment.due.moment < @to.minute)
+}
+
+spec fn PayPeriod.advances_among(self, advances: [Advance]) -> [Advance] {
+  advances.filter(advance => @from.minute <= advance.at.minute < @to.minute)
+}
+
+// A currency's allowances, withheld and advances, in exact units.
+spec data Columns { allowances: Int, withheld: Int, advances: Int }
+
+spec fn columns_of(currency: Str, payments: [Payment], advances: [Advance]) -> Columns {
+  lines = payments.filter(payment => payment.due.allowance.currency == currency)
+  drawn = advances.filter(advance => advance.currency == currency)
+  Columns {
+    allowances: lines.sum(payment => payment.due.amount.units),
+    withheld: lines.sum(payment => payment.withheld.units),
+    advances: drawn.sum(advance => advance.amount.units),
+  }
+}
+
+spec fn Account.columns(self) -> Columns {
+  Columns { allowances: @allowances.units, withheld: @withheld.units, advances: @advances.units }
+}
+
+spec fn is_used(currency: Str, payments: [Payment], advances: [Advance]) -> Bool {
+  (any payment in payments { payment.due.allowance.currency == currency })
+    or (any advance in advances { advance.currency == currency })
+}
+
+// The balance is converted at the rate that was given for just these two currencies.
+spec fn Account.is_converted(self, exchange: Exchange, home: Str) -> Bool {
+  is_given = exchange.get(home) is some(rates) and rates.get(@currency) == @rate
+  @balance.units == @allowances.units - @withheld.units - @advances.units
+    and (if @currency == home { @rate == 1 } else { is_given })
+    and money.is_conversion(@converted, @balance, @rate, home)
+}
+
+// The payslip counts each of these once, and nothing else.
+spec fn Payslip.counts(self, payments: [Payment], advances: [Advance]) -> Bool {
+  @withheld == payments.filter(payment => payment.withheld > 0)
+    and (every account in @currencies {
+      account.columns() == columns_of(account.currency, payments, advances)
+    })
+    and (every currency: Text {
+      @currencies.count(account => account.currency == currency)
+        == Int(is_used(currency, payments, advances))
+    })
+}
+
 // `dues` has the lines of all the member's trips, in the period or not, in their order of trips.
 pub fn Payslip.new(period: PayPeriod, exchange: Exchange, member: Member, dues: [Due]) -> Payslip
     fails PayslipError {
+  claim if succeeds {
+    result.member == member.id and result.currency == member.currency and result.owed == member.owed
+  }
+
+  claim if succeeds {
+    result.counts(
+      period.payments_among(withholding.withhold(dues)),
+      period.advances_among(member.advances),
+    )
+  }
+
+  claim if succeeds {
+    every account in result.currencies { account.is_converted(exchange, member.currency) }
+  }
+
+  // No money appears or vanishes, and nobody is paid while they're in debt.
+  claim if succeeds {
+    result.total.units == result.currencies.sum(account => account.converted.units)
+      and result.paid.units - result.carried.units == result.total.units - member.owed.units
+      and min(result.paid, result.carried) == 0
+  }
+
   payments = withholding.withhold(dues).filter(payment => period.holds(payment.due.moment))
   advances = member.advances.filter(advance => period.holds(advance.at.minute))
   home = member.currency
@@ -88,9 +162,21 @@ pub fn Payslip.new(period: PayPeriod, exchange: Exchange, member: Member, dues: 
 }
 
 fn currencies_of(payments: [Payment], advances: [Advance]) -> List<Text> {
+  claim every currency: Text {
+    result.count(each => each == currency) == Int(is_used(currency, payments, advances))
+  }
+
   var currencies = Set<Text>()
   for payment in payments { currencies.add(payment.due.allowance.currency) }
   for advance in advances { currencies.add(advance.currency) }
+  prove every currency: Text {
+    currencies.has(currency) == is_used(currency, payments, advances)
+  }
+
+  prove every currency: Text {
+    currencies.keys().count(each => each == currency) == Int(currencies.has(currency))
+  }
+
   currencies.keys().sorted()
 }
 
@@ -101,6 +187,12 @@ fn account_in(
   exchange: Exchange,
   home: Str,
 ) -> Account fails PayslipError {
+  claim if succeeds {
+    result.currency == currency
+      and result.columns() == columns_of(currency, all_payments, all_advances)
+      and result.is_converted(exchange, home)
+  }
+
   payments = all_payments.filter(payment => payment.due.allowance.currency == currency)
   drawn = all_advances.filter(advance => advance.currency == currency)
   allowances = add_up(payments.map(payment => payment.due.amount), currency)
@@ -132,4 +224,53 @@ fn trip_totals(dues: [Due]) -> List<TripTotal> {
 
 fn add_up(amounts: [Amount], currency: Str) -> Amount {
   money.sum(amounts) else fail PayslipError.too_large(currency)
+}
+
+spec fn Payslip.columns_in(self, currency: Str) -> Columns {
+  account = @currencies.first_where(each => each.currency == currency)
+    else return Columns { allowances: 0, withheld: 0, advances: 0 }
+  account.columns()
+}
+
+spec fn Columns.plus(self, other: Columns) -> Columns {
+  Columns {
+    allowances: @allowances + other.allowances,
+    withheld: @withheld + other.withheld,
+    advances: @advances + other.advances,
+  }
+}
+
+spec fn PayPeriod.is_cut_into(self, early: PayPeriod, late: PayPeriod) -> Bool {
+  early.from == @from and early.to == late.from and late.to == @to
+}
+
+// Wherever a period is cut in two, the payslips of its parts add up to its own, even if their rates
+// differ. Either part can be cut again, so this holds for any number of cuts.
+pub proof fn cutting_changes_nothing(
+  early: PayPeriod,
+  late: PayPeriod,
+  both: PayPeriod,
+  rates: [Exchange; 3],
+  member: Member,
+  dues: [Due],
+  currency: Text,
+) {
+  require both.is_cut_into(early, late)
+
+  claim if Payslip(early, rates[0], member, dues) returns first
+      and Payslip(late, rates[1], member, dues) returns second
+      and Payslip(both, rates[2], member, dues) returns whole {
+    first.columns_in(currency).plus(second.columns_in(currency)) == whole.columns_in(currency)
+  }
+
+  if Payslip(early, rates[0], member, dues) returns first
+      and Payslip(late, rates[1], member, dues) returns second
+      and Payslip(both, rates[2], member, dues) returns whole
+      and withholding.withhold(dues) returns payments {
+    advances = member.advances
+    has_columns_of(first, early.payments_among(payments), early.advances_among(advances), currency)
+    has_columns_of(second, late.payments_among(payments), late.advances_among(advances), currency)
+    has_columns_of(whole, both.payments_among(payments), both.advances_among(advances), currency)
+    columns_add_up(early, late, both, payments, advances, currency)
+  }
 }

@@ -1,0 +1,44 @@
+// Why the payslips of a period's parts add up to its own.
+part of payslip
+
+spec fn PayPeriod.columns(
+  self,
+  currency: Str,
+  payments: [Payment],
+  advances: [Advance],
+) -> Columns {
+  columns_of(currency, @payments_among(payments), @advances_among(advances))
+}
+
+proof fn has_columns_of(
+  payslip: Payslip,
+  payments: [Payment],
+  advances: [Advance],
+  currency: Text,
+) {
+  require payslip.counts(payments, advances)
+
+  claim payslip.columns_in(currency) == columns_of(currency, payments, advances)
+
+  if is_used(currency, payments, advances) {
+    prove any account in payslip.currencies { account.currency == currency }
+  } else {
+    prove every account in payslip.currencies { account.currency != currency }
+    prove payments.filter(payment => payment.due.allowance.currency == currency).is_empty()
+    prove advances.filter(advance => advance.currency == currency).is_empty()
+  }
+}
+
+proof fn columns_add_up(
+  early: PayPeriod,
+  late: PayPeriod,
+  both: PayPeriod,
+  payments: [Payment],
+  advances: [Advance],
+  currency: Text,
+) {
+  require both.is_cut_into(early, late)
+
+  claim early.columns(currency, payments, advances).plus(late.columns(currency, payments, advances))
+    == both.columns(currency, payments, advances)
+}
