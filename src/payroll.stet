@@ -5,7 +5,7 @@ import ./itinerary { Trip }
 import ./ledger { Absence, Due, Ledger }
 import ./money
 import ./payslip { Exchange, Member, PayPeriod, Payslip, PayslipError }
-import ./policy { Policy, first_repeat }
+import ./policy { Policy, all_differ, first_repeat }
 import ./statement { Statement, TripError }
 
 pub data Payroll { period: PayPeriod, exchange: Exchange = Map(), crew: List<Member> }
@@ -55,6 +55,19 @@ pub MemberError is Shown {
 
 // Returns each member's payslip, in the payroll's order. Every trip is checked, listed or not.
 pub fn Payroll.payslips(self, policy: Policy, trips: [Trip]) -> List<Payslip> fails PayrollError {
+  claim if succeeds { all_differ(@crew.map(member => member.id)) }
+
+  // This carries the claims of a Payslip through to each member's.
+  claim if succeeds {
+    ledgers_of(policy, trips) returns known
+      and result.size == @crew.size
+      and (every i, member in @crew {
+        is_allowed(member, known)
+          and Payslip(@period, @exchange, member, dues_of(member, known)) returns own
+          and result[i] == own
+      })
+  }
+
   ledgers = ledgers_of(policy, trips)
   for home, rates in @exchange {
     if rates.has(home) { fail :home_rate(home) }
@@ -67,9 +80,34 @@ pub fn Payroll.payslips(self, policy: Policy, trips: [Trip]) -> List<Payslip> fa
 }
 
 fn ledgers_of(policy: Policy, trips: [Trip]) -> Map<Text, Ledger> fails PayrollError {
+  claim if succeeds { all_differ(trips.map(trip => trip.id)) }
+  claim if succeeds {
+    every trip in trips {
+      Statement(policy, trip) returns own
+        and Ledger(policy, own) returns _
+        and result.get(trip.id) == Ledger(policy, own)
+    }
+  }
+
+  claim if succeeds {
+    every id, _ in result {
+      any trip in trips { trip.id == id }
+    }
+  }
+
   if first_repeat(trips.map(trip => trip.id)) is some(id) { fail :repeated_trip(id) }
   var ledgers = Map<Text, Ledger>()
-  for trip in trips {
+  prove every j in 0..trips.size {
+    every i in 0..j { trips[i].id != trips[j].id }
+  }
+
+  for index, trip in trips {
+    invariant every i in 0..index {
+      Statement(policy, trips[i]) returns own
+        and Ledger(policy, own) returns _
+        and ledgers.get(trips[i].id) == Ledger(policy, own)
+    }
+
     statement = Statement(policy, trip) catch e { fail :trip(trip.id, e) }
     ledgers[trip.id] = Ledger(policy, statement)
   }
@@ -79,12 +117,31 @@ fn ledgers_of(policy: Policy, trips: [Trip]) -> Map<Text, Ledger> fails PayrollE
 
 fn Payroll.payslip_of(self, member: Member, ledgers: Map<Text, Ledger>) -> Payslip
     fails MemberError {
+  claim if succeeds {
+    is_allowed(member, ledgers)
+      and Payslip(@period, @exchange, member, dues_of(member, ledgers)) returns own
+      and result == own
+  }
+
   check_member(member, ledgers)
-  dues = member.trips.flat_map(id => ledgers[id].dues)
-  Payslip(@period, @exchange, member, dues) catch e { fail :payslip(e) }
+  Payslip(@period, @exchange, member, dues_of(member, ledgers)) catch e { fail :payslip(e) }
+}
+
+fn dues_of(member: Member, ledgers: Map<Text, Ledger>) -> List<Due> {
+  member.trips.flat_map(id => ledgers[id].dues)
+}
+
+spec fn is_allowed(member: Member, ledgers: Map<Text, Ledger>) -> Bool {
+  (every id in member.trips { ledgers.has(id) })
+    and all_differ(member.trips)
+    and (every advance in member.advances { money.is_payable(advance.amount, advance.currency) })
+    and money.is_payable(member.owed, member.currency)
+    and are_apart(member.trips.filter_map(id => ledgers.get(id)?.absence))
 }
 
 fn check_member(member: Member, ledgers: Map<Text, Ledger>) fails MemberError {
+  claim succeeds == is_allowed(member, ledgers)
+
   if member.trips.first_where(each => not ledgers.has(each)) is some(id) { fail :unknown_trip(id) }
   if first_repeat(member.trips) is some(id) { fail :repeated_trip(id) }
   for index, advance in member.advances {
@@ -96,10 +153,22 @@ fn check_member(member: Member, ledgers: Map<Text, Ledger>) fails MemberError {
 }
 
 // Nobody can fly two trips at once.
+spec fn are_apart(absences: [Absence]) -> Bool {
+  every minute: Int {
+    absences.count(absence => absence.start <= minute < absence.end) <= 1
+  }
+}
+
 fn check_apart(absences: [Absence]) fails MemberError {
+  claim succeeds == are_apart(absences)
+
   in_order = absences.sorted_by(absence => absence.start)
   for i in 1..in_order.size {
     (earlier, later) = (in_order[i - 1], in_order[i])
-    if later.start < earlier.end { fail :overlap(earlier.trip, later.trip) }
+    if later.start < earlier.end {
+      prove in_order.count(absence => absence.start <= later.start < absence.end) >= 2
+      prove absences.count(absence => absence.start <= later.start < absence.end) >= 2
+      fail :overlap(earlier.trip, later.trip)
+    }
   }
 }

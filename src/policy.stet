@@ -7,9 +7,21 @@ import ./money { Currency, Rate }
 // The name of a city, a meal, a trip or a crew member.
 pub type Name = Text where not it.is_blank(), "can't be blank"
 
+pub spec fn all_differ(names: [Name]) -> Bool {
+  every j in 0..names.size {
+    every i in 0..j { names[i] != names[j] }
+  }
+}
+
 pub fn first_repeat(names: [Name]) -> Name? {
+  claim (result is none) == all_differ(names)
+
   var seen = Set<Name>()
-  for name in names {
+  for index, name in names {
+    invariant every each: Name {
+      seen.has(each) == any i in 0..index { names[i] == each }
+    }
+
     if seen.has(name) { return name }
     seen.add(name)
   }
