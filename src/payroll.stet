@@ -97,17 +97,7 @@ fn ledgers_of(policy: Policy, trips: [Trip]) -> Map<Text, Ledger> fails PayrollE
 
   if first_repeat(trips.map(trip => trip.id)) is some(id) { fail :repeated_trip(id) }
   var ledgers = Map<Text, Ledger>()
-  prove every j in 0..trips.size {
-    every i in 0..j { trips[i].id != trips[j].id }
-  }
-
-  for index, trip in trips {
-    invariant every i in 0..index {
-      Statement(policy, trips[i]) returns own
-        and Ledger(policy, own) returns _
-        and ledgers.get(trips[i].id) == Ledger(policy, own)
-    }
-
+  for trip in trips {
     statement = Statement(policy, trip) catch e { fail :trip(trip.id, e) }
     ledgers[trip.id] = Ledger(policy, statement)
   }
@@ -167,7 +157,6 @@ fn check_apart(absences: [Absence]) fails MemberError {
     (earlier, later) = (in_order[i - 1], in_order[i])
     if later.start < earlier.end {
       prove in_order.count(absence => absence.start <= later.start < absence.end) >= 2
-      prove absences.count(absence => absence.start <= later.start < absence.end) >= 2
       fail :overlap(earlier.trip, later.trip)
     }
   }

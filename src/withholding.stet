@@ -1,5 +1,7 @@
 // Pays each meal or night once across a member's trips. Nothing here knows of a period, so what's
 // withheld can't depend on one.
+part proofs/withholding
+
 import ./clock { day }
 import ./coverage { half_day }
 import ./ledger { Due }
@@ -115,16 +117,4 @@ fn repeats(due: Due, earlier: Payment) -> Bool {
     and due.allowance.kind == earlier.due.allowance.kind
     and due.trip != earlier.due.trip
     and earlier.withheld < earlier.due.amount
-}
-
-proof fn day_has_all_repeated(due: Due, earlier: [Payment], filed: [Payment]) {
-  require filed == earlier.filter(other => other.is_filed_under(due.moment.floor_div(day)))
-
-  claim repeated_by(due, filed) == repeated_by(due, earlier)
-}
-
-proof fn is_paid_once(payment: Payment, earlier: [Payment]) {
-  require payment.allows_for(repeated_by(payment.due, earlier))
-
-  claim every other in earlier { not pay_twice(other, payment) }
 }
