@@ -1,12 +1,13 @@
 # Crew layover meal allowances
 
-A library, with a small command, that works out the meal and overnight allowances that a flight crew earns in each city's local time, even where a date repeats or vanishes. It cuts a trip into duty and layover spans, and gives a statement by city and currency that shows what delays added and which planned allowances were protected. [NOTES.md](NOTES.md) has the rules.
+A library, with a small command, that works out the meal and overnight allowances that a flight crew earns in each city's local time, even where a date repeats or vanishes. It cuts a trip into duty and layover spans, and gives a statement by city and currency that shows what delays added and which planned allowances were protected. From those it makes each crew member's payslip for a period, in their home currency. [NOTES.md](NOTES.md) has the rules.
 
     stet build
     tmp/main examples/policy.json examples/trips.json
     tmp/main --json examples/policy.json - < examples/trips.json
+    tmp/main --payroll examples/payroll.json examples/policy.json examples/trips.json
 
-The first run prints [examples/statement.txt](examples/statement.txt), and the second a line of JSON for each trip. [A diverted trip](examples/diversion.json) gets [this statement](examples/diversion.txt). The exit code is 1 for a mistake in the data, 2 for a wrong argument or a file that can't be read, and 3 if the output couldn't be written.
+The first run prints [examples/statement.txt](examples/statement.txt), and the second a line of JSON for each trip. The third prints [a payslip](examples/payslip.txt) for each member, or a line of JSON with `--json`. [A diverted trip](examples/diversion.json) gets [this statement](examples/diversion.txt). The exit code is 1 for a mistake in the data, 2 for a wrong argument or a file that can't be read, and 3 if the output couldn't be written.
 
 | A line that says | Was |
 |-|-|
@@ -26,8 +27,15 @@ The first run prints [examples/statement.txt](examples/statement.txt), and the s
 
 **The trips** ([example](examples/trips.json)) each have an `id`, a `base`, and their `planned` and `actual` flights. A flight may list the `meals` served aboard, and the `hotel_meals` of the break after it, so the last flight can't have any. Times are whole minutes in the years 1 to 9998, with `Z` or any offset. A trip may last at most 60 days, taking its planned and actual flights together.
 
+**The payroll** ([example](examples/payroll.json)) has:
+- `period`: it includes `from` and not `to`, which are written like flight times. A line counts in the period in which its window opened in real time, whatever its local date.
+- `exchange`, if any is needed: `{"GBP": {"USD": 0.7875}}` gives members who are paid in GBP 0.7875 for each dollar. A rate is above 0, has at most 8 decimals, and is never inverted or chained.
+- `crew`: each member's `id`, home `currency` and the ids of their `trips`. They may have `advances`, each with `at`, `currency` and `amount`, and `owed`, which is what their last payslip carried.
+
+**List a trip in every period that it's near.** A meal is withheld only against the trips that its member lists in that run, so include any with a meal or a night less than 12 hours from the period, and any that those could repeat.
+
 ## The library
-`Policy(tables)` checks a policy, and `Statement(policy, trip)` works out a trip. Neither reads a file or a clock. [examples/demo.stet](examples/demo.stet) shows both. A trip passes through these modules in src/:
+`Policy(tables)` checks a policy, and `Statement(policy, trip)` works out a trip. Neither reads a file or a clock. [examples/demo.stet](examples/demo.stet) shows both. `payroll.payslips(policy, trips)` gives a `Payroll`'s payslips, or fails with a `PayrollError`. A bad period, a rate that isn't above 0 or a negative amount can't be put in a `Payroll`, and `json.decode_strict<Payroll>` refuses those and unknown fields. A trip passes through these modules in src/:
 
 | Module | Its job |
 |-|-|
@@ -36,7 +44,9 @@ The first run prints [examples/statement.txt](examples/statement.txt), and the s
 | earning | decides whether each meal or night is earned, provided or too short |
 | pairing, settlement | compare that with the plan, and make the lines |
 | totals, statement | group the lines, and add them up |
-| text_report, json_report | lay a statement out |
+| ledger, withholding | give each line its moment, and pay a meal once across a member's trips |
+| payslip, payroll | add up and convert a member's period, and check the payroll |
+| text_report, json_report | lay a statement or a payslip out |
 
 The lemmas that only the prover needs are in src/proofs/.
 
@@ -55,11 +65,20 @@ These hold for every policy and trip for which `Statement(policy, trip)` returns
 - **The date line.** Move any of the cities' offsets by 24 hours, and a trip has the same spans, lines and totals.
 - **Totals.** Each line is listed once, under its own currency and city. Every column of a city's or a currency's totals is exactly the sum of its lines.
 
+These hold for every payslip that's returned. They start at the lines that were collected from the member's trips.
+- **Moments.** A window's moment is the first real minute at which its city's clock was inside it, through any changes of the clock.
+- **Withholding.** Each line is taken once, earned before protected and then by moment, and exactly what the rule calls for is withheld. If two trips both still pay for one meal, it's in one currency, and together they pay no more than the dearer line.
+- **Periods.** Each currency's allowances, withheld and advances are exactly those whose moments are in the period, and Withheld lists just that period's. Cut a period in two, and those three columns of its parts' payslips add up to its own.
+- **Converting.** Each balance is converted at the rate given for those two currencies, to the nearest smallest unit, with halves away from zero.
+- **Pay.** Paid less carried is exactly the converted balances less owed. Neither is negative, and one is 0.
+- **Refusals.** There are no payslips if a trip or a member is repeated or any trip is refused, or if a member has an unknown or repeated trip, an advance or a debt that can't be paid, or two trips whose times away share a minute.
+
 ## What's only tested
 - Which of two equal gaps a run of windows is cut at, which meals are paired when there's a choice, which city pays in a tie and which of its spans is named if no layover is enough by itself, the city of a meal that's too short, and whether a provided meal is put down to the flight or the hotel.
 - The dates that are shown, the order of the lines, and both layouts.
 - That no payment changes if a city's table gains a change that jumps the date line in mid-trip.
+- Collecting a statement's lines and its time away for a payslip, the order of lines with one moment, a payslip's Trips and the order of its currencies, each currency's smallest unit, and that a payroll is refused for nothing else.
 - Reading input, which rates are payable in a currency, which names count as meals, and the command's messages and exit codes.
-- That a call ends and doesn't panic. Overflow, indexes and lookups of a city are checked at run time where they aren't proved, as is the shape of a span or a sitting. test/large.sh runs 20,000 trips, one of nearly 60 days, and years mistyped up to 9998.
+- That a call ends and doesn't panic. Overflow, indexes and lookups of a city are checked at run time where they aren't proved, as is the shape of a span or a sitting. test/large.sh runs 20,000 trips, one of nearly 60 days, and years mistyped up to 9998, and test/large_payroll.sh pays 20,000 trips to as many members, and to one.
 
-The JSON for over 1,000 random trips is compared, field by field, with [a model](src/model.tests) that lives through each trip minute by minute.
+The JSON for over 1,000 random trips is compared, field by field, with [a model](src/model.tests) that lives through each trip minute by minute. So is that of 300 random members, with [a model of payslips](src/payslip_model.tests).

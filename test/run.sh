@@ -6,6 +6,9 @@ examples=$(dirname "$0")/../examples
 "$PROGRAM" "$examples/policy.json" "$examples/trips.json" > out
 diff "$examples/statement.txt" out
 
+"$PROGRAM" --payroll "$examples/payroll.json" "$examples/policy.json" "$examples/trips.json" > out
+diff "$examples/payslip.txt" out
+
 code=0
 sed s/LAX/LAS/ "$examples/trips.json" | "$PROGRAM" "$examples/policy.json" - > out 2> err || code=$?
 test "$code" = 1
