@@ -1,8 +1,7 @@
 # Notes
 
 ## Open questions
-1. Should a meal that's provided on one trip cancel another trip's allowance? A serving counts only in its own trip, and a payslip withholds only against a line that pays. So a canceled trip's dinner is still paid if the trip that replaced it served dinner aboard.
-2. Should a protected rate be withheld against a payment that its own meal was already withheld against? It is now. If one trip earns a lunch at 18, and another earns it at 18 with 2 protected, the member gets 18, though the second trip alone pays 20.
+1. When a late trip replaces one that was already paid, which of them should be withheld from? Paying the late trip's old lines and nothing else would pay those meals twice, against rules 9 and 10. So the usual order of lines decides, and what should have been withheld from the paid trip is withheld now, at this period's rates. If the trips' currencies differ, that can take back more than the late trip pays. Withholding from the late trip instead would avoid that, but then pay would depend on when the paperwork came, and later payrolls couldn't tell which trip had paid.
 
 ## Rules that must always hold
 On a trip's statement:
@@ -17,9 +16,10 @@ On a trip's statement:
 
 On payslips, which are made from the statements' lines:
 
-9. However time is cut into periods, each of a member's lines, withholdings and advances counts in exactly one, with the same amount.
+9. However time is cut into periods, each of a member's lines, withholdings and advances counts in exactly one, with the same amount. If a late trip changes a withholding whose period has been paid, the change counts in exactly one too, so the sums are as if the trip had been on time.
 10. No member is paid twice for one meal.
 11. Paid less carried is exactly the converted balances less owed. Neither is negative, and one is 0.
+12. No line of a late trip is left out for being older than the period.
 
 ## Other rules
 ### Earning
@@ -34,7 +34,7 @@ On payslips, which are made from the statements' lines:
 - A line's date is the local date on which its window opened, so a night has its evening's date. If the named span has several of the meal's windows, it's the first whose minimum is met. A city that has crossed the date line since then shows the date that it had.
 
 ### Provided meals
-- A serving cancels the meal of that name if it's in one of the meal's windows, or less than 6 hours from that window's middle. For a layover meal, only that layover's window counts, so dinner aboard out of New York doesn't cancel that evening's in Tokyo. A serving that's that near two meals cancels both, and one that's near no planned or covered window cancels nothing.
+- A serving counts only in its own trip. It cancels the meal of that name if it's in one of the meal's windows, or less than 6 hours from that window's middle. For a layover meal, only that layover's window counts, so dinner aboard out of New York doesn't cancel that evening's in Tokyo. A serving that's that near two meals cancels both, and one that's near no planned or covered window cancels nothing.
 - A hotel serves its meal in the middle of each window of which at least that city's minimum minutes fall between release and the next report, and serves nothing in any other. If the clock changes during a window, its minutes on both sides add up.
 - Hotel meals count in any break, even one at base or too short for a layover. They have no effect if there's no time between release and the next report.
 - A meal that's both provided and too short is shown as provided.
@@ -56,19 +56,27 @@ On payslips, which are made from the statements' lines:
 - An unknown field, a flight's unknown city or meal, a repeated trip id, or a rate finer than its currency's smallest unit is refused. If any trip is refused, no statement is printed.
 
 ### Payslips
-- A line's *moment* is the real time at which the window that gives its date opened. A line and its withholding count in the period that holds that moment, and an advance in the one that holds its `at`.
+- A line's *moment* is the real time at which the window that gives its date opened. Late trips aside, a line and its withholding count in the period that holds that moment, and an advance in the one that holds its `at`.
 - A change of the clock during a window doesn't move its moment, even for a crew that arrives after the change. A window whose opening the clock skips opens at the change, and one whose opening it repeats opens the first time.
 - A member's lines are taken in this order, in the period or not: earned before protected (protected rates included), then by moment, then in the member's order of trips, and then in their statement's order.
-- A line *repeats* each earlier one that's from another trip, has its kind, has a moment less than 12 hours away, and still pays something. If all those are in its currency, the sum that they still pay is withheld, up to its own amount. Otherwise all of it is.
-- Each currency with a line or an advance in the period, even one of 0, has a balance: allowances less withheld less advances. It's multiplied exactly by its rate, and rounded once to the home currency's smallest unit, halves away from zero. Rates are never inverted or chained.
+- A line *repeats* each earlier one that's from another trip, has its kind, has a moment less than 12 hours away, and still pays something. If all those are in its currency, the sum that they still pay is withheld, up to its own amount. Otherwise all of it is. A protected rate is withheld like any other line, even against the same payment as its meal.
+- Each currency with a line, a correction or an advance that counts, even one of 0, has a balance: allowances less withheld less advances. It's multiplied exactly by its rate, and rounded once to the home currency's smallest unit, halves away from zero. Rates are never inverted or chained.
 - The total of the converted balances, less what's owed, is paid. If that's negative, nothing is paid and the shortfall is carried.
-- Trips has a row for each trip and currency with a line in the period, before withholding. Trips are in the member's order, and currencies are always alphabetical. Withheld lists amounts above 0, in the lines' order. The text leaves out empty blocks.
+- Trips has a row for each trip and currency with a line that counts, before withholding. Trips are in the member's order, and currencies are always alphabetical. Withheld lists amounts above 0, in the lines' order. The text leaves out empty blocks.
+
+### Late trips
+- A member's `late` trips were in none of their earlier payrolls, and their other trips were paid on time. A trip is late only for a member who says so.
+- A late trip's lines from before the period count in it, with their withholdings, at its exchange rates. Its later lines count as usual, and an advance counts only by its `at`.
+- Being late doesn't change a line's place in the order. So a late trip can change what's withheld from another trip's line from before the period. That change is a *correction*, and counts in this period: what's withheld given all the member's trips, less what's withheld without the late ones.
+- A correction is listed in Withheld under its own line, and adds no row to Trips. It's negative if less is now withheld, as when the line that it repeated no longer pays. If nothing changed, there's no correction.
+- Each of a late trip's rows in Trips ends with `late`, or `"late":true` in JSON, even if none of its lines is from before the period.
 
 ### Payroll refusals
 If anything is refused, no payslip is printed. Every trip is checked as for a statement, whether or not a member lists it. These are refused too:
 - An unknown field, a blank id, or a period that doesn't end after it starts.
 - An exchange rate that isn't above 0, has over 8 decimals or is for the home currency itself, even if nobody needs it.
 - A repeated member, an unknown trip, or a trip that one member lists twice.
+- An id in `late` that isn't among that member's trips, or is there twice.
 - An advance or a debt that's negative or finer than its currency's smallest unit, in the period or not.
 - Two trips of one member whose actual spans share a minute, in the period or not. Time at home in the middle of a trip is one of its spans.
 - A balance, even of 0, with no rate.
