@@ -35,6 +35,8 @@ pub PayrollError is Shown {
 pub type MemberError =
   | unknown_trip(Text)
   | repeated_trip(Text)
+  | unlisted_late_trip(Text)
+  | repeated_late_trip(Text)
   | unpayable_advance(Int)
   | unpayable_debt
   | overlap(earlier: Text, later: Text)
@@ -45,6 +47,8 @@ pub MemberError is Shown {
     match self {
       :unknown_trip(id) => "there's no trip {id}"
       :repeated_trip(id) => "trip {id} is listed twice"
+      :unlisted_late_trip(id) => "late trip {id} isn't among their trips"
+      :repeated_late_trip(id) => "late trip {id} is listed twice"
       :unpayable_advance(number) => "advance {number} has more decimals than its currency"
       :unpayable_debt => "what's owed has more decimals than the home currency"
       :overlap(earlier, later) => "trips {earlier} and {later} overlap"
@@ -124,6 +128,8 @@ fn dues_of(member: Member, ledgers: Map<Text, Ledger>) -> List<Due> {
 spec fn is_allowed(member: Member, ledgers: Map<Text, Ledger>) -> Bool {
   (every id in member.trips { ledgers.has(id) })
     and all_differ(member.trips)
+    and (every id in member.late { member.trips.has(id) })
+    and all_differ(member.late)
     and (every advance in member.advances { money.is_payable(advance.amount, advance.currency) })
     and money.is_payable(member.owed, member.currency)
     and are_apart(member.trips.filter_map(id => ledgers.get(id)?.absence))
@@ -134,12 +140,20 @@ fn check_member(member: Member, ledgers: Map<Text, Ledger>) fails MemberError {
 
   if member.trips.first_where(each => not ledgers.has(each)) is some(id) { fail :unknown_trip(id) }
   if first_repeat(member.trips) is some(id) { fail :repeated_trip(id) }
+  check_late(member)
   for index, advance in member.advances {
     if not money.is_payable(advance.amount, advance.currency) { fail :unpayable_advance(index + 1) }
   }
 
   if not money.is_payable(member.owed, member.currency) { fail :unpayable_debt }
   check_apart(member.trips.filter_map(id => ledgers[id].absence))
+}
+
+fn check_late(member: Member) fails MemberError {
+  if member.late.is_empty() { return }
+  own = Set.of(member.trips)
+  if member.late.first_where(each => not own.has(each)) is some(id) { fail :unlisted_late_trip(id) }
+  if first_repeat(member.late) is some(id) { fail :repeated_late_trip(id) }
 }
 
 // Nobody can fly two trips at once.

@@ -88,3 +88,21 @@ test "a missing rate names the member and both currencies" {
   expect outcome(payroll_of([Member { ..flying(["MID"]), currency: "GBP" }]))
     == "member C1: there's no exchange rate from AUD to GBP"
 }
+
+test "a trip is late only for the member who says so" {
+  crew = [Member { ..flying(["LONG"]), id: "C2", late: ["LONG"] }, flying(["LONG"])]
+  expect outcome(payroll_of(crew, month: "05")) == "C2 70.20, C1 0.00"
+}
+
+test "a late trip has to be one of the member's own, and be named once" {
+  id = each("LONG", "X")
+  expect outcome(payroll_of([Member { ..flying(["MID"]), late: ["MID", id] }]))
+    == "member C1: late trip {id} isn't among their trips"
+  expect outcome(payroll_of([Member { ..flying(["MID", "OFF"]), late: ["MID", "OFF", "MID"] }]))
+    == "member C1: late trip MID is listed twice"
+}
+
+test "a late trip can't overlap one that was paid on time" {
+  expect outcome(payroll_of([Member { ..flying(["LONG", "MID"]), late: ["MID"] }], month: "05"))
+    == "member C1: trips LONG and MID overlap"
+}

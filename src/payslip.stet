@@ -13,6 +13,11 @@ pub data PayPeriod { from: Instant, to: Instant }
 
 fn PayPeriod.holds(self, moment: Minute) -> Bool { @from.minute <= moment < @to.minute }
 
+// No earlier period has paid a late trip's lines, however old they are.
+fn PayPeriod.pays(self, due: Due, late: Set<Name>) -> Bool {
+  if due.moment < @from.minute { late.has(due.trip) } else { due.moment < @to.minute }
+}
+
 // For each home currency, the rates at which others are converted to it.
 pub type Exchange = Map<Currency, Map<Currency, ExchangeRate>>
 
@@ -25,7 +30,8 @@ pub data Member {
   currency: Currency,
   trips: List<Name>,
   advances: List<Advance> = [],
-  owed: Debt = 0,  // This is what the last period carried, in the home currency.
+  owed: Debt = 0,         // This is what the last period carried, in the home currency.
+  late: List<Name> = [],  // These trips were in none of the member's earlier payrolls.
 }
 
 // One trip's allowances in one currency, before anything is withheld.
@@ -140,7 +146,8 @@ pub fn Payslip.new(period: PayPeriod, exchange: Exchange, member: Member, dues: 
       and min(result.paid, result.carried) == 0
   }
 
-  payments = withholding.withhold(dues).filter(payment => period.holds(payment.due.moment))
+  late = Set.of(member.late)
+  payments = withholding.withhold(dues).filter(payment => period.pays(payment.due, late))
   advances = member.advances.filter(advance => period.holds(advance.at.minute))
   home = member.currency
   currencies = currencies_of(payments, advances)
@@ -151,7 +158,7 @@ pub fn Payslip.new(period: PayPeriod, exchange: Exchange, member: Member, dues: 
   Payslip {
     member: member.id,
     currency: home,
-    trips: trip_totals(dues.filter(due => period.holds(due.moment))),
+    trips: trip_totals(dues.filter(due => period.pays(due, late))),
     withheld: payments.filter(payment => payment.withheld > 0),
     currencies,
     total,

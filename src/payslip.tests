@@ -8,9 +8,14 @@ fn advance(minute: Int, currency: Str, amount: Amount) -> Advance {
 }
 
 // The payslip of a member who's paid in GBP, for the minutes from 0 to 10,000.
-fn payslip_of(lines: [Str], advances: [Advance] = [], owed: Amount = 0) -> Payslip {
+fn payslip_of(
+  lines: [Str],
+  advances: [Advance] = [],
+  owed: Amount = 0,
+  late: [Name] = [],
+) -> Payslip {
   period = PayPeriod { from: Instant { minute: 0 }, to: Instant { minute: 10_000 } }
-  member = Member { id: "C1", currency: "GBP", trips: ["B", "A"], advances, owed }
+  member = Member { id: "C1", currency: "GBP", trips: ["B", "A"], advances, owed, late }
   Payslip(period, json.decode_strict<Exchange>(rates), member, dues(lines))
 }
 
@@ -76,4 +81,20 @@ test "any amount that's too large to hold is refused" {
   expect payslip_of([], [advance(0, "GBP", huge)], owed: huge) fails PayslipError.too_large("GBP")
   expect payslip_of(["A earned lunch 0 GBP {huge}"], [advance(0, "GBP", huge)], huge).carried
     == huge
+}
+
+test "a late trip's lines count however old they are, but not before their own period" {
+  (minute, total) = each((-1_000_000_000, 10), (-1, 10), (0, 10), (9999, 10), (10_000, 0))
+  payslip = payslip_of(["A earned lunch {minute} USD 20"], late: ["A"])
+  expect payslip.total == Amount(total) and payslip.trips.size == total.sign()
+}
+
+test "a late trip brings in no old advance, nor another trip's old line" {
+  lines = ["B earned dinner -1 JPY 30", "A earned lunch -1 GBP 20"]
+  expect payslip_of(lines, [advance(-1, "GBP", 5)], late: ["A"]).total == 20
+}
+
+test "a late trip's old line is withheld against one that was paid on time" {
+  payslip = payslip_of(["B earned lunch -9 GBP 20", "A protected lunch -9 GBP 30"], late: ["A"])
+  expect payslip.total == 10 and payslip.withheld.map(row => row.withheld) == [20]
 }
