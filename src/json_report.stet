@@ -4,12 +4,11 @@ import time
 import ./earning { Verdict }
 import ./itinerary { Span }
 import ./money
-import ./payslip { Account, Payslip, TripTotal }
+import ./payslip { Account, Entry, Payslip, TripTotal }
 import ./policy { Policy }
 import ./settlement { Line }
 import ./statement { Statement }
 import ./totals { CurrencySection, Totals }
-import ./withholding { Payment }
 
 data StatementView {
   trip: Text,
@@ -165,15 +164,15 @@ fn trip_view(total: TripTotal) -> TripView {
   TripView { trip: total.trip, currency, amount: money.format(total.amount, currency) }
 }
 
-fn withheld_view(payment: Payment) -> WithheldView {
-  allowance = payment.due.allowance
+fn withheld_view(entry: Entry) -> WithheldView {
+  allowance = entry.due.allowance
   WithheldView {
-    trip: payment.due.trip,
+    trip: entry.due.trip,
     city: allowance.city,
-    date: payment.due.date,
+    date: entry.due.date,
     kind: allowance.kind,
     currency: allowance.currency,
-    amount: money.format(payment.withheld, allowance.currency),
+    amount: money.format(entry.withheld, allowance.currency),
   }
 }
 

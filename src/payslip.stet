@@ -37,6 +37,10 @@ pub data Member {
 // One trip's allowances in one currency, before anything is withheld.
 pub data TripTotal { trip: Text, currency: Text, amount: Amount }
 
+// What a payslip counts of one line. A correction to a line that's already been paid has no
+// allowance, and only the change in what's withheld, which may be negative.
+pub data Entry { due: Due, allowance: Amount, withheld: Amount }
+
 // Only `converted` is in the home currency.
 pub data Account {
   currency: Text,
@@ -52,7 +56,7 @@ pub data Payslip {
   member: Text,
   currency: Text,
   trips: List<TripTotal>,
-  withheld: List<Payment>,
+  withheld: List<Entry>,
   currencies: List<Account>,
   total: Amount,
   owed: Amount,
@@ -71,8 +75,34 @@ pub PayslipError is Shown {
   }
 }
 
-spec fn PayPeriod.payments_among(self, payments: [Payment]) -> [Payment] {
-  payments.filter(payment => @from.minute <= payment.due.moment < @to.minute)
+spec fn on_time_among(dues: [Due], late: [Name]) -> [Due] {
+  dues.filter(due => not late.has(due.trip))
+}
+
+// `on_time` has the payments as they are without the late trips.
+spec fn PayPeriod.entries_among(
+  self,
+  payments: [Payment],
+  on_time: [Payment],
+  late: [Name],
+) -> [Entry] {
+  last = payments.last() else return []
+  earlier = payments[..payments.size - 1]
+  as_paid = on_time.get(earlier.count(payment => not late.has(payment.due.trip))) else last
+  @entries_among(earlier, on_time, late) + @entry_for(last, as_paid, late)
+}
+
+spec fn PayPeriod.entry_for(self, payment: Payment, as_paid: Payment, late: [Name]) -> [Entry] {
+  due = payment.due
+  if due.moment >= @to.minute {
+    []
+  } else if due.moment >= @from.minute or late.has(due.trip) {
+    [Entry { due, allowance: due.amount, withheld: payment.withheld }]
+  } else if payment.withheld != as_paid.withheld {
+    [Entry { due, allowance: 0, withheld: payment.withheld - as_paid.withheld }]
+  } else {
+    []
+  }
 }
 
 spec fn PayPeriod.advances_among(self, advances: [Advance]) -> [Advance] {
@@ -82,12 +112,12 @@ spec fn PayPeriod.advances_among(self, advances: [Advance]) -> [Advance] {
 // A currency's allowances, withheld and advances, in exact units.
 spec data Columns { allowances: Int, withheld: Int, advances: Int }
 
-spec fn columns_of(currency: Str, payments: [Payment], advances: [Advance]) -> Columns {
-  lines = payments.filter(payment => payment.due.allowance.currency == currency)
+spec fn columns_of(currency: Str, entries: [Entry], advances: [Advance]) -> Columns {
+  lines = entries.filter(entry => entry.due.allowance.currency == currency)
   drawn = advances.filter(advance => advance.currency == currency)
   Columns {
-    allowances: lines.sum(payment => payment.due.amount.units),
-    withheld: lines.sum(payment => payment.withheld.units),
+    allowances: lines.sum(entry => entry.allowance.units),
+    withheld: lines.sum(entry => entry.withheld.units),
     advances: drawn.sum(advance => advance.amount.units),
   }
 }
@@ -96,8 +126,8 @@ spec fn Account.columns(self) -> Columns {
   Columns { allowances: @allowances.units, withheld: @withheld.units, advances: @advances.units }
 }
 
-spec fn is_used(currency: Str, payments: [Payment], advances: [Advance]) -> Bool {
-  (any payment in payments { payment.due.allowance.currency == currency })
+spec fn is_used(currency: Str, entries: [Entry], advances: [Advance]) -> Bool {
+  (any entry in entries { entry.due.allowance.currency == currency })
     or (any advance in advances { advance.currency == currency })
 }
 
@@ -110,14 +140,14 @@ spec fn Account.is_converted(self, exchange: Exchange, home: Str) -> Bool {
 }
 
 // The payslip counts each of these once, and nothing else.
-spec fn Payslip.counts(self, payments: [Payment], advances: [Advance]) -> Bool {
-  @withheld == payments.filter(payment => payment.withheld > 0)
+spec fn Payslip.counts(self, entries: [Entry], advances: [Advance]) -> Bool {
+  @withheld == entries.filter(entry => entry.withheld != 0)
     and (every account in @currencies {
-      account.columns() == columns_of(account.currency, payments, advances)
+      account.columns() == columns_of(account.currency, entries, advances)
     })
     and (every currency: Text {
       @currencies.count(account => account.currency == currency)
-        == Int(is_used(currency, payments, advances))
+        == Int(is_used(currency, entries, advances))
     })
 }
 
@@ -130,7 +160,11 @@ pub fn Payslip.new(period: PayPeriod, exchange: Exchange, member: Member, dues: 
 
   claim if succeeds {
     result.counts(
-      period.payments_among(withholding.withhold(dues)),
+      period.entries_among(
+        withholding.withhold(dues),
+        withholding.withhold(on_time_among(dues, member.late)),
+        member.late,
+      ),
       period.advances_among(member.advances),
     )
   }
@@ -147,11 +181,11 @@ pub fn Payslip.new(period: PayPeriod, exchange: Exchange, member: Member, dues: 
   }
 
   late = Set.of(member.late)
-  payments = withholding.withhold(dues).filter(payment => period.pays(payment.due, late))
+  entries = period.entries(dues, late)
   advances = member.advances.filter(advance => period.holds(advance.at.minute))
   home = member.currency
-  currencies = currencies_of(payments, advances)
-    .map(currency => { account_in(currency, payments, advances, exchange, home) })
+  currencies = currencies_of(entries, advances)
+    .map(currency => { account_in(currency, entries, advances, exchange, home) })
 
   total = add_up(currencies.map(account => account.converted), home)
   is_short = total < member.owed
@@ -159,7 +193,7 @@ pub fn Payslip.new(period: PayPeriod, exchange: Exchange, member: Member, dues: 
     member: member.id,
     currency: home,
     trips: trip_totals(dues.filter(due => period.pays(due, late))),
-    withheld: payments.filter(payment => payment.withheld > 0),
+    withheld: entries.filter(entry => entry.withheld != 0),
     currencies,
     total,
     owed: member.owed,
@@ -168,16 +202,44 @@ pub fn Payslip.new(period: PayPeriod, exchange: Exchange, member: Member, dues: 
   }
 }
 
-fn currencies_of(payments: [Payment], advances: [Advance]) -> List<Text> {
+// A late trip can change what's withheld from a line whose period has been paid. That period is
+// never reopened, so the change counts in this one, or the member would be paid twice for a meal.
+fn PayPeriod.entries(self, dues: [Due], late: Set<Name>) -> List<Entry> {
+  payments = withholding.withhold(dues)
+
+  // This is what the earlier payrolls found. It has the other trips' lines, in the same order.
+  on_time = if late.is_empty() {
+    payments
+  } else {
+    withholding.withhold(dues.filter(due => not late.has(due.trip)))
+  }
+
+  var entries = List<Entry>(), next = 0
+  for payment in payments {
+    due = payment.due
+    if @pays(due, late) {
+      entries.push(Entry { due, allowance: due.amount, withheld: payment.withheld })
+    } else if due.moment < @from.minute {
+      change = payment.withheld - on_time[next].withheld
+      if change != 0 { entries.push(Entry { due, allowance: 0, withheld: change }) }
+    }
+
+    if not late.has(due.trip) { next += 1 }
+  }
+
+  entries
+}
+
+fn currencies_of(entries: [Entry], advances: [Advance]) -> List<Text> {
   claim every currency: Text {
-    result.count(each => each == currency) == Int(is_used(currency, payments, advances))
+    result.count(each => each == currency) == Int(is_used(currency, entries, advances))
   }
 
   var currencies = Set<Text>()
-  for payment in payments { currencies.add(payment.due.allowance.currency) }
+  for entry in entries { currencies.add(entry.due.allowance.currency) }
   for advance in advances { currencies.add(advance.currency) }
   prove every currency: Text {
-    currencies.has(currency) == is_used(currency, payments, advances)
+    currencies.has(currency) == is_used(currency, entries, advances)
   }
 
   prove every currency: Text {
@@ -189,23 +251,23 @@ fn currencies_of(payments: [Payment], advances: [Advance]) -> List<Text> {
 
 fn account_in(
   currency: Str,
-  all_payments: [Payment],
+  all_entries: [Entry],
   all_advances: [Advance],
   exchange: Exchange,
   home: Str,
 ) -> Account fails PayslipError {
   claim if succeeds {
     result.currency == currency
-      and result.columns() == columns_of(currency, all_payments, all_advances)
+      and result.columns() == columns_of(currency, all_entries, all_advances)
       and result.is_converted(exchange, home)
   }
 
-  payments = all_payments.filter(payment => payment.due.allowance.currency == currency)
+  entries = all_entries.filter(entry => entry.due.allowance.currency == currency)
   drawn = all_advances.filter(advance => advance.currency == currency)
-  allowances = add_up(payments.map(payment => payment.due.amount), currency)
-  withheld = add_up(payments.map(payment => payment.withheld), currency)
+  allowances = add_up(entries.map(entry => entry.allowance), currency)
+  withheld = add_up(entries.map(entry => entry.withheld), currency)
   advances = add_up(drawn.map(advance => advance.amount), currency)
-  balance = allowances - withheld - advances
+  balance = add_up(entries.map(entry => entry.allowance - entry.withheld) + [-advances], currency)
   rate = rate_of(exchange, currency, home) else fail :no_rate(currency, home)
   converted = money.convert(balance, rate, home) else fail :too_large(home)
   Account { currency, allowances, withheld, advances, balance, rate, converted }
@@ -262,7 +324,7 @@ pub proof fn cutting_changes_nothing(
   dues: [Due],
   currency: Text,
 ) {
-  require both.is_cut_into(early, late)
+  require both.is_cut_into(early, late), member.late.is_empty()
 
   claim if Payslip(early, rates[0], member, dues) returns first
       and Payslip(late, rates[1], member, dues) returns second
@@ -275,9 +337,24 @@ pub proof fn cutting_changes_nothing(
       and Payslip(both, rates[2], member, dues) returns whole
       and withholding.withhold(dues) returns payments {
     advances = member.advances
-    has_columns_of(first, early.payments_among(payments), early.advances_among(advances), currency)
-    has_columns_of(second, late.payments_among(payments), late.advances_among(advances), currency)
-    has_columns_of(whole, both.payments_among(payments), both.advances_among(advances), currency)
+    has_columns_of(
+      first,
+      early.entries_among(payments, payments, []),
+      early.advances_among(advances),
+      currency,
+    )
+    has_columns_of(
+      second,
+      late.entries_among(payments, payments, []),
+      late.advances_among(advances),
+      currency,
+    )
+    has_columns_of(
+      whole,
+      both.entries_among(payments, payments, []),
+      both.advances_among(advances),
+      currency,
+    )
     columns_add_up(early, late, both, payments, advances, currency)
   }
 }

@@ -98,3 +98,57 @@ test "a late trip's old line is withheld against one that was paid on time" {
   payslip = payslip_of(["B earned lunch -9 GBP 20", "A protected lunch -9 GBP 30"], late: ["A"])
   expect payslip.total == 10 and payslip.withheld.map(row => row.withheld) == [20]
 }
+
+fn withheld_on(payslip: Payslip) -> Text {
+  payslip.withheld
+    .map(entry => "{entry.due.trip} {entry.withheld.text().without_trailing_zeros()}")
+    .join(", ")
+}
+
+test "a late trip doesn't pay again for a meal that an earlier period paid" {
+  (line, withheld, total) = each(
+    ("A earned lunch -9 GBP 30", "B 20", 10),
+    ("A earned lunch -9 GBP 15", "B 15", 0),
+    ("A earned lunch -9 USD 30", "B 20", -5),
+    ("A earned lunch 9 GBP 30", "B 20", 10),
+    ("A earned lunch -729 GBP 30", "", 30),
+  )
+  payslip = payslip_of(["B protected lunch -9 GBP 20", line], late: ["A"])
+  expect withheld_on(payslip) == withheld and payslip.total == Amount(total)
+  expect payslip.trips.map(row => row.trip) == ["A"]
+}
+
+test "what an earlier period withheld isn't withheld again" {
+  paid: List<Str> = ["B earned lunch -9 GBP 10", "C protected lunch -9 GBP 50"]
+  (amount, withheld) = each((10, "A 10"), (30, "A 10, C 20"))
+  line = "A earned lunch -5 GBP {amount}"
+  payslip = payslip_of(paid + [line[..]], late: ["A"])
+  expect withheld_on(payslip) == withheld and payslip.total == 0
+}
+
+test "a withholding is given back if the line that it repeated no longer pays" {
+  lines = [
+    "B protected lunch -600 GBP 20",
+    "C protected lunch -100 GBP 20",
+    "A earned lunch -1100 GBP 20",
+  ]
+  payslip = payslip_of(lines, late: ["A"])
+  expect withheld_on(payslip) == "B 20, C -20" and payslip.total == 20
+}
+
+test "a line that's in the period, or after it, is withheld as usual against a late one" {
+  (minute, withheld) = each((0, "B 15"), (10_000, ""))
+  (canceled, flown) = ("B protected lunch {minute} GBP 20", "A earned lunch {minute - 1} GBP 15")
+  expect withheld_on(payslip_of([canceled, flown], late: ["A"])) == withheld
+}
+
+test "a correction needs a rate, and a balance that can be held" {
+  expect payslip_of(["B protected lunch -9 JPY 20", "A earned lunch -9 GBP 30"], late: [
+    "A",
+  ]) fails PayslipError.no_rate("JPY", "GBP")
+  expect payslip_of(
+    ["B protected lunch -9 USD {huge}", "A earned lunch -9 GBP 30"],
+    [advance(0, "USD", huge)],
+    late: ["A"],
+  ) fails PayslipError.too_large("USD")
+}

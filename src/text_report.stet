@@ -4,12 +4,11 @@ import unicode
 import ./earning { Verdict }
 import ./itinerary { Span }
 import ./money
-import ./payslip { Account, Payslip, TripTotal }
+import ./payslip { Account, Entry, Payslip, TripTotal }
 import ./policy { Policy }
 import ./settlement { Line }
 import ./statement { Statement }
 import ./totals { CurrencySection, Totals }
-import ./withholding { Payment }
 
 pub fn render(policy: Policy, statement: Statement) -> Text {
   var text = "Trip {printf.replace_control_chars(statement.trip)}\n"
@@ -92,10 +91,10 @@ fn trip_row(total: TripTotal) -> List<Text> {
   [total.trip, total.currency, money.format(total.amount, total.currency)]
 }
 
-fn withheld_row(payment: Payment) -> List<Text> {
-  due = payment.due
+fn withheld_row(entry: Entry) -> List<Text> {
+  due = entry.due
   currency = due.allowance.currency
-  amount = money.format(payment.withheld, currency)
+  amount = money.format(entry.withheld, currency)
   [due.trip, due.allowance.city, "{due.date}", due.allowance.kind, currency, amount]
 }
 

@@ -7,24 +7,19 @@ spec fn PayPeriod.columns(
   payments: [Payment],
   advances: [Advance],
 ) -> Columns {
-  columns_of(currency, @payments_among(payments), @advances_among(advances))
+  columns_of(currency, @entries_among(payments, payments, []), @advances_among(advances))
 }
 
-proof fn has_columns_of(
-  payslip: Payslip,
-  payments: [Payment],
-  advances: [Advance],
-  currency: Text,
-) {
-  require payslip.counts(payments, advances)
+proof fn has_columns_of(payslip: Payslip, entries: [Entry], advances: [Advance], currency: Text) {
+  require payslip.counts(entries, advances)
 
-  claim payslip.columns_in(currency) == columns_of(currency, payments, advances)
+  claim payslip.columns_in(currency) == columns_of(currency, entries, advances)
 
-  if is_used(currency, payments, advances) {
+  if is_used(currency, entries, advances) {
     prove any account in payslip.currencies { account.currency == currency }
   } else {
     prove every account in payslip.currencies { account.currency != currency }
-    prove payments.filter(payment => payment.due.allowance.currency == currency).is_empty()
+    prove entries.filter(entry => entry.due.allowance.currency == currency).is_empty()
     prove advances.filter(advance => advance.currency == currency).is_empty()
   }
 }
