@@ -122,7 +122,7 @@ data PayslipView {
 
 PayslipView is Json
 
-data TripView { trip: Text, currency: Text, amount: Text }
+data TripView { trip: Text, currency: Text, amount: Text, late: Bool? }
 
 data WithheldView {
   trip: Text,
@@ -161,7 +161,8 @@ pub fn render_payslip(payslip: Payslip) -> Text {
 
 fn trip_view(total: TripTotal) -> TripView {
   currency = total.currency
-  TripView { trip: total.trip, currency, amount: money.format(total.amount, currency) }
+  late: Bool? = if total.is_late { true } else { none }
+  TripView { trip: total.trip, currency, amount: money.format(total.amount, currency), late }
 }
 
 fn withheld_view(entry: Entry) -> WithheldView {

@@ -258,6 +258,38 @@ test "a rate the other way round isn't used" with scenarios {
   })
 }
 
+test "a late trip is paid and marked, for just the member whose payroll it missed" with scenarios {
+  (name, flags) = each(("late", ""), ("late_json", "--json"))
+  check_payslips(name, flags)
+}
+
+test "a late trip's lines from after the period wait for their own" with scenarios {
+  check_payslips("late_unfinished")
+}
+
+test "a late trip is marked even if none of its lines is old" with scenarios {
+  check_payslips("late_shortfall")
+}
+
+test "a meal that two late trips pay is withheld from one" with scenarios {
+  check_payslips("late_both")
+}
+
+test "a canceled trip that was paid is withheld from when its replacement is late" with scenarios {
+  check_payslips("late_replacement")
+}
+
+test "a late trip that's unlisted, repeated or has no rate is refused" with scenarios {
+  (name, message) = each(
+    ("late_unlisted", "late trip JFK-1 isn't among their trips"),
+    ("late_twice", "late trip JFK-1 is listed twice"),
+    ("late_no_rate", "there's no exchange rate from USD to GBP"),
+  )
+  with_tool(() => {
+    expect run_payroll(payroll_file("{name}.json")) == refusal("member C1: {message}")
+  })
+}
+
 test "a mistake in the payroll file says where it is" with scenarios {
   (good, bad, message) = each(
     ("owed", "owes", `"crew[1].owes": line 11: owes isn't allowed here. Did you mean owed?`),

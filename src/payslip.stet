@@ -35,7 +35,7 @@ pub data Member {
 }
 
 // One trip's allowances in one currency, before anything is withheld.
-pub data TripTotal { trip: Text, currency: Text, amount: Amount }
+pub data TripTotal { trip: Text, currency: Text, amount: Amount, is_late: Bool }
 
 // What a payslip counts of one line. A correction to a line that's already been paid has no
 // allowance, and only the change in what's withheld, which may be negative.
@@ -192,7 +192,7 @@ pub fn Payslip.new(period: PayPeriod, exchange: Exchange, member: Member, dues: 
   Payslip {
     member: member.id,
     currency: home,
-    trips: trip_totals(dues.filter(due => period.pays(due, late))),
+    trips: trip_totals(dues.filter(due => period.pays(due, late)), late),
     withheld: entries.filter(entry => entry.withheld != 0),
     currencies,
     total,
@@ -278,13 +278,13 @@ fn rate_of(exchange: Exchange, from: Str, to: Str) -> ExchangeRate? {
   (try exchange.get(to)).get(from)
 }
 
-fn trip_totals(dues: [Due]) -> List<TripTotal> {
+fn trip_totals(dues: [Due], late: Set<Name>) -> List<TripTotal> {
   var totals = List<TripTotal>()
   for trip, own in dues.group_by(due => due.trip) {
     by_currency = own.group_by(due => due.allowance.currency)
     for currency in by_currency.keys().sorted() {
       amount = add_up(by_currency[currency].map(due => due.amount), currency)
-      totals.push(TripTotal { trip, currency, amount })
+      totals.push(TripTotal { trip, currency, amount, is_late: late.has(trip) })
     }
   }
 

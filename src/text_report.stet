@@ -88,7 +88,9 @@ pub fn render_payslip(payslip: Payslip) -> Text {
 }
 
 fn trip_row(total: TripTotal) -> List<Text> {
-  [total.trip, total.currency, money.format(total.amount, total.currency)]
+  var row: List<Text> = [total.trip, total.currency, money.format(total.amount, total.currency)]
+  if total.is_late { row.push("late") }
+  row
 }
 
 fn withheld_row(entry: Entry) -> List<Text> {
