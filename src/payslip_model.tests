@@ -18,7 +18,15 @@ pub data Payslip {
 
 pub type Rank = (Bool, Int, Int)
 
-data Entry { trip: Text, rank: Rank, due: model.Payment, withheld: Int = 0 }
+// `number` tells the lines of one trip apart.
+data Entry {
+  trip: Text,
+  number: Int,
+  rank: Rank,
+  due: model.Payment,
+  withheld: Int = 0,
+  is_correction: Bool = false,
+}
 
 // Returns none if two of the member's trips overlap.
 pub fn payslip(tables: Tables, trips: [Trip], payroll: Payroll, member: Member) -> Payslip? {
@@ -27,17 +35,25 @@ pub fn payslip(tables: Tables, trips: [Trip], payroll: Payroll, member: Member) 
   if Set.of(away).size < away.size { return none }
 
   (from, to, home) = (payroll.period.from.minute, payroll.period.to.minute, member.currency)
-  entries = entries_of(tables, own).filter(entry => from <= entry.due.moment < to)
+  as_paid = entries_of(tables, own.filter(trip => not member.late.has(trip.id)))
+    .filter(entry => entry.due.moment < from)
+  entries = entries_of(tables, own)
+    .filter(entry => entry.due.moment < to)
+    .filter_map(entry => outstanding(entry, as_paid))
+
   var slip = Payslip {}, total = 0
   for trip in own {
     for currency in ["JPY", "USD"] {
       lines = entries.filter(entry => entry.trip == trip.id and entry.due.currency == currency)
       amount = written(lines.sum(entry => entry.due.units), currency)
-      if not lines.is_empty() { slip.trips.push("{trip.id} {currency} {amount}") }
+      mark = if member.late.has(trip.id) { " true" } else { "" }
+      if lines.any(entry => not entry.is_correction) {
+        slip.trips.push("{trip.id} {currency} {amount}{mark}")
+      }
     }
   }
 
-  for entry in entries.filter(each => each.withheld > 0) {
+  for entry in entries.filter(each => each.withheld != 0) {
     due = entry.due
     amount = "{due.currency} {written(entry.withheld, due.currency)}"
     slip.withheld.push("{entry.trip} {due.city} {due.line.date} {due.line.kind} {amount}")
@@ -67,6 +83,15 @@ pub fn payslip(tables: Tables, trips: [Trip], payroll: Payroll, member: Member) 
   slip
 }
 
+// Returns what's left to count of a line, after those that earlier payslips counted.
+fn outstanding(take entry: Entry, as_paid: [Entry]) -> Entry? {
+  paid = as_paid.first_where(each => each.trip == entry.trip and each.number == entry.number)
+    else return entry
+  if paid.withheld == entry.withheld { return none }
+  entry.due.units = 0
+  Entry { ..entry, withheld: entry.withheld - paid.withheld, is_correction: true }
+}
+
 fn minutes_away(tables: Tables, trip: Trip) -> List<Int> {
   if trip.actual.is_empty() { return [] }
   report = trip.actual[0].departs.minute - tables.duty.report_minutes
@@ -77,9 +102,9 @@ fn minutes_away(tables: Tables, trip: Trip) -> List<Int> {
 fn entries_of(tables: Tables, trips: [Trip]) -> List<Entry> {
   var entries = List<Entry>()
   for index, trip in trips {
-    for due in model.statement(tables, trip).payments {
+    for number, due in model.statement(tables, trip).payments {
       rank: Rank = (due.line.basis.starts_with("protected"), due.moment, index)
-      entries.push(Entry { trip: trip.id, rank, due })
+      entries.push(Entry { trip: trip.id, number, rank, due })
     }
   }
 

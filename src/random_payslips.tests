@@ -52,13 +52,26 @@ fn sample(seed: u64) -> Sample {
   Sample { tables, trips, payroll }
 }
 
+// About half of the trips are late, and the period is moved on so that more lines are before it.
+fn late_sample(seed: u64) -> Sample {
+  var late = sample(seed), rng = random.new(seed)
+  late.payroll.crew[0].late = late.trips.map(trip => trip.id).filter(_ => rng.below(2) == 0)
+  from = some_hour(edit rng)
+  late.payroll.period = period(from, from + 60 * (1 + rng.below(48)))
+  late
+}
+
+fn cell(value: json.Node) -> Text {
+  if value.as_bool() == true { "true" } else { value.text() }
+}
+
 fn rows(list: json.Node) -> List<Text> {
-  list.items().map(row => row.entries().map(field => field.value.text()).join(" "))
+  list.items().map(row => row.entries().map(field => cell(field.value)).join(" "))
 }
 
 // Returns the kinds of outcome that it saw.
-fn check_against_model(seed: u64) -> List<Text> {
-  Sample { tables, trips, payroll } = sample(seed)
+fn check_against_model(drawn: Sample) -> List<Text> {
+  Sample { tables, trips, payroll } = drawn
   expected = payslip_model.payslip(tables, trips, payroll, payroll.crew[0]) else {
     expect payroll.payslips(Policy(tables), trips) fails PayrollError.member("C1", :overlap(_, _))
     return ["overlap"]
@@ -77,23 +90,36 @@ fn check_against_model(seed: u64) -> List<Text> {
     == List.filled_by(withheld.size, i => (expected.ranks[i], expected.withheld[i])).sorted()
 
   var seen: List<Text> = [if payslip.carried > 0 { "carried" } else { "paid" }]
-  for payment in payslip.withheld {
-    seen.push(if payment.due.is_protected { "protected" } else { "earned" })
-    seen.push(if payment.withheld < payment.due.amount { "part" } else { "whole" })
+  for entry in payslip.withheld {
+    seen.push(if entry.due.is_protected { "protected" } else { "earned" })
+    seen.push(if entry.withheld < entry.due.amount { "part" } else { "whole" })
+    if entry.allowance == 0 {
+      seen.push(if entry.withheld > 0 { "recovered" } else { "returned" })
+    }
   }
 
   seen
 }
 
 test "a member's whole payslip matches the model" (seed: u64) {
-  expect check_against_model(seed) succeeds
+  expect check_against_model(sample(seed)) succeeds
 }
 
 test "a fixed run of payslips matches the model, and has every kind of outcome" {
   set_time_limit(120s)
   var seen = Set<Text>()
-  for seed in 0..300 { seen.extend(check_against_model(u64(seed))) }
+  for seed in 0..300 { seen.extend(check_against_model(sample(u64(seed)))) }
   expect seen.keys().sorted().join(" ") == "carried earned overlap paid part protected whole"
+}
+
+test "a fixed run of payslips with late trips matches the model, corrections included" {
+  set_time_limit(120s)
+  var seen = Set<Text>()
+
+  // Only about one sample in 800 gives a withholding back, and three of these do.
+  for seed in 1000..1300 { seen.extend(check_against_model(late_sample(u64(seed)))) }
+  expect seen.keys().sorted().join(" ")
+    == "carried earned overlap paid part protected recovered returned whole"
 }
 
 // Adds up every trip's allowances, every withheld line and every currency's columns.
@@ -138,4 +164,37 @@ test "however time is cut into periods, their payslips add up to that of the who
   }
 
   expect sums_of(parts) == sums_of(whole)
+}
+
+// Runs the payrolls of seven periods in turn, and each trip first appears in any one of them.
+fn payslips_as_trips_arrive(drawn: Sample, seed: u64) -> List<Payslip> {
+  Sample { tables, trips, payroll } = drawn
+  var rng = random.new(seed), payslips = List<Payslip>()
+  cuts = Set.of(List.filled_by(6, _ => some_hour(edit rng)) + [-100_000, 100_000]).keys().sorted()
+  member = payroll.crew[0]
+  arrivals = Map.of(member.trips, id => (id, 1 + rng.below(cuts.size - 1)))
+  for i in 1..cuts.size {
+    known = member.trips.filter(id => arrivals[id] <= i)
+    crew: List<Member> = [
+      Member { ..member, trips: known, late: known.filter(id => arrivals[id] == i) },
+    ]
+    run = Payroll { ..payroll, period: period(cuts[i - 1], cuts[i]), crew }
+    payslips += run.payslips(Policy(tables), trips)
+  }
+
+  payslips
+}
+
+test "whenever each trip's paperwork comes, the sums are as if it had been on time" (seed: u64) {
+  drawn = sample(seed)
+  run = Payroll { ..drawn.payroll, period: period(-100_000, 100_000) }
+  whole = run.payslips(Policy(drawn.tables), drawn.trips) catch :member(_, :overlap(_, _)) {
+    return
+  }
+
+  // A withholding that's given back adds up to 0, where the whole period has no row at all.
+  var sums = sums_of(payslips_as_trips_arrive(drawn, seed))
+  expected = sums_of(whole)
+  sums.retain((name, amount) => amount != 0 or expected.has(name))
+  expect sums == expected
 }
