@@ -21,23 +21,29 @@ trips() {
   }'
 }
 
-# Prints a payroll that deals those trips out to this many members.
+# Prints a payroll that deals those trips out to this many members. With a second number n, the
+# period begins after all the trips, and every nth one is late.
 payroll() {
-  awk -v members="$1" 'BEGIN {
-    print "{\"period\":{\"from\":\"0001-01-01T00:00Z\",\"to\":\"9998-12-31T23:59Z\"},"
+  awk -v members="$1" -v nth="$2" 'BEGIN {
+    year = nth ? "9998" : "0001"
+    print "{\"period\":{\"from\":\"" year "-01-01T00:00Z\",\"to\":\"9998-12-31T23:59Z\"},"
     print "\"exchange\":{\"GBP\":{\"EUR\":0.86}},\"crew\":["
     for (m = 0; m < members; m++) {
       printf "%s{\"id\":\"C%d\",\"currency\":\"GBP\",\"trips\":[", (m ? "," : ""), m
       for (i = m; i < 20000; i += members) printf "%s\"T%d\"", (i > m ? "," : ""), i
+      if (nth) {
+        printf "],\"late\":["
+        for (i = m; i < 20000; i += members * nth) printf "%s\"T%d\"", (i > m ? "," : ""), i
+      }
       print "]}"
     }
     print "]}"
   }'
 }
 
-# Takes the kind of trips, the number of members, and what each of them should be paid.
+# Takes the kind of trips, the number of members, what each of them should be paid, and any n.
 check() {
-  payroll "$2" > payroll.json
+  payroll "$2" "${4:-0}" > payroll.json
   trips "$1" | "$PROGRAM" --json --payroll payroll.json "$cases/policy.json" - > out
   test "$(grep -c "\"paid\":\"$3\"" out)" = "$2"
 }
@@ -45,3 +51,6 @@ check() {
 check flown 20000 97.18
 check flown 1 1943600.00
 check canceled 1 97.18
+check flown 20000 97.18 1
+check flown 1 971800.00 2
+check canceled 1 0.00 2
