@@ -3,13 +3,13 @@
 import time
 import ./clock { Minute }
 import ./money { Rate }
-import ./policy { Allowance, Policy }
+import ./policy { Allowance, Name, Policy }
 import ./settlement { Line }
 import ./statement { Statement }
 
 // A statement's line, with the moment that decides which period it's paid in.
 pub data Due {
-  trip: Text,
+  trip: Name,
   allowance: Frozen<Allowance>,
   date: time.Date,
   moment: Minute,

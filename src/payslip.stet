@@ -5,7 +5,7 @@ import ./clock { Instant, Minute }
 import ./ledger { Due }
 import ./money { Amount, Currency, ExchangeRate }
 import ./policy { Name }
-import ./withholding { Payment }
+import ./withholding { Payment, without_trips }
 
 // It doesn't include `to`.
 pub data PayPeriod { from: Instant, to: Instant }
@@ -75,16 +75,12 @@ pub PayslipError is Shown {
   }
 }
 
-spec fn on_time_among(dues: [Due], late: [Name]) -> [Due] {
-  dues.filter(due => not late.has(due.trip))
-}
-
 // `on_time` has the payments as they are without the late trips.
 spec fn PayPeriod.entries_among(
   self,
   payments: [Payment],
   on_time: [Payment],
-  late: [Name],
+  late: Set<Name>,
 ) -> [Entry] {
   last = payments.last() else return []
   earlier = payments[..payments.size - 1]
@@ -92,7 +88,7 @@ spec fn PayPeriod.entries_among(
   @entries_among(earlier, on_time, late) + @entry_for(last, as_paid, late)
 }
 
-spec fn PayPeriod.entry_for(self, payment: Payment, as_paid: Payment, late: [Name]) -> [Entry] {
+spec fn PayPeriod.entry_for(self, payment: Payment, as_paid: Payment, late: Set<Name>) -> [Entry] {
   due = payment.due
   if due.moment >= @to.minute {
     []
@@ -162,8 +158,8 @@ pub fn Payslip.new(period: PayPeriod, exchange: Exchange, member: Member, dues: 
     result.counts(
       period.entries_among(
         withholding.withhold(dues),
-        withholding.withhold(on_time_among(dues, member.late)),
-        member.late,
+        withholding.withhold(without_trips(dues, Set.of(member.late))),
+        Set.of(member.late),
       ),
       period.advances_among(member.advances),
     )
@@ -205,17 +201,30 @@ pub fn Payslip.new(period: PayPeriod, exchange: Exchange, member: Member, dues: 
 // A late trip can change what's withheld from a line whose period has been paid. That period is
 // never reopened, so the change counts in this one, or the member would be paid twice for a meal.
 fn PayPeriod.entries(self, dues: [Due], late: Set<Name>) -> List<Entry> {
+  claim withholding.withhold(dues) returns _
+  claim withholding.withhold(without_trips(dues, late)) returns _
+  claim result == @entries_among(
+    withholding.withhold(dues),
+    withholding.withhold(without_trips(dues, late)),
+    late,
+  )
+
   payments = withholding.withhold(dues)
 
   // This is what the earlier payrolls found. It has the other trips' lines, in the same order.
-  on_time = if late.is_empty() {
+  on_time: [Payment] = if late.is_empty() {
     payments
   } else {
     withholding.withhold(dues.filter(due => not late.has(due.trip)))
   }
 
+  prove dues.filter(due => not late.has(due.trip)) == without_trips(dues, late)
+  prove if late.is_empty() { without_trips(dues, late) == dues }
   var entries = List<Entry>(), next = 0
-  for payment in payments {
+  for index, payment in payments {
+    invariant entries == @entries_among(payments[..index], on_time, late)
+    invariant next == payments[..index].count(done => not late.has(done.due.trip))
+
     due = payment.due
     if @pays(due, late) {
       entries.push(Entry { due, allowance: due.amount, withheld: payment.withheld })
@@ -309,52 +318,84 @@ spec fn Columns.plus(self, other: Columns) -> Columns {
   }
 }
 
-spec fn PayPeriod.is_cut_into(self, early: PayPeriod, late: PayPeriod) -> Bool {
-  early.from == @from and early.to == late.from and late.to == @to
+// Everything from before `end`, as one payslip would count it if every trip were on time.
+spec fn columns_before(
+  end: Minute,
+  currency: Str,
+  payments: [Payment],
+  advances: [Advance],
+) -> Columns {
+  lines = payments.filter(each => each.due.allowance.currency == currency and each.due.moment < end)
+  drawn = advances.filter(each => each.currency == currency and each.at.minute < end)
+  Columns {
+    allowances: lines.sum(payment => payment.due.amount.units),
+    withheld: lines.sum(payment => payment.withheld.units),
+    advances: drawn.sum(advance => advance.amount.units),
+  }
+}
+
+// Added to what the earlier payrolls counted without the late trips, a payslip brings the member's
+// sums to just what they'd be had every trip been on time. The next payslip starts from those sums,
+// so no line is left out and no meal is paid twice, whenever each trip's paperwork comes.
+pub proof fn payslip_catches_up(
+  period: PayPeriod,
+  exchange: Exchange,
+  member: Member,
+  dues: [Due],
+  currency: Text,
+) {
+  claim if Payslip(period, exchange, member, dues) returns payslip
+      and withholding.withhold(dues) returns payments
+      and withholding.withhold(without_trips(dues, Set.of(member.late))) returns on_time {
+    columns_before(period.from.minute, currency, on_time, member.advances)
+        .plus(payslip.columns_in(currency))
+      == columns_before(period.to.minute, currency, payments, member.advances)
+  }
+
+  if Payslip(period, exchange, member, dues) returns payslip
+      and withholding.withhold(dues) returns payments
+      and Set.of(member.late) returns late
+      and withholding.withhold(without_trips(dues, late)) returns on_time {
+    entries = period.entries_among(payments, on_time, late)
+    has_columns_of(payslip, entries, period.advances_among(member.advances), currency)
+    withholding.others_keep_their_order(dues, late)
+    entries_catch_up(period, payments, on_time, late, member.advances, currency)
+  }
+}
+
+spec fn PayPeriod.is_cut_into(self, early: PayPeriod, later: PayPeriod) -> Bool {
+  early.from == @from and early.to == later.from and later.to == @to
 }
 
 // Wherever a period is cut in two, the payslips of its parts add up to its own, even if their rates
-// differ. Either part can be cut again, so this holds for any number of cuts.
+// differ. Either part can be cut again, so this holds for any number of cuts. A trip is only late
+// in the first part, since that's an earlier payroll to the second.
 pub proof fn cutting_changes_nothing(
   early: PayPeriod,
-  late: PayPeriod,
+  later: PayPeriod,
   both: PayPeriod,
   rates: [Exchange; 3],
   member: Member,
   dues: [Due],
   currency: Text,
 ) {
-  require both.is_cut_into(early, late), member.late.is_empty()
+  require both.is_cut_into(early, later)
 
   claim if Payslip(early, rates[0], member, dues) returns first
-      and Payslip(late, rates[1], member, dues) returns second
+      and Payslip(later, rates[1], Member { ..member, late: [] }, dues) returns second
       and Payslip(both, rates[2], member, dues) returns whole {
     first.columns_in(currency).plus(second.columns_in(currency)) == whole.columns_in(currency)
   }
 
-  if Payslip(early, rates[0], member, dues) returns first
-      and Payslip(late, rates[1], member, dues) returns second
-      and Payslip(both, rates[2], member, dues) returns whole
-      and withholding.withhold(dues) returns payments {
-    advances = member.advances
-    has_columns_of(
-      first,
-      early.entries_among(payments, payments, []),
-      early.advances_among(advances),
-      currency,
-    )
-    has_columns_of(
-      second,
-      late.entries_among(payments, payments, []),
-      late.advances_among(advances),
-      currency,
-    )
-    has_columns_of(
-      whole,
-      both.entries_among(payments, payments, []),
-      both.advances_among(advances),
-      currency,
-    )
-    columns_add_up(early, late, both, payments, advances, currency)
+  caught_up = Member { ..member, late: [] }
+  if Payslip(early, rates[0], member, dues) returns _
+      and Payslip(later, rates[1], caught_up, dues) returns _
+      and Payslip(both, rates[2], member, dues) returns _ {
+    prove without_trips(dues, Set.of(caught_up.late)) == dues
+    prove withholding.withhold(dues) returns _
+    prove withholding.withhold(without_trips(dues, Set.of(member.late))) returns _
+    payslip_catches_up(early, rates[0], member, dues, currency)
+    payslip_catches_up(later, rates[1], caught_up, dues, currency)
+    payslip_catches_up(both, rates[2], member, dues, currency)
   }
 }

@@ -6,6 +6,7 @@ import ./clock { day }
 import ./coverage { half_day }
 import ./ledger { Due }
 import ./money { Amount }
+import ./policy { Name }
 
 pub data Payment { due: Due, withheld: Amount } where 0 <= withheld <= due.amount
 
@@ -44,6 +45,10 @@ spec fn Payment.is_filed_under(self, utc_day: Int) -> Bool {
   @still_pays() > 0 and 0 <= utc_day - (@due.moment - half_day).floor_div(day) <= 1
 }
 
+spec fn goes_before(a: Due, b: Due) -> Bool {
+  (a.is_protected, a.moment) < (b.is_protected, b.moment)
+}
+
 // Takes a member's lines in their order of trips, and returns them in the order that they're paid.
 pub fn withhold(dues: [Due]) -> List<Payment> {
   claim is_permutation(result.map(payment => payment.due), dues)
@@ -53,6 +58,7 @@ pub fn withhold(dues: [Due]) -> List<Payment> {
     }
   }
 
+  claim keeps_ties(result.map(payment => payment.due), dues, goes_before)
   claim every i, payment in result { payment.allows_for(repeated_by(payment.due, result[..i])) }
 
   // No member is paid twice for one meal.
@@ -117,4 +123,19 @@ fn repeats(due: Due, earlier: Payment) -> Bool {
     and due.allowance.kind == earlier.due.allowance.kind
     and due.trip != earlier.due.trip
     and earlier.withheld < earlier.due.amount
+}
+
+pub spec fn without_trips(dues: [Due], trips: Set<Name>) -> [Due] {
+  dues.filter(due => not trips.has(due.trip))
+}
+
+// Leaving some trips out doesn't change the order of the other trips' lines.
+pub proof fn others_keep_their_order(dues: [Due], trips: Set<Name>) {
+  claim if withhold(dues) returns all and withhold(without_trips(dues, trips)) returns others {
+    without_trips(all.map(payment => payment.due), trips) == others.map(payment => payment.due)
+  }
+
+  if withhold(dues) returns all and withhold(without_trips(dues, trips)) returns others {
+    sorts_agree(dues, trips, all.map(payment => payment.due), others.map(payment => payment.due))
+  }
 }
