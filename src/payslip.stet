@@ -363,6 +363,37 @@ pub proof fn payslip_catches_up(
   }
 }
 
+spec fn PayPeriod.unpaid_in(self, currency: Str, dues: [Due], late: [Name]) -> Int {
+  dues.sum(due => {
+    is_unpaid = due.moment < @to.minute and (due.moment >= @from.minute or late.has(due.trip))
+    if is_unpaid and due.allowance.currency == currency { due.amount.units } else { 0 }
+  })
+}
+
+// No line of a late trip is left out for being older than the period, and no other trip's old line
+// is paid again.
+pub proof fn no_late_line_is_left_out(
+  period: PayPeriod,
+  exchange: Exchange,
+  member: Member,
+  dues: [Due],
+  currency: Text,
+) {
+  claim if Payslip(period, exchange, member, dues) returns payslip {
+    payslip.columns_in(currency).allowances == period.unpaid_in(currency, dues, member.late)
+  }
+
+  if Payslip(period, exchange, member, dues) returns payslip
+      and withholding.withhold(dues) returns payments
+      and Set.of(member.late) returns late
+      and withholding.withhold(without_trips(dues, late)) returns on_time {
+    entries = period.entries_among(payments, on_time, late)
+    has_columns_of(payslip, entries, period.advances_among(member.advances), currency)
+    entries_have_all_unpaid(period, payments, on_time, late, member.late, currency)
+    unpaid_ignores_order(period, payments.map(payment => payment.due), dues, member.late, currency)
+  }
+}
+
 spec fn PayPeriod.is_cut_into(self, early: PayPeriod, later: PayPeriod) -> Bool {
   early.from == @from and early.to == later.from and later.to == @to
 }

@@ -89,3 +89,23 @@ proof fn entries_catch_up(
     }
   }
 }
+
+proof fn entries_have_all_unpaid(
+  period: PayPeriod,
+  payments: [Payment],
+  on_time: [Payment],
+  late: Set<Name>,
+  listed: [Name],
+  currency: Text,
+) {
+  require every trip: Name { late.has(trip) == listed.has(trip) }
+
+  claim columns_of(currency, period.entries_among(payments, on_time, late), []).allowances
+    == period.unpaid_in(currency, payments.map(payment => payment.due), listed)
+}
+
+proof fn unpaid_ignores_order(period: PayPeriod, a: [Due], b: [Due], late: [Name], currency: Text) {
+  require is_permutation(a, b)
+
+  claim period.unpaid_in(currency, a, late) == period.unpaid_in(currency, b, late)
+}
