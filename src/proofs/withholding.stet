@@ -92,6 +92,8 @@ proof fn sources_agree(
   (in_all, in_dues) = (indexes_without(all, trips), indexes_without(dues, trips))
   left = in_all.map(at => of_all[at])
   right = of_others.map(at => in_dues[at])
+
+  // Two lists are equal if both are strictly sorted, and each has the other's members.
   prove left.strictly_sorted((i, j) => index_goes_before(dues, i, j))
   prove right.strictly_sorted((i, j) => index_goes_before(dues, i, j))
   prove every source in left { right.has(source) } by {
