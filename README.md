@@ -30,9 +30,13 @@ The first run prints [examples/statement.txt](examples/statement.txt), and the s
 **The payroll** ([example](examples/payroll.json)) has:
 - `period`: it includes `from` and not `to`, which are written like flight times. A line counts in the period in which its window opened in real time, whatever its local date.
 - `exchange`, if any is needed: `{"GBP": {"USD": 0.7875}}` gives members who are paid in GBP 0.7875 for each dollar. A rate is above 0, has at most 8 decimals, and is never inverted or chained.
-- `crew`: each member's `id`, home `currency` and the ids of their `trips`. They may have `advances`, each with `at`, `currency` and `amount`, and `owed`, which is what their last payslip carried.
+- `crew`: each member's `id`, home `currency` and the ids of their `trips`. They may have `advances`, each with `at`, `currency` and `amount`, `owed`, which is what their last payslip carried, and `late`, the ids of those of their trips that were in none of their earlier payrolls.
 
 **List a trip in every period that it's near.** A meal is withheld only against the trips that its member lists in that run, so include any with a meal or a night less than 12 hours from the period, and any that those could repeat.
+
+**A late trip's** lines from before the period are paid in it, at its rates, and its rows in Trips end with `late`. If it shares a meal with a trip that's already been paid, whatever should have been withheld from that trip is withheld now, as in [these payslips](test/payroll/late_replacement.txt). Rarely, less should have been, and then the row in Withheld is negative. The program keeps no record of earlier runs, so:
+- **Mark a trip late in one payroll only,** or its old lines are paid again.
+- **List the trips that it's near too,** in the same order as before, even though they've been paid.
 
 ## The library
 `Policy(tables)` checks a policy, and `Statement(policy, trip)` works out a trip. Neither reads a file or a clock. [examples/demo.stet](examples/demo.stet) shows both. `payroll.payslips(policy, trips)` gives a `Payroll`'s payslips, or fails with a `PayrollError`. A bad period, a rate that isn't above 0 or a negative amount can't be put in a `Payroll`, and `json.decode_strict<Payroll>` refuses those and unknown fields. A trip passes through these modules in src/:
@@ -68,17 +72,18 @@ These hold for every policy and trip for which `Statement(policy, trip)` returns
 These hold for every payslip that's returned. They start at the lines that were collected from the member's trips.
 - **Moments.** A window's moment is the first real minute at which its city's clock was inside it, through any changes of the clock.
 - **Withholding.** Each line is taken once, earned before protected and then by moment, and exactly what the rule calls for is withheld. If two trips both still pay for one meal, it's in one currency, and together they pay no more than the dearer line.
-- **Periods.** Each currency's allowances, withheld and advances are exactly those whose moments are in the period, and Withheld lists just that period's. Cut a period in two, and those three columns of its parts' payslips add up to its own.
+- **Periods.** With no late trip, each currency's allowances, withheld and advances are exactly those whose moments are in the period, and Withheld lists just that period's. Cut a period in two, with any late trips marked in its first part only, and those three columns of its parts' payslips add up to its own.
+- **Late trips.** The allowances are exactly the period's lines, and every older line of a late trip. Add a payslip's three columns to those of all earlier time without the late trips, and they come to just what they would had every trip been on time. So being late neither pays a meal twice nor loses one, among the trips that are listed.
 - **Converting.** Each balance is converted at the rate given for those two currencies, to the nearest smallest unit, with halves away from zero.
 - **Pay.** Paid less carried is exactly the converted balances less owed. Neither is negative, and one is 0.
-- **Refusals.** There are no payslips if a trip or a member is repeated or any trip is refused, or if a member has an unknown or repeated trip, an advance or a debt that can't be paid, or two trips whose times away share a minute.
+- **Refusals.** There are no payslips if a trip or a member is repeated or any trip is refused, or if a member has an unknown or repeated trip, a late trip that's repeated or isn't theirs, an advance or a debt that can't be paid, or two trips whose times away share a minute.
 
 ## What's only tested
 - Which of two equal gaps a run of windows is cut at, which meals are paired when there's a choice, which city pays in a tie and which of its spans is named if no layover is enough by itself, the city of a meal that's too short, and whether a provided meal is put down to the flight or the hotel.
 - The dates that are shown, the order of the lines, and both layouts.
 - That no payment changes if a city's table gains a change that jumps the date line in mid-trip.
-- Collecting a statement's lines and its time away for a payslip, the order of lines with one moment, a payslip's Trips and the order of its currencies, each currency's smallest unit, and that a payroll is refused for nothing else.
+- Collecting a statement's lines and its time away for a payslip, the order of lines with one moment, a payslip's Trips with their `late` marks, the order of its currencies, each currency's smallest unit, and that a payroll is refused for nothing else.
 - Reading input, which rates are payable in a currency, which names count as meals, and the command's messages and exit codes.
-- That a call ends and doesn't panic. Overflow, indexes and lookups of a city are checked at run time where they aren't proved, as is the shape of a span or a sitting. test/large.sh runs 20,000 trips, one of nearly 60 days, and years mistyped up to 9998, and test/large_payroll.sh pays 20,000 trips to as many members, and to one.
+- That a call ends and doesn't panic. Overflow, indexes and lookups of a city are checked at run time where they aren't proved, as is the shape of a span or a sitting. test/large.sh runs 20,000 trips, one of nearly 60 days, and years mistyped up to 9998, and test/large_payroll.sh pays 20,000 trips to as many members, and to one, on time and late.
 
-The JSON for over 1,000 random trips is compared, field by field, with [a model](src/model.tests) that lives through each trip minute by minute. So is that of 300 random members, with [a model of payslips](src/payslip_model.tests).
+The JSON for over 1,000 random trips is compared, field by field, with [a model](src/model.tests) that lives through each trip minute by minute. So is that of 600 random members, half of whom may have late trips, with [a model of payslips](src/payslip_model.tests).
