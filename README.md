@@ -55,28 +55,32 @@ The first run prints [examples/statement.txt](examples/statement.txt), and the s
 The lemmas that only the prover needs are in src/proofs/.
 
 ## What's proved
-These hold for every policy and trip for which `Statement(policy, trip)` returns. They start at the tables and trips that were read, and stop at the `Statement`, before it's laid out.
+These hold for statements, from the tables and trips once they've been read to the `Statement` before it's laid out.
 - **The policy.** Its tables are accepted just when each city has a payable rate for each of its windows, and no other. It then has each city's clock, currency, windows and rates as they were supplied.
 - **Routes.** A trip is refused if its flights don't lead from base back to base in order, name an unknown city or meal, serve a meal outside their flight, or list a hotel meal on the last one. One that lasts over 60 days is refused before any of it is worked out. The only other refusal is for a total that's too large, and never unless the lines come to over 922 trillion.
 - **Spans.** Every minute from the first report to the last release is in exactly one span, which has the right city and kind.
 - **Windows.** A minute counts toward a meal or a night exactly when its span can earn one and its city's clock is inside that window, through any changes of the clock. It counts once.
-- **One meal or two.** All the windows of one lunch, say, open less than 12 hours apart. Those of two lunches are closer than that only where a run of windows lasts 12 hours or more, and has no wider gap in its first 12.
-- **Earning.** A meal is earned exactly when its minutes reach the minimum of one of its windows, and no meal aboard or at a hotel provides it. Unless it's a layover meal, no city whose minimum is met has more minutes than the one that pays.
-- **Layover meals.** A meal or a night that has enough minutes in one layover goes to such a layover: the one with the most, or the later in a tie. It's earned exactly when no serving is in that layover's window or less than 6 hours from its middle. A planned one loses its protection to such a serving, and to no other.
-- **Hotels.** A hotel serves a meal that's listed in exactly those windows that are open for its city's minimum between release and the next report, through any changes of the clock.
-- **Paying.** Whatever the actual flights earn is paid once, at its full rate. Nothing is paid, even as protected, if a serving falls on its layover's window, or for any other meal, on any of its windows. Each line names a span of the right list of flights, in which some of its minutes were spent.
-- **Protection.** Each planned allowance is paired with at most one actual meal, which has a window less than 12 hours from one of its own and stands for no other. Those pairs fix every line's label and exact amount, and the meals that are shown as not earned. A planned allowance is provided, paid something in another currency, or paid at least its planned rate. No meal is protected beside an added one that could stand for it, nor any but a layover meal beside a served one, unless that stands for another of the plan's meals, paid or provided.
+- **One meal or two.** Windows that count as one lunch, say, all open less than 12 hours apart. Two lunches are closer than that only where a run of lunch windows lasts 12 hours or more. That run is cut at the widest gap that begins in its first 12.
+- **Earning.** A meal is earned exactly when its minutes reach the minimum of one of its windows, and it isn't provided.
+- **The city that pays.** A meal or a night that has enough minutes in one layover is a *layover meal*, and goes to that layover. Of two such layovers, it goes to the one with more minutes, or the later in a tie. Any other meal goes to the city with the most minutes, of those whose minimum is met.
+- **Provided meals.** A meal is provided exactly when it's served, aboard or by a hotel, in one of its windows or less than 6 hours from that window's middle. For a layover meal, only that layover's window counts.
+- **Hotels.** A hotel serves a listed meal in each window that's open for the city's minimum between release and the next report, and in no other, through any changes of the clock.
+- **Paying.** Whatever the actual flights earn is paid once, at its full rate. A meal is never paid, even as protected, if the actual trip provided it by the rule above. Each line names a span of the right list of flights, in which some of its minutes were spent.
+- **Pairing.** Each planned allowance is paired with at most one actual meal, and the reverse, and only if they have windows less than 12 hours apart. Those pairs fix every line's label and exact amount, and the meals that are shown as not earned. No meal is protected while an earned one that it could be paired with is left over. The same goes for a provided one, unless the planned meal is a layover meal.
+- **Protection.** A planned allowance is paid at least its planned rate, or something in another currency, unless the actual trip provided it. One that isn't a layover meal can also be lost to a provided meal that it could be paired with.
 - **The date line.** Move any of the cities' offsets by 24 hours, and a trip has the same spans, lines and totals.
 - **Totals.** Each line is listed once, under its own currency and city. Every column of a city's or a currency's totals is exactly the sum of its lines.
 
 These hold for every payslip that's returned. They start at the lines that were collected from the member's trips.
 - **Moments.** A window's moment is the first real minute at which its city's clock was inside it, through any changes of the clock.
-- **Withholding.** Each line is taken once, earned before protected and then by moment, and exactly what the rule calls for is withheld. If two trips both still pay for one meal, it's in one currency, and together they pay no more than the dearer line.
+- **Withholding.** Each line is taken once, earned before protected and then by moment, and exactly what the rule calls for is withheld. If two lines from different trips both still pay for one meal (one kind, with moments less than 12 hours apart), they're in one currency, and together they pay no more than the dearer of them. A protected rate counts as a line of its own.
 - **Periods.** With no late trip, each currency's allowances, withheld and advances are exactly those whose moments are in the period, and Withheld lists just that period's. Cut a period in two, with any late trips marked in its first part only, and those three columns of its parts' payslips add up to its own.
-- **Late trips.** The allowances are exactly the period's lines, and every older line of a late trip. Add a payslip's three columns to those of all earlier time without the late trips, and they come to just what they would had every trip been on time. So being late neither pays a meal twice nor loses one, among the trips that are listed.
+- **Late trips.** The allowances are exactly the period's lines, and every older line of a late trip. The payslip brings the member's allowances, withheld and advances so far to just what they would be had every trip been on time.
 - **Converting.** Each balance is converted at the rate given for those two currencies, to the nearest smallest unit, with halves away from zero.
 - **Pay.** Paid less carried is exactly the converted balances less owed. Neither is negative, and one is 0.
 - **Refusals.** There are no payslips if a trip or a member is repeated or any trip is refused, or if a member has an unknown or repeated trip, a late trip that's repeated or isn't theirs, an advance or a debt that can't be paid, or two trips whose times away share a minute.
+
+The sums in Periods and Late trips assume that earlier payrolls had the same trips in the same order, apart from the late ones. The program can't check that. They hold in each currency before it's converted, so pay in the home currency can still differ with each period's rates and rounding.
 
 ## What's only tested
 - Which of two equal gaps a run of windows is cut at, which meals are paired when there's a choice, which city pays in a tie and which of its spans is named if no layover is enough by itself, the city of a meal that's too short, and whether a provided meal is put down to the flight or the hotel.
