@@ -175,6 +175,10 @@ test "a layover's dinner is protected if the flight that served one lands too la
   check_statement("layover_missed")
 }
 
+test "a trip that's rerouted to a clock 12 hours away pays each meal once" with scenarios {
+  check_statement("twelve_hours")
+}
+
 test "a hotel's breakfast that there's no time to eat doesn't cancel the allowance" with scenarios {
   check_statement("hotel_breakfast")
 }
@@ -233,6 +237,10 @@ test "a date that the crew lives twice is split between periods by real time" wi
 
 test "a meal that two of a member's trips pay is withheld from one" with scenarios {
   check_payslips("replaced")
+}
+
+test "a canceled trip is withheld against a replacement 12 hours away" with scenarios {
+  check_payslips("twelve_hours")
 }
 
 test "--json prints a line for each payslip" with scenarios {

@@ -32,6 +32,16 @@
       "currency": "JPY",
       "rates": {"breakfast": 2400, "lunch": 3200, "dinner": 6500, "overnight": 7000},
       "windows": {"dinner": {"from": "17:30", "to": "20:30", "min_minutes": 45}}
+    },
+    "SEA": {
+      "clock": {"offset": "-08:00"},
+      "currency": "USD",
+      "rates": {"breakfast": 20, "lunch": 30, "dinner": 40, "overnight": 60}
+    },
+    "DXB": {
+      "clock": {"offset": "+04:00"},
+      "currency": "USD",
+      "rates": {"breakfast": 20, "lunch": 30, "dinner": 50, "overnight": 60}
     }
   }
 }

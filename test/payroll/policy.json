@@ -36,6 +36,16 @@
       "clock": {"offset": "+11:00"},
       "currency": "AUD",
       "rates": {"breakfast": 31.15, "lunch": 35.1, "dinner": 59.75, "overnight": 80}
+    },
+    "SEA": {
+      "clock": {"offset": "-08:00"},
+      "currency": "USD",
+      "rates": {"breakfast": 20, "lunch": 30, "dinner": 40, "overnight": 60}
+    },
+    "DXB": {
+      "clock": {"offset": "+04:00"},
+      "currency": "USD",
+      "rates": {"breakfast": 20, "lunch": 30, "dinner": 50, "overnight": 60}
     }
   }
 }

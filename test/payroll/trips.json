@@ -85,5 +85,32 @@
       {"from": "LHR", "departs": "2027-02-10T14:00Z", "to": "MAN", "arrives": "2027-02-10T15:00Z"},
       {"from": "MAN", "departs": "2027-02-10T15:30Z", "to": "LHR", "arrives": "2027-02-10T16:30Z"}
     ]
+  },
+  {
+    "id": "DXB-OFF",
+    "base": "LAX",
+    "planned": [
+      {"from": "LAX", "departs": "2027-02-01T16:00-08:00", "to": "DXB", "arrives": "2027-02-02T20:00+04:00"},
+      {"from": "DXB", "departs": "2027-02-05T08:00+04:00", "to": "LAX", "arrives": "2027-02-05T12:00-08:00"}
+    ],
+    "actual": []
+  },
+  {
+    "id": "SEA-1",
+    "base": "LAX",
+    "planned": [],
+    "actual": [
+      {"from": "LAX", "departs": "2027-02-01T16:00-08:00", "to": "SEA", "arrives": "2027-02-01T19:00-08:00"},
+      {"from": "SEA", "departs": "2027-02-05T09:00-08:00", "to": "LAX", "arrives": "2027-02-05T12:00-08:00"}
+    ]
+  },
+  {
+    "id": "SEA-OFF",
+    "base": "LAX",
+    "planned": [
+      {"from": "LAX", "departs": "2027-02-01T16:00-08:00", "to": "SEA", "arrives": "2027-02-01T19:00-08:00"},
+      {"from": "SEA", "departs": "2027-02-05T09:00-08:00", "to": "LAX", "arrives": "2027-02-05T12:00-08:00"}
+    ],
+    "actual": []
   }
 ]
