@@ -240,7 +240,8 @@ fn matches_of(planned: [Meal], actual: Diary) -> List<Match> {
     for j, meal in actual.meals {
       if is_still_owed and meal.reason is not none { continue }
       gaps = (closest_gap(promised, meal), (promised.named.opens - meal.named.opens).abs())
-      if gaps.0 < 720 and meal.reason != "too_short" {
+      is_first = meal.named.opens < promised.named.opens
+      if (gaps.0 < 720 or (gaps.0 == 720 and is_first)) and meal.reason != "too_short" {
         possible.push(Match { planned: i, actual: j, gaps })
       }
     }

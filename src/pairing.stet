@@ -7,10 +7,11 @@ import ./earning { Assessment, Servings, Verdict, is_provided }
 // One meal or night, as planned and as it happened.
 pub data Pair { planned: Verdict? = none, actual: Verdict? = none }
 
-pub spec fn is_same_meal(a: Verdict, b: Verdict) -> Bool {
-  a.credited.allowance.kind == b.credited.allowance.kind
-    and (any one in a.sitting.covers {
-      any other in b.sitting.covers { (one.opens - other.opens).abs() < 12 * 60 }
+// A planned meal that's halfway between two actual ones goes with the earlier.
+pub spec fn is_same_meal(actual: Verdict, planned: Verdict) -> Bool {
+  actual.credited.allowance.kind == planned.credited.allowance.kind
+    and (any one in actual.sitting.covers {
+      any other in planned.sitting.covers { -12 * 60 <= one.opens - other.opens < 12 * 60 }
     })
 }
 

@@ -1,4 +1,4 @@
-import ./fixtures { flights, pacific }
+import ./fixtures { flights, pacific, policy_from, policy_json }
 
 fn flown(id: Str, lines: [Str]) -> Trip {
   Trip { id, base: "SYD", planned: flights(lines), actual: flights(lines) }
@@ -105,4 +105,29 @@ test "a late trip has to be one of the member's own, and be named once" {
 test "a late trip can't overlap one that was paid on time" {
   expect outcome(payroll_of([Member { ..flying(["LONG", "MID"]), late: ["MID"] }], month: "05"))
     == "member C1: trips LONG and MID overlap"
+}
+
+fn paid_for(policy: Policy, own: [Trip]) -> money.Amount {
+  member = Member { id: "C1", currency: "USD", trips: own.map(trip => trip.id) }
+  payroll_of([member]).payslips(policy, own)[0].paid
+}
+
+// The stay in Honolulu begins before the plan and ends after it, and has the higher rates.
+test "a plan adds nothing to a longer stay that replaces it, however far apart their clocks are" {
+  offset = clock.Offset { minutes: each(-23..=23) * 60 + each(-1, 0, 1, 30) }
+  moved = policy_from(policy_json.replace("-08:00", "-11:00").replace("-11:00", "{offset}"))
+  plan = flights([
+    "LAX 2027-03-04T01:00Z PPG 2027-03-04T09:00Z",
+    "PPG 2027-03-07T01:00Z LAX 2027-03-07T09:00Z",
+  ])
+  stay = flights([
+    "LAX 2027-03-02T01:00Z HNL 2027-03-02T02:00Z",
+    "HNL 2027-03-10T01:00Z LAX 2027-03-10T02:00Z",
+  ])
+  canceled = Trip { id: "OFF", base: "LAX", planned: plan, actual: [] }
+  replacement = Trip { id: "NEW", base: "LAX", planned: [], actual: stay }
+
+  expected = paid_for(moved, [replacement])
+  expect paid_for(moved, [canceled, replacement]) == expected
+  expect paid_for(moved, [Trip { ..canceled, actual: stay }]) == expected
 }

@@ -118,9 +118,11 @@ fn entries_of(tables: Tables, trips: [Trip]) -> List<Entry> {
 
 fn withheld_from(entry: Entry, earlier: [Entry]) -> Int {
   repeated = earlier.filter(other => {
+    gap = entry.due.moment - other.due.moment
     other.trip != entry.trip
       and other.due.line.kind == entry.due.line.kind
-      and (other.due.moment - entry.due.moment).abs() < 12 * 60
+      and (gap.abs() < 12 * 60
+        or (gap == 12 * 60 and entry.due.line.basis.starts_with("protected")))
       and other.due.units > other.withheld
   })
 

@@ -12,15 +12,17 @@ pub data Payment { due: Due, withheld: Amount } where 0 <= withheld <= due.amoun
 
 spec fn Payment.still_pays(self) -> Int { @due.amount.units - @withheld.units }
 
-// Two trips each have a line for the same meal or night.
-spec fn are_one_meal(a: Due, b: Due) -> Bool {
-  a.trip != b.trip
-    and a.allowance.kind == b.allowance.kind
-    and (a.moment - b.moment).abs() < 12 * 60
+// The other line is another trip's, for the same meal or night. A protected line that's halfway
+// between two meals goes with the earlier.
+spec fn goes_with(due: Due, other: Due) -> Bool {
+  due.trip != other.trip
+    and due.allowance.kind == other.allowance.kind
+    and ((due.moment - other.moment).abs() < 12 * 60
+      or (due.is_protected and other.moment == due.moment - 12 * 60))
 }
 
 spec fn repeated_by(due: Due, earlier: [Payment]) -> [Payment] {
-  earlier.filter(other => are_one_meal(due, other.due) and other.still_pays() > 0)
+  earlier.filter(other => goes_with(due, other.due) and other.still_pays() > 0)
 }
 
 // Just what the rule calls for is withheld, given the lines that this one repeats.
@@ -34,7 +36,7 @@ spec fn Payment.allows_for(self, repeated: [Payment]) -> Bool {
 
 // Both pay for one meal, in two currencies or for more than the dearer of them allows.
 spec fn pay_twice(a: Payment, b: Payment) -> Bool {
-  are_one_meal(a.due, b.due)
+  (goes_with(a.due, b.due) or goes_with(b.due, a.due))
     and a.still_pays() > 0
     and b.still_pays() > 0
     and (a.due.allowance.currency != b.due.allowance.currency
