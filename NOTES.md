@@ -17,7 +17,7 @@ On a trip's statement:
 On payslips, which are made from the statements' lines:
 
 9. However time is cut into periods, each of a member's lines, withholdings and advances counts in exactly one, with the same amount. If a late trip changes a withholding whose period has been paid, the change counts in exactly one too, so the sums are as if the trip had been on time.
-10. No member is paid twice for one meal.
+10. No member is paid twice for one meal, even with clocks exactly 12 hours apart.
 11. Paid less carried is exactly the converted balances less owed. Neither is negative, and one is 0.
 12. No line of a late trip is left out for being older than the period.
 
@@ -41,6 +41,7 @@ On payslips, which are made from the statements' lines:
 
 ### Protection
 - Each planned allowance is protected by itself, and not the trip's total, whatever caused the change. So a trip that slips by a day keeps its first day's meals and adds its last day's, and a canceled trip keeps everything.
+- An actual meal or night can stand for a planned one if their closest windows open less than 12 hours apart, or exactly 12 with the actual one first.
 - A meal that moves to another city is paid once, where it was earned. If the planned rate was higher and in the same currency, the difference is protected. Rates in different currencies aren't compared, but a rate of 0 is lower in any, so then the whole planned rate is protected.
 - A planned meal loses its protection, or its protected rate, if an actual serving cancels it. A serving that's near only the planned window doesn't cancel the meal that was earned in its place.
 - Nor is a planned meal protected if a provided actual meal stands for it, even in another city, however few of its minutes were covered. But none stands for a layover meal that no actual serving cancels. One actual meal stands for only one planned meal.
@@ -59,7 +60,7 @@ On payslips, which are made from the statements' lines:
 - A line's *moment* is the real time at which the window that gives its date opened. Late trips aside, a line and its withholding count in the period that holds that moment, and an advance in the one that holds its `at`.
 - A change of the clock during a window doesn't move its moment, even for a crew that arrives after the change. A window whose opening the clock skips opens at the change, and one whose opening it repeats opens the first time.
 - A member's lines are taken in this order, in the period or not: earned before protected (protected rates included), then by moment, then in the member's order of trips, and then in their statement's order.
-- A line *repeats* each earlier one that's from another trip, has its kind, has a moment less than 12 hours away, and still pays something. If all those are in its currency, the sum that they still pay is withheld, up to its own amount. Otherwise all of it is. A protected rate is withheld like any other line, even against the same payment as its meal.
+- A line *repeats* each earlier one that's from another trip, has its kind, has a moment less than 12 hours away, and still pays something. For a protected line or rate, a moment exactly 12 hours before its own is near enough too. If all those are in its currency, the sum that they still pay is withheld, up to its own amount. Otherwise all of it is. A protected rate is withheld like any other line, even against the same payment as its meal.
 - Each currency with a line, a correction or an advance that counts, even one of 0, has a balance: allowances less withheld less advances. It's multiplied exactly by its rate, and rounded once to the home currency's smallest unit, halves away from zero. Rates are never inverted or chained.
 - The total of the converted balances, less what's owed, is paid. If that's negative, nothing is paid and the shortfall is carried.
 - Trips has a row for each trip and currency with a line that counts, before withholding. Trips are in the member's order, and currencies are always alphabetical. Withheld lists amounts above 0, in the lines' order. The text leaves out empty blocks.

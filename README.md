@@ -32,7 +32,7 @@ The first run prints [examples/statement.txt](examples/statement.txt), and the s
 - `exchange`, if any is needed: `{"GBP": {"USD": 0.7875}}` gives members who are paid in GBP 0.7875 for each dollar. A rate is above 0, has at most 8 decimals, and is never inverted or chained.
 - `crew`: each member's `id`, home `currency` and the ids of their `trips`. They may have `advances`, each with `at`, `currency` and `amount`, `owed`, which is what their last payslip carried, and `late`, the ids of those of their trips that were in none of their earlier payrolls.
 
-**List a trip in every period that it's near.** A meal is withheld only against the trips that its member lists in that run, so include any with a meal or a night less than 12 hours from the period, and any that those could repeat.
+**List a trip in every period that it's near.** A meal is withheld only against the trips that its member lists in that run, so include any with a meal or a night 12 hours or less from the period, and any that those could repeat.
 
 **A late trip's** lines from before the period are paid in it, at its rates, and its rows in Trips end with `late`. If it shares a meal with a trip that's already been paid, whatever should have been withheld from that trip is withheld now, as in [these payslips](test/payroll/late_replacement.txt). Rarely, less should have been, and then the row in Withheld is negative. The program keeps no record of earlier runs, so:
 - **Mark a trip late in one payroll only,** or its old lines are paid again.
@@ -66,14 +66,14 @@ These hold for statements, from the tables and trips once they've been read to t
 - **Provided meals.** A meal is provided exactly when it's served, aboard or by a hotel, in one of its windows or less than 6 hours from that window's middle. For a layover meal, only that layover's window counts.
 - **Hotels.** A hotel serves a listed meal in each window that's open for the city's minimum between release and the next report, and in no other, through any changes of the clock.
 - **Paying.** Whatever the actual flights earn is paid once, at its full rate. A meal is never paid, even as protected, if the actual trip provided it by the rule above. Each line names a span of the right list of flights, in which some of its minutes were spent.
-- **Pairing.** Each planned allowance is paired with at most one actual meal, and the reverse, and only if they have windows less than 12 hours apart. Those pairs fix every line's label and exact amount, and the meals that are shown as not earned. No meal is protected while an earned one that it could be paired with is left over. The same goes for a provided one, unless the planned meal is a layover meal.
+- **Pairing.** Each planned allowance is paired with at most one actual meal, and the reverse, and only if they have windows less than 12 hours apart, or exactly 12 with the actual one first. Those pairs fix every line's label and exact amount, and the meals that are shown as not earned. No meal is protected while an earned one that it could be paired with is left over. The same goes for a provided one, unless the planned meal is a layover meal.
 - **Protection.** A planned allowance is paid at least its planned rate, or something in another currency, unless the actual trip provided it. One that isn't a layover meal can also be lost to a provided meal that it could be paired with.
 - **The date line.** Move any of the cities' offsets by 24 hours, and a trip has the same spans, lines and totals.
 - **Totals.** Each line is listed once, under its own currency and city. Every column of a city's or a currency's totals is exactly the sum of its lines.
 
 These hold for every payslip that's returned. They start at the lines that were collected from the member's trips.
 - **Moments.** A window's moment is the first real minute at which its city's clock was inside it, through any changes of the clock.
-- **Withholding.** Each line is taken once, earned before protected and then by moment, and exactly what the rule calls for is withheld. If two lines from different trips both still pay for one meal (one kind, with moments less than 12 hours apart), they're in one currency, and together they pay no more than the dearer of them. A protected rate counts as a line of its own.
+- **Withholding.** Each line is taken once, earned before protected and then by moment, and exactly what the rule calls for is withheld. If two lines from different trips both still pay for one meal (one kind, with moments less than 12 hours apart, or exactly 12 if the later is protected), they're in one currency, and together they pay no more than the dearer of them. A protected rate counts as a line of its own.
 - **Periods.** With no late trip, each currency's allowances, withheld and advances are exactly those whose moments are in the period, and Withheld lists just that period's. Cut a period in two, with any late trips marked in its first part only, and those three columns of its parts' payslips add up to its own.
 - **Late trips.** The allowances are exactly the period's lines, and every older line of a late trip. The payslip brings the member's allowances, withheld and advances so far to just what they would be had every trip been on time.
 - **Converting.** Each balance is converted at the rate given for those two currencies, to the nearest smallest unit, with halves away from zero.

@@ -201,11 +201,10 @@ fn distance_between(actual: Verdict, planned: Verdict, servings: Servings) -> (I
   }
 
   gaps = actual.sitting.covers.flat_map(one => {
-    planned.sitting.covers.map(other => (one.opens - other.opens).abs())
+    planned.sitting.covers.map(other => one.opens - other.opens)
   })
 
-  closest = gaps.min() else panic("a sitting has a cover")
-  if closest >= half_day { return none }
+  closest = try gaps.filter(gap => -half_day <= gap < half_day).map(gap => gap.abs()).min()
   (closest, (actual.credited.opens - planned.credited.opens).abs())
 }
 

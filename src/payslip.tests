@@ -111,7 +111,8 @@ test "a late trip doesn't pay again for a meal that an earlier period paid" {
     ("A earned lunch -9 GBP 15", "B 15", 0),
     ("A earned lunch -9 USD 30", "B 20", -5),
     ("A earned lunch 9 GBP 30", "B 20", 10),
-    ("A earned lunch -729 GBP 30", "", 30),
+    ("A earned lunch -729 GBP 30", "B 20", 10),
+    ("A earned lunch -730 GBP 30", "", 30),
   )
   payslip = payslip_of(["B protected lunch -9 GBP 20", line], late: ["A"])
   expect withheld_on(payslip) == withheld and payslip.total == Amount(total)

@@ -121,7 +121,8 @@ fn pay(due: Due, earlier: [Payment]) -> Payment {
 }
 
 fn repeats(due: Due, earlier: Payment) -> Bool {
-  (due.moment - earlier.due.moment).abs() < half_day
+  gap = due.moment - earlier.due.moment
+  (gap.abs() < half_day or (gap == half_day and due.is_protected))
     and due.allowance.kind == earlier.due.allowance.kind
     and due.trip != earlier.due.trip
     and earlier.withheld < earlier.due.amount

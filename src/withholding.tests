@@ -17,10 +17,19 @@ test "earned lines come first, then the earlier moment, then the member's order 
 
 test "a line repeats one less than 12 hours before or after it, at any time of day" {
   moment = each(-1441, -720, -1, 0, 719, 720, 1439)
-  (gap, withheld) = each((-720, 0), (-719, 20), (719, 20), (720, 0))
+  (gap, withheld) = each((-720, 0), (-719, 20), (719, 20), (721, 0))
   expect withheld_from([
     "A earned lunch {moment} USD 20",
     "B protected lunch {moment + gap} USD 30",
+  ]) == "A 0, B {withheld}"
+}
+
+test "only a protected line repeats one exactly 12 hours before it, at any time of day" {
+  moment = each(-1441, -720, -1, 0, 719, 720, 1439)
+  (basis, withheld) = each(("protected", 20), ("earned", 0))
+  expect withheld_from([
+    "A {each("earned", basis)} lunch {moment} USD 20",
+    "B {basis} lunch {moment + 720} USD 30",
   ]) == "A 0, B {withheld}"
 }
 

@@ -10,6 +10,7 @@ proof fn day_has_all_repeated(due: Due, earlier: [Payment], filed: [Payment]) {
 
 proof fn is_paid_once(payment: Payment, earlier: [Payment]) {
   require payment.allows_for(repeated_by(payment.due, earlier))
+  require every other in earlier { not goes_before(payment.due, other.due) }
 
   claim every other in earlier { not pay_twice(other, payment) }
 }
