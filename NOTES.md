@@ -2,6 +2,7 @@
 
 ## Open questions
 1. When a late trip replaces one that was already paid, which of them should be withheld from? Paying the late trip's old lines and nothing else would pay those meals twice, against rules 9 and 10. So the usual order of lines decides, and what should have been withheld from the paid trip is withheld now, at this period's rates. If the trips' currencies differ, that can take back more than the late trip pays. Withholding from the late trip instead would avoid that, but then pay would depend on when the paperwork came, and later payrolls couldn't tell which trip had paid.
+2. In which order should Withheld list two lines of one trip that have the same moment? No ticket says, but one case puts Dubai's dinner before Los Angeles's breakfast, against their statement's order. So they go alphabetically by city. No amount depends on it.
 
 ## Rules that must always hold
 On a trip's statement:
@@ -59,7 +60,7 @@ On payslips, which are made from the statements' lines:
 ### Payslips
 - A line's *moment* is the real time at which the window that gives its date opened. Late trips aside, a line and its withholding count in the period that holds that moment, and an advance in the one that holds its `at`.
 - A change of the clock during a window doesn't move its moment, even for a crew that arrives after the change. A window whose opening the clock skips opens at the change, and one whose opening it repeats opens the first time.
-- A member's lines are taken in this order, in the period or not: earned before protected (protected rates included), then by moment, then in the member's order of trips, and then in their statement's order.
+- A member's lines are taken in this order, in the period or not: earned before protected (protected rates included), then by moment, then in the member's order of trips, then alphabetically by city, and then in their statement's order.
 - A line *repeats* each earlier one that's from another trip, has its kind, has a moment less than 12 hours away, and still pays something. For a protected line or rate, a moment exactly 12 hours before its own is near enough too. If all those are in its currency, the sum that they still pay is withheld, up to its own amount. Otherwise all of it is. A protected rate is withheld like any other line, even against the same payment as its meal.
 - Each currency with a line, a correction or an advance that counts, even one of 0, has a balance: allowances less withheld less advances. It's multiplied exactly by its rate, and rounded once to the home currency's smallest unit, halves away from zero. Rates are never inverted or chained.
 - The total of the converted balances, less what's owed, is paid. If that's negative, nothing is paid and the shortfall is carried.

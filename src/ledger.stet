@@ -20,16 +20,16 @@ pub data Due {
 // The time that a trip's actual spans fill. It doesn't include `end`.
 pub data Absence { trip: Text, start: Minute, end: Minute } where start < end
 
-// A canceled trip has no absence.
+// The dues are in order of city, which a payslip keeps to where their moments tie. A canceled trip
+// has no absence.
 pub data Ledger { dues: List<Due>, absence: Absence? }
 
 // The policy is the one that the statement was made by.
 pub fn Ledger.new(policy: Policy, statement: Statement) -> Ledger {
   lines = statement.currencies.flat_map(section => section.cities.flat_map(city => city.lines))
-  Ledger {
-    dues: lines.map(line => due_of(policy, statement.trip, line)),
-    absence: absence_of(statement),
-  }
+  var dues = lines.map(line => due_of(policy, statement.trip, line))
+  dues.sort_by(due => due.allowance.city[..])
+  Ledger { dues, absence: absence_of(statement) }
 }
 
 fn due_of(policy: Policy, trip: Str, line: Line) -> Due {

@@ -7,7 +7,7 @@ import ./payslip { Member }
 import ./policy { Tables }
 
 // A row has the values of one of the JSON's objects. `ranks` has each withheld row's place in the
-// order of lines, as far as its trip, since the model doesn't know a statement's own order.
+// order of lines, as far as its city, since the model doesn't know a statement's own order.
 pub data Payslip {
   trips: List<Text> = [],
   withheld: List<Text> = [],
@@ -16,7 +16,7 @@ pub data Payslip {
   pay: Text = "",
 }
 
-pub type Rank = (Bool, Int, Int)
+pub type Rank = (Bool, Int, Int, Text)
 
 // `number` tells the lines of one trip apart.
 data Entry {
@@ -103,7 +103,7 @@ fn entries_of(tables: Tables, trips: [Trip]) -> List<Entry> {
   var entries = List<Entry>()
   for index, trip in trips {
     for number, due in model.statement(tables, trip).payments {
-      rank: Rank = (due.line.basis.starts_with("protected"), due.moment, index)
+      rank: Rank = (due.line.basis.starts_with("protected"), due.moment, index, due.city)
       entries.push(Entry { trip: trip.id, number, rank, due })
     }
   }
