@@ -1,8 +1,7 @@
 # Notes
 
 ## Open questions
-1. When a late trip replaces one that was already paid, which of them should be withheld from? Paying the late trip's old lines and nothing else would pay those meals twice, against rules 9 and 10. So the usual order of lines decides, and what should have been withheld from the paid trip is withheld now, at this period's rates. If the trips' currencies differ, that can take back more than the late trip pays. Withholding from the late trip instead would avoid that, but then pay would depend on when the paperwork came, and later payrolls couldn't tell which trip had paid.
-2. In which order should Withheld list two lines of one trip that have the same moment? No ticket says, but one case puts Dubai's dinner before Los Angeles's breakfast, against their statement's order. So they go alphabetically by city. No amount depends on it.
+1. In which order should Withheld list two lines of one trip that have the same moment? No ticket says, but one case puts Dubai's dinner before Los Angeles's breakfast, against their statement's order. So they go alphabetically by city. No amount depends on it.
 
 ## Rules that must always hold
 On a trip's statement:
@@ -69,8 +68,9 @@ On payslips, which are made from the statements' lines:
 ### Late trips
 - A member's `late` trips were in none of their earlier payrolls, and their other trips were paid on time. A trip is late only for a member who says so.
 - A late trip's lines from before the period count in it, with their withholdings, at its exchange rates. Its later lines count as usual, and an advance counts only by its `at`.
-- Being late doesn't change a line's place in the order. So a late trip can change what's withheld from another trip's line from before the period. That change is a *correction*, and counts in this period: what's withheld given all the member's trips, less what's withheld without the late ones.
+- Being late doesn't change a line's place in the order, since pay mustn't depend on when the paperwork came. So a late trip can change what's withheld from another trip's line from before the period. That change is a *correction*, and counts in this period: what's withheld given all the member's trips, less what's withheld without the late ones.
 - A correction is listed in Withheld under its own line, and adds no row to Trips. It's negative if less is now withheld, as when the line that it repeated no longer pays. If nothing changed, there's no correction.
+- A correction is converted at this period's rates. If the trips' currencies differ, it can take back more than the late trip pays.
 - Each of a late trip's rows in Trips ends with `late`, or `"late":true` in JSON, even if none of its lines is from before the period.
 
 ### Payroll refusals
