@@ -298,6 +298,21 @@ test "a late trip that's unlisted, repeated or has no rate is refused" with scen
   })
 }
 
+fn run_with_slip(good: Str, bad: Str) -> CommandResult {
+  write_file("policy", payroll_file("policy.json").replace(good, bad))
+  run_command("policy -", input: payroll_file("trips.json"))
+}
+
+test "a misspelled night, or a lunch that ends at 02:00, is refused" with scenarios {
+  reason = "runs past midnight and lasts more than 6 hours, which only overnight may do"
+  own_lunch = `"EUR", "windows": {"lunch": {"from": "12:00", "to": "02:00", "min_minutes": 60}}`
+  with_tool(() => {
+    expect run_with_slip("overnight", "Overnight")
+      == refusal("policy: the window for Overnight {reason}")
+    expect run_with_slip(`"EUR"`, own_lunch) == refusal("policy: FRA's window for lunch {reason}")
+  })
+}
+
 test "a mistake in the payroll file says where it is" with scenarios {
   (good, bad, message) = each(
     ("owed", "owes", `"crew[1].owes": line 11: owes isn't allowed here. Did you mean owed?`),
