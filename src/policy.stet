@@ -110,8 +110,21 @@ spec fn CityTable.is_complete(self, common: Map<Name, Window>) -> Bool {
     and (every _, rate in @rates { money.is_payable(rate, @currency) })
 }
 
+// A meal's minutes before and after midnight come to 6 hours at most, if it has some of each.
+spec fn has_no_meal_all_night(windows: Map<Name, Window>) -> Bool {
+  every kind, window in windows {
+    if kind != "overnight" and 0 < window.to.minute < window.from.minute {
+      (24 * 60 - window.from.minute) + window.to.minute <= 6 * 60
+    }
+  }
+}
+
 pub fn Policy.new(tables: Tables) -> Policy {
-  claim succeeds == every _, supplied in tables.cities { supplied.is_complete(tables.windows) }
+  claim succeeds
+    == (has_no_meal_all_night(tables.windows) and every _, supplied in tables.cities {
+      has_no_meal_all_night(supplied.windows) and supplied.is_complete(tables.windows)
+    })
+
   claim if succeeds {
     result.duty == tables.duty
       and (every name, supplied in tables.cities {
