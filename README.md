@@ -23,6 +23,8 @@ The first run prints [examples/statement.txt](examples/statement.txt), and the s
 - `windows`: each meal's local hours, and the `min_minutes` of them that earn it. Meals can have any names, and `overnight` is the night's window.
 - `cities`: each one's `clock` (a first offset from UTC, and any `changes`), its `currency`, its `rates` for every window, and any `windows` of its own.
 
+**Check the windows by hand.** Only a window that's named exactly `overnight` may both run past midnight and last more than 6 hours. A policy with any other is refused, whether it's common or a city's own, used or not. One that ends at 00:00 doesn't run past midnight, so 21:00 to 03:00 and 17:00 to 00:00 are allowed, and 21:00 to 03:01 isn't. Other slips in a window aren't noticed.
+
 **Keep the offset tables up to date.** A table's last change lasts forever, so a trip after a change that the table lacks is worked out on the wrong clock, with no warning.
 
 **The trips** ([example](examples/trips.json)) each have an `id`, a `base`, and their `planned` and `actual` flights. A flight may list the `meals` served aboard, and the `hotel_meals` of the break after it, so the last flight can't have any. Times are whole minutes in the years 1 to 9998, with `Z` or any offset. A trip may last at most 60 days, taking its planned and actual flights together.
@@ -56,7 +58,7 @@ The lemmas that only the prover needs are in src/proofs/.
 
 ## What's proved
 These hold for statements, from the tables and trips once they've been read to the `Statement` before it's laid out.
-- **The policy.** Its tables are accepted just when each city has a payable rate for each of its windows, and no other. It then has each city's clock, currency, windows and rates as they were supplied.
+- **The policy.** Its tables are accepted just when each city has a payable rate for each of its windows and no other, and no window but `overnight` both runs past midnight and lasts more than 6 hours. It then has each city's clock, currency, windows and rates as they were supplied.
 - **Routes.** A trip is refused if its flights don't lead from base back to base in order, name an unknown city or meal, serve a meal outside their flight, or list a hotel meal on the last one. One that lasts over 60 days is refused before any of it is worked out. The only other refusal is for a total that's too large, and never unless the lines come to over 922 trillion.
 - **Spans.** Every minute from the first report to the last release is in exactly one span, which has the right city and kind.
 - **Windows.** A minute counts toward a meal or a night exactly when its span can earn one and its city's clock is inside that window, through any changes of the clock. It counts once.

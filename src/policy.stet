@@ -40,6 +40,9 @@ pub data Window { from: TimeOfDay, to: TimeOfDay, min_minutes: Int }
 
 pub fn Window.length(self) -> Int { (@to.minute - @from.minute).floor_mod(day) }
 
+// A window that runs past midnight and is longer than this has to be the night's.
+const max_late_meal_hours = 6
+
 pub type Margin = Int where 0 <= it <= day
 
 pub data DutyRules {
@@ -93,6 +96,7 @@ pub type PolicyError =
   | no_rate(city: Text, kind: Text)
   | no_window(city: Text, kind: Text)
   | unpayable_rate(city: Text, kind: Text)
+  | meal_all_night(city: Text?, kind: Text)  // A common window has no city.
 
 pub PolicyError is Shown {
   fn text(self) -> Text {
@@ -100,6 +104,11 @@ pub PolicyError is Shown {
       :no_rate(city, kind) => "{city} has no rate for {kind}"
       :no_window(city, kind) => "{city} has a rate for {kind}, but no window"
       :unpayable_rate(city, kind) => "{city}'s rate for {kind} has more decimals than its currency"
+      :meal_all_night(city, kind) => {
+        whose = if city is some(name) { "{name}'s" } else { "the" }
+        fault = "runs past midnight and lasts more than {max_late_meal_hours} hours"
+        "{whose} window for {kind} {fault}, which only {overnight} may do"
+      }
     }
   }
 }
@@ -132,9 +141,26 @@ pub fn Policy.new(tables: Tables) -> Policy {
       })
   }
 
+  check_windows(tables.windows, none)
   var cities = Map<Text, City>()
-  for name, supplied in tables.cities { cities[name] = city_of(name, supplied, tables.windows) }
+  for name, supplied in tables.cities {
+    check_windows(supplied.windows, name)
+    cities[name] = city_of(name, supplied, tables.windows)
+  }
+
   Policy { duty: tables.duty, cities }
+}
+
+// A misspelled night, or 02:00 for 14:00, would otherwise pay for meals that nobody earned.
+fn check_windows(windows: Map<Name, Window>, city: Str?) {
+  claim succeeds == has_no_meal_all_night(windows)
+
+  for kind, window in windows {
+    is_past_midnight = window.from.minute + window.length() > day
+    if kind != overnight and is_past_midnight and window.length() > max_late_meal_hours * 60 {
+      fail PolicyError.meal_all_night(city, kind)
+    }
+  }
 }
 
 fn city_of(name: Str, supplied: CityTable, common: Map<Name, Window>) -> City {

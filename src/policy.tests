@@ -56,3 +56,31 @@ test "a value that makes no sense is refused as it's read" {
   )
   expect json.decode_strict<Tables>(policy_json.replace(good, bad)) fails json.Error { .. }
 }
+
+fn time_of_day(text: Str) -> TimeOfDay { TimeOfDay.read(text) else panic("not a time") }
+
+test "only the night may run past midnight and last over 6 hours, in any city or none" {
+  (from, to, is_night) = each(
+    ("21:00", "03:00", false),
+    ("21:00", "03:01", true),
+    ("17:00", "00:00", false),
+    ("17:00", "00:01", true),
+    ("00:00", "23:59", false),
+    ("23:59", "23:58", true),
+  )
+  kind: Name = each("supper", "Overnight", "overnight ", "overnight")
+  window = Window { from: time_of_day(from), to: time_of_day(to), min_minutes: 1 }
+  tables = json.decode_strict<Tables>(policy_json)
+  unused = Tables { ..tables, windows: Map.of_pairs([(kind, window)]), cities: Map() }
+  var own = copy tables
+  own.cities["LAX"].windows[kind] = window
+  own.cities["LAX"].rates[kind] = 10
+
+  if is_night and kind != "overnight" {
+    expect Policy(unused) fails :meal_all_night(none, kind)
+    expect Policy(own) fails :meal_all_night("LAX", kind)
+  } else {
+    expect Policy(unused) succeeds
+    expect Policy(own) succeeds
+  }
+}

@@ -116,7 +116,7 @@ test "a fixed run of payslips with late trips matches the model, corrections inc
   set_time_limit(120s)
   var seen = Set<Text>()
 
-  // Only about one sample in 800 gives a withholding back, and three of these do.
+  // Only about one sample in 800 gives a withholding back, and two of these do.
   for seed in 1000..1300 { seen.extend(check_against_model(late_sample(u64(seed)))) }
   expect seen.keys().sorted().join(" ")
     == "carried earned overlap paid part protected recovered returned whole"

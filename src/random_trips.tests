@@ -75,9 +75,16 @@ fn some_clock(edit rng: random.Rng) -> OffsetTable {
   OffsetTable { offset: some_offset(edit rng), changes }
 }
 
-fn some_window(edit rng: random.Rng, earliest: Int) -> Window {
-  from = earliest + some_minutes(edit rng, 2)
-  length = 60 + some_minutes(edit rng, [3, 14][rng.below(2)])
+fn some_window(edit rng: random.Rng, kind: Str, earliest: Int) -> Window {
+  var from = earliest + some_minutes(edit rng, 2)
+  var length = 60 + some_minutes(edit rng, [3, 14][rng.below(2)])
+
+  // A meal that runs past midnight keeps its last 6 hours, or else is moved to end at midnight.
+  end = from + length
+  if kind != "overnight" and end > 1440 {
+    (from, length) = if end <= 1440 + 180 { (end - 360, 360) } else { (1440 - length, length) }
+  }
+
   Window {
     from: TimeOfDay { minute: from },
     to: TimeOfDay { minute: (from + length) % 1440 },
@@ -103,7 +110,7 @@ fn some_tables(edit rng: random.Rng) -> Tables {
     currency = if name == base { "JPY" } else { "USD" }
     var city = CityTable { clock: some_clock(edit rng), currency, rates: Map() }
     for index, kind in kinds {
-      city.windows[kind] = some_window(edit rng, 660 + 300 * index)
+      city.windows[kind] = some_window(edit rng, kind, 660 + 300 * index)
       city.rates[kind] = some_rate(edit rng, currency)
     }
 

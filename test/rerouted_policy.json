@@ -21,12 +21,12 @@
       }
     },
     "C": {
-      "clock": {"offset": "+02:00", "changes": [{"at": "1970-01-01T05:00Z", "offset": "-09:59"}]},
+      "clock": {"offset": "-01:00", "changes": [{"at": "1970-01-01T05:00Z", "offset": "-12:59"}]},
       "currency": "USD",
       "rates": {"lunch": 59, "overnight": 49},
       "windows": {
-        "lunch": {"from": "12:00", "to": "02:01", "min_minutes": 690},
-        "overnight": {"from": "22:59", "to": "04:29", "min_minutes": 270}
+        "lunch": {"from": "09:00", "to": "23:01", "min_minutes": 690},
+        "overnight": {"from": "19:59", "to": "01:29", "min_minutes": 270}
       }
     }
   }
