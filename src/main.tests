@@ -235,6 +235,10 @@ test "a date that the crew lives twice is split between periods by real time" wi
   check_payslips(each("period_ends", "period_begins"))
 }
 
+test "a dinner that opens before the crew reports is paid in the report's period" with scenarios {
+  check_payslips(each("report_march", "report_february"))
+}
+
 test "a meal that two of a member's trips pay is withheld from one" with scenarios {
   check_payslips("replaced")
 }

@@ -112,5 +112,50 @@
       {"from": "SEA", "departs": "2027-02-05T09:00-08:00", "to": "LAX", "arrives": "2027-02-05T12:00-08:00"}
     ],
     "actual": []
+  },
+  {
+    "id": "AT-0000",
+    "base": "JFK",
+    "planned": [
+      {"from": "JFK", "departs": "2027-03-01T01:00Z", "to": "LAX", "arrives": "2027-03-01T07:00Z"},
+      {"from": "LAX", "departs": "2027-03-01T20:00Z", "to": "JFK", "arrives": "2027-03-02T01:00Z"}
+    ],
+    "actual": [
+      {"from": "JFK", "departs": "2027-03-01T01:00Z", "to": "LAX", "arrives": "2027-03-01T07:00Z"},
+      {"from": "LAX", "departs": "2027-03-01T20:00Z", "to": "JFK", "arrives": "2027-03-02T01:00Z"}
+    ]
+  },
+  {
+    "id": "AT-2359",
+    "base": "JFK",
+    "planned": [
+      {"from": "JFK", "departs": "2027-03-01T00:59Z", "to": "LAX", "arrives": "2027-03-01T07:00Z"},
+      {"from": "LAX", "departs": "2027-03-01T20:00Z", "to": "JFK", "arrives": "2027-03-02T01:00Z"}
+    ],
+    "actual": [
+      {"from": "JFK", "departs": "2027-03-01T00:59Z", "to": "LAX", "arrives": "2027-03-01T07:00Z"},
+      {"from": "LAX", "departs": "2027-03-01T20:00Z", "to": "JFK", "arrives": "2027-03-02T01:00Z"}
+    ]
+  },
+  {
+    "id": "PLANNED-2359",
+    "base": "JFK",
+    "planned": [
+      {"from": "JFK", "departs": "2027-03-01T00:59Z", "to": "LAX", "arrives": "2027-03-01T07:00Z"},
+      {"from": "LAX", "departs": "2027-03-01T20:00Z", "to": "JFK", "arrives": "2027-03-02T01:00Z"}
+    ],
+    "actual": [
+      {"from": "JFK", "departs": "2027-03-01T01:00Z", "to": "LAX", "arrives": "2027-03-01T07:00Z"},
+      {"from": "LAX", "departs": "2027-03-01T20:00Z", "to": "JFK", "arrives": "2027-03-02T01:00Z"}
+    ]
+  },
+  {
+    "id": "OFF-0000",
+    "base": "JFK",
+    "planned": [
+      {"from": "JFK", "departs": "2027-03-01T01:00Z", "to": "LAX", "arrives": "2027-03-01T07:00Z"},
+      {"from": "LAX", "departs": "2027-03-01T20:00Z", "to": "JFK", "arrives": "2027-03-02T01:00Z"}
+    ],
+    "actual": []
   }
 ]
