@@ -45,6 +45,7 @@ fn due(line: Str) -> Due {
     allowance: Frozen.of(Allowance { kind, city: "LAX", window, currency, rate }),
     date: time.Date.from_day_number(moment.floor_div(1440)),
     moment,
+    counts_at: moment,
     is_protected: basis == "protected",
     amount: rate,
   }

@@ -2,17 +2,20 @@
 // trip.
 import time
 import ./clock { Minute }
+import ./itinerary { Trip }
 import ./money { Rate }
 import ./policy { Allowance, Name, Policy }
 import ./settlement { Line }
 import ./statement { Statement }
 
-// A statement's line, with the moment that decides which period it's paid in.
+// A statement's line. Its moment decides its place in the order and which lines it repeats, and
+// `counts_at` decides its period.
 pub data Due {
   trip: Name,
   allowance: Frozen<Allowance>,
   date: time.Date,
   moment: Minute,
+  counts_at: Minute,
   is_protected: Bool,
   amount: Rate,
 }
@@ -34,11 +37,13 @@ pub fn Ledger.new(policy: Policy, statement: Statement) -> Ledger {
 
 fn due_of(policy: Policy, trip: Str, line: Line) -> Due {
   cover = line.verdict.credited
+  moment = cover.moment(policy)
   Due {
     trip,
     allowance: cover.allowance,
     date: cover.date(policy),
-    moment: cover.moment(policy),
+    moment,
+    counts_at: moment,
     is_protected: line.basis.is_protected(),
     amount: line.amount,
   }
@@ -48,4 +53,15 @@ fn absence_of(statement: Statement) -> Absence? {
   first = try statement.actual_spans.first()
   last = try statement.actual_spans.last()
   Absence { trip: statement.trip, start: first.start, end: last.end }
+}
+
+// A trip whose planned and actual spans all lie in one period has every line in that period.
+pub proof fn lines_stay_with_their_trip(policy: Policy, trip: Trip, from: Minute, to: Minute) {
+  claim if Statement(policy, trip) returns statement
+      and Ledger(policy, statement) returns ledger
+      and (every span in statement.planned_spans + statement.actual_spans {
+        from <= span.start and span.end <= to
+      }) {
+    every due in ledger.dues { from <= due.counts_at < to }
+  }
 }

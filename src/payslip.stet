@@ -15,7 +15,7 @@ fn PayPeriod.holds(self, moment: Minute) -> Bool { @from.minute <= moment < @to.
 
 // No earlier period has paid a late trip's lines, however old they are.
 fn PayPeriod.pays(self, due: Due, late: Set<Name>) -> Bool {
-  if due.moment < @from.minute { late.has(due.trip) } else { due.moment < @to.minute }
+  if due.counts_at < @from.minute { late.has(due.trip) } else { due.counts_at < @to.minute }
 }
 
 // For each home currency, the rates at which others are converted to it.
@@ -90,9 +90,9 @@ spec fn PayPeriod.entries_among(
 
 spec fn PayPeriod.entry_for(self, payment: Payment, as_paid: Payment, late: Set<Name>) -> [Entry] {
   due = payment.due
-  if due.moment >= @to.minute {
+  if due.counts_at >= @to.minute {
     []
-  } else if due.moment >= @from.minute or late.has(due.trip) {
+  } else if due.counts_at >= @from.minute or late.has(due.trip) {
     [Entry { due, allowance: due.amount, withheld: payment.withheld }]
   } else if payment.withheld != as_paid.withheld {
     [Entry { due, allowance: 0, withheld: payment.withheld - as_paid.withheld }]
@@ -228,7 +228,7 @@ fn PayPeriod.entries(self, dues: [Due], late: Set<Name>) -> List<Entry> {
     due = payment.due
     if @pays(due, late) {
       entries.push(Entry { due, allowance: due.amount, withheld: payment.withheld })
-    } else if due.moment < @from.minute {
+    } else if due.counts_at < @from.minute {
       change = payment.withheld - on_time[next].withheld
       if change != 0 { entries.push(Entry { due, allowance: 0, withheld: change }) }
     }
@@ -325,7 +325,8 @@ spec fn columns_before(
   payments: [Payment],
   advances: [Advance],
 ) -> Columns {
-  lines = payments.filter(each => each.due.allowance.currency == currency and each.due.moment < end)
+  lines =
+    payments.filter(each => each.due.allowance.currency == currency and each.due.counts_at < end)
   drawn = advances.filter(each => each.currency == currency and each.at.minute < end)
   Columns {
     allowances: lines.sum(payment => payment.due.amount.units),
@@ -365,7 +366,7 @@ pub proof fn payslip_catches_up(
 
 spec fn PayPeriod.unpaid_in(self, currency: Str, dues: [Due], late: [Name]) -> Int {
   dues.sum(due => {
-    is_unpaid = due.moment < @to.minute and (due.moment >= @from.minute or late.has(due.trip))
+    is_unpaid = due.counts_at < @to.minute and (due.counts_at >= @from.minute or late.has(due.trip))
     if is_unpaid and due.allowance.currency == currency { due.amount.units } else { 0 }
   })
 }

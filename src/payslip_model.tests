@@ -24,6 +24,7 @@ data Entry {
   number: Int,
   rank: Rank,
   due: model.Payment,
+  counts_at: Int,
   withheld: Int = 0,
   is_correction: Bool = false,
 }
@@ -36,9 +37,9 @@ pub fn payslip(tables: Tables, trips: [Trip], payroll: Payroll, member: Member) 
 
   (from, to, home) = (payroll.period.from.minute, payroll.period.to.minute, member.currency)
   as_paid = entries_of(tables, own.filter(trip => not member.late.has(trip.id)))
-    .filter(entry => entry.due.moment < from)
+    .filter(entry => entry.counts_at < from)
   entries = entries_of(tables, own)
-    .filter(entry => entry.due.moment < to)
+    .filter(entry => entry.counts_at < to)
     .filter_map(entry => outstanding(entry, as_paid))
 
   var slip = Payslip {}, total = 0
@@ -102,9 +103,12 @@ fn minutes_away(tables: Tables, trip: Trip) -> List<Int> {
 fn entries_of(tables: Tables, trips: [Trip]) -> List<Entry> {
   var entries = List<Entry>()
   for index, trip in trips {
+    flights = trip.planned + trip.actual
+    reports = flights.map(flight => flight.departs.minute - tables.duty.report_minutes).sorted()
     for number, due in model.statement(tables, trip).payments {
       rank: Rank = (due.line.basis.starts_with("protected"), due.moment, index, due.city)
-      entries.push(Entry { trip: trip.id, number, rank, due })
+      counts_at = if due.moment < reports[0] { reports[0] } else { due.moment }
+      entries.push(Entry { trip: trip.id, number, rank, due, counts_at })
     }
   }
 

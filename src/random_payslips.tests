@@ -10,6 +10,7 @@ import ./payslip { Advance, Exchange, Member, PayPeriod, Payslip }
 import ./payslip_model
 import ./policy { Policy, Tables }
 import ./random_trips
+import ./statement { Statement }
 
 const currencies: List<Currency> = ["USD", "KWD", "JPY"]
 const rates: List<ExchangeRate> = [0.5, 0.125, 0.0065, 1.52345678, 162.5]
@@ -164,6 +165,21 @@ test "however time is cut into periods, their payslips add up to that of the who
   }
 
   expect sums_of(parts) == sums_of(whole)
+}
+
+test "the shortest period that holds a trip pays all that its statement has" (seed: u64) {
+  Sample { tables, trips, payroll } = sample(seed)
+  policy = Policy(tables)
+  for trip in trips {
+    statement = Statement(policy, trip)
+    spans = statement.planned_spans + statement.actual_spans
+    from = spans.map(span => span.start).min() else continue
+    to = spans.map(span => span.end).max() else continue
+    crew: List<Member> = [Member { id: "C1", currency: "USD", trips: [trip.id] }]
+    payslip = Payroll { ..payroll, period: period(from, to), crew }.payslips(policy, [trip])[0]
+    expect payslip.trips.map(row => (row.currency, row.amount))
+      == statement.currencies.map(section => (section.currency, section.totals.total)).sorted()
+  }
 }
 
 // Runs the payrolls of seven periods in turn, and each trip first appears in any one of them.
