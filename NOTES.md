@@ -20,6 +20,7 @@ On payslips, which are made from the statements' lines:
 10. No member is paid twice for one meal, even with clocks exactly 12 hours apart.
 11. Paid less carried is exactly the converted balances less owed. Neither is negative, and one is 0.
 12. No line of a late trip is left out for being older than the period.
+13. A trip whose planned and actual spans all lie in one period has every line in that period.
 
 ## Other rules
 ### Earning
@@ -57,7 +58,8 @@ On payslips, which are made from the statements' lines:
 - An unknown field, a flight's unknown city or meal, a repeated trip id, or a rate finer than its currency's smallest unit is refused. If any trip is refused, no statement is printed.
 
 ### Payslips
-- A line's *moment* is the real time at which the window that gives its date opened. Late trips aside, a line and its withholding count in the period that holds that moment, and an advance in the one that holds its `at`.
+- A line's *moment* is the real time at which the window that gives its date opened.
+- A line *counts at* its moment, or at its trip's first report if that's later. The first report is the planned or the actual one, whichever is earlier. Late trips aside, a line and its withholding count in the period that holds that time, and an advance in the one that holds its `at`.
 - A change of the clock during a window doesn't move its moment, even for a crew that arrives after the change. A window whose opening the clock skips opens at the change, and one whose opening it repeats opens the first time.
 - A member's lines are taken in this order, in the period or not: earned before protected (protected rates included), then by moment, then in the member's order of trips, then alphabetically by city, and then in their statement's order.
 - A line *repeats* each earlier one that's from another trip, has its kind, has a moment less than 12 hours away, and still pays something. For a protected line or rate, a moment exactly 12 hours before its own is near enough too. If all those are in its currency, the sum that they still pay is withheld, up to its own amount. Otherwise all of it is. A protected rate is withheld like any other line, even against the same payment as its meal.
@@ -67,7 +69,7 @@ On payslips, which are made from the statements' lines:
 
 ### Late trips
 - A member's `late` trips were in none of their earlier payrolls, and their other trips were paid on time. A trip is late only for a member who says so.
-- A late trip's lines from before the period count in it, with their withholdings, at its exchange rates. Its later lines count as usual, and an advance counts only by its `at`.
+- A line is *from before the period* if the time that it counts at is. A late trip's lines from before the period count in it, with their withholdings, at its exchange rates. Its later lines count as usual, and an advance counts only by its `at`.
 - Being late doesn't change a line's place in the order, since pay mustn't depend on when the paperwork came. So a late trip can change what's withheld from another trip's line from before the period. That change is a *correction*, and counts in this period: what's withheld given all the member's trips, less what's withheld without the late ones.
 - A correction is listed in Withheld under its own line, and adds no row to Trips. It's negative if less is now withheld, as when the line that it repeated no longer pays. If nothing changed, there's no correction.
 - A correction is converted at this period's rates. If the trips' currencies differ, it can take back more than the late trip pays.

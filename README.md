@@ -30,11 +30,11 @@ The first run prints [examples/statement.txt](examples/statement.txt), and the s
 **The trips** ([example](examples/trips.json)) each have an `id`, a `base`, and their `planned` and `actual` flights. A flight may list the `meals` served aboard, and the `hotel_meals` of the break after it, so the last flight can't have any. Times are whole minutes in the years 1 to 9998, with `Z` or any offset. A trip may last at most 60 days, taking its planned and actual flights together.
 
 **The payroll** ([example](examples/payroll.json)) has:
-- `period`: it includes `from` and not `to`, which are written like flight times. A line counts in the period in which its window opened in real time, whatever its local date.
+- `period`: it includes `from` and not `to`, which are written like flight times. A line counts in the period in which its window opened in real time, whatever its local date. If that was before its trip's first report, planned or actual, it counts at that report.
 - `exchange`, if any is needed: `{"GBP": {"USD": 0.7875}}` gives members who are paid in GBP 0.7875 for each dollar. A rate is above 0, has at most 8 decimals, and is never inverted or chained.
 - `crew`: each member's `id`, home `currency` and the ids of their `trips`. They may have `advances`, each with `at`, `currency` and `amount`, `owed`, which is what their last payslip carried, and `late`, the ids of those of their trips that were in none of their earlier payrolls.
 
-**List a trip in every period that it's near.** A meal is withheld only against the trips that its member lists in that run, so include any with a meal or a night 12 hours or less from the period, and any that those could repeat.
+**List a trip in every period that it's near.** A meal is withheld only against the trips that its member lists in that run, so include any whose meal or night opens 12 hours or less from one that counts in the period, and any that those could repeat.
 
 **A late trip's** lines from before the period are paid in it, at its rates, and its rows in Trips end with `late`. If it shares a meal with a trip that's already been paid, whatever should have been withheld from that trip is withheld now, as in [these payslips](test/payroll/late_replacement.txt). Rarely, less should have been, and then the row in Withheld is negative. The program keeps no record of earlier runs, so:
 - **Mark a trip late in one payroll only,** or its old lines are paid again.
@@ -50,7 +50,7 @@ The first run prints [examples/statement.txt](examples/statement.txt), and the s
 | earning | decides whether each meal or night is earned, provided or too short |
 | pairing, settlement | compare that with the plan, and make the lines |
 | totals, statement | group the lines, and add them up |
-| ledger, withholding | give each line its moment, and pay a meal once across a member's trips |
+| ledger, withholding | give each line its moment and the time that it counts at, and pay a meal once across a member's trips |
 | payslip, payroll | add up and convert a member's period, and check the payroll |
 | text_report, json_report | lay a statement or a payslip out |
 
@@ -75,8 +75,9 @@ These hold for statements, from the tables and trips once they've been read to t
 
 These hold for every payslip that's returned. They start at the lines that were collected from the member's trips.
 - **Moments.** A window's moment is the first real minute at which its city's clock was inside it, through any changes of the clock.
+- **Whole trips.** If a trip's planned and actual spans all lie in one period, each of its lines counts at a time in that period.
 - **Withholding.** Each line is taken once, earned before protected and then by moment, and exactly what the rule calls for is withheld. If two lines from different trips both still pay for one meal (one kind, with moments less than 12 hours apart, or exactly 12 if the later is protected), they're in one currency, and together they pay no more than the dearer of them. A protected rate counts as a line of its own.
-- **Periods.** With no late trip, each currency's allowances, withheld and advances are exactly those whose moments are in the period, and Withheld lists just that period's. Cut a period in two, with any late trips marked in its first part only, and those three columns of its parts' payslips add up to its own.
+- **Periods.** With no late trip, each currency's allowances, withheld and advances are exactly those that count at a time in the period, and Withheld lists just that period's. Cut a period in two, with any late trips marked in its first part only, and those three columns of its parts' payslips add up to its own.
 - **Late trips.** The allowances are exactly the period's lines, and every older line of a late trip. The payslip brings the member's allowances, withheld and advances so far to just what they would be had every trip been on time.
 - **Converting.** Each balance is converted at the rate given for those two currencies, to the nearest smallest unit, with halves away from zero.
 - **Pay.** Paid less carried is exactly the converted balances less owed. Neither is negative, and one is 0.
@@ -88,7 +89,7 @@ The sums in Periods and Late trips assume that earlier payrolls had the same tri
 - Which of two equal gaps a run of windows is cut at, which meals are paired when there's a choice, which city pays in a tie and which of its spans is named if no layover is enough by itself, the city of a meal that's too short, and whether a provided meal is put down to the flight or the hotel.
 - The dates that are shown, the order of the lines, and both layouts.
 - That no payment changes if a city's table gains a change that jumps the date line in mid-trip.
-- Collecting a statement's lines and its time away for a payslip, the order of lines with one moment, a payslip's Trips with their `late` marks, the order of its currencies, each currency's smallest unit, and that a payroll is refused for nothing else.
+- Collecting a statement's lines and its time away for a payslip, just when in its trip a line counts, the order of lines with one moment, a payslip's Trips with their `late` marks, the order of its currencies, each currency's smallest unit, and that a payroll is refused for nothing else.
 - Reading input, which rates are payable in a currency, which names count as meals, and the command's messages and exit codes.
 - That a call ends and doesn't panic. Overflow, indexes and lookups of a city are checked at run time where they aren't proved, as is the shape of a span or a sitting. test/large.sh runs 20,000 trips, one of nearly 60 days, and years mistyped up to 9998, and test/large_payroll.sh pays 20,000 trips to as many members, and to one, on time and late.
 

@@ -171,12 +171,11 @@ spec fn Cover.counts(self, kind: Str, minute: Int) -> Bool {
 }
 
 pub spec fn Cover.is_inside(self, span: Span) -> Bool {
-  span.start <= @start and @start + @minutes <= span.end
+  span.start <= @start < @start + @minutes <= span.end
 }
 
 spec fn Cover.lies_in(self, offsets: OffsetTable, span: Span) -> Bool {
-  @minutes > 0
-    and @is_inside(span)
+  @is_inside(span)
     and (every minute in @start..@start + @minutes {
       is_due(offsets, span, @allowance, minute)
         and @opens == last_opened(@allowance.window, offsets.in_force(minute), minute)
@@ -314,6 +313,7 @@ spec fn Cover.is_open_at(self, offsets: OffsetTable, minute: Int) -> Bool {
 // Returns the real time at which the window opened. That isn't `opens` if the clock was changed in
 // between, since `opens` counts back from `start` as if it hadn't been.
 pub fn Cover.moment(self, policy: Policy) -> Minute {
+  claim result <= @start
   claim policy.city(@allowance.city) is some(place)
     and @is_open_at(place.clock, result)
     and (every minute: Int { minute >= result or not @is_open_at(place.clock, minute) })

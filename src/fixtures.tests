@@ -35,17 +35,19 @@ pub fn flights(lines: [Str]) -> List<Flight> { lines.map(flight) }
 
 pub fn amount(text: Str) -> Amount { Amount.read(text) else panic("not an amount") }
 
-// Reads a line such as "A earned lunch 720 USD 28.50", where A is its trip and 720 its moment.
+// Reads a line such as "A earned lunch 720 USD 28.50", where A is its trip and 720 its moment. With
+// "720>750", it counts at 750.
 fn due(line: Str) -> Due {
-  [trip, basis, kind, minute, currency, digits] = line.words().list() else panic("not a line")
-  (moment, rate) = (minute.to_int() else panic("not a moment"), amount(digits))
+  [trip, basis, kind, minutes, currency, digits] = line.words().list() else panic("not a line")
+  times = minutes.split('>').map(minute => minute.to_int() else panic("not a minute"))
+  (moment, rate) = (times[0], amount(digits))
   window = Window { from: TimeOfDay { minute: 0 }, to: TimeOfDay { minute: 60 }, min_minutes: 60 }
   Due {
     trip,
     allowance: Frozen.of(Allowance { kind, city: "LAX", window, currency, rate }),
     date: time.Date.from_day_number(moment.floor_div(1440)),
     moment,
-    counts_at: moment,
+    counts_at: times.get(1) else moment,
     is_protected: basis == "protected",
     amount: rate,
   }

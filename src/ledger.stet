@@ -7,6 +7,7 @@ import ./money { Rate }
 import ./policy { Allowance, Name, Policy }
 import ./settlement { Line }
 import ./statement { Statement }
+import ./totals
 
 // A statement's line. Its moment decides its place in the order and which lines it repeats, and
 // `counts_at` decides its period.
@@ -27,15 +28,36 @@ pub data Absence { trip: Text, start: Minute, end: Minute } where start < end
 // has no absence.
 pub data Ledger { dues: List<Due>, absence: Absence? }
 
+// The minute is neither before the trip's first span nor after its last, planned or actual.
+spec fn is_during(minute: Int, statement: Statement) -> Bool {
+  spans = statement.planned_spans + statement.actual_spans
+  (any span in spans { span.start <= minute }) and (any span in spans { minute < span.end })
+}
+
 // The policy is the one that the statement was made by.
 pub fn Ledger.new(policy: Policy, statement: Statement) -> Ledger {
-  lines = statement.currencies.flat_map(section => section.cities.flat_map(city => city.lines))
-  var dues = lines.map(line => due_of(policy, statement.trip, line))
+  claim if statement.has_lines_inside_spans() {
+    every due in result.dues { is_during(due.counts_at, statement) }
+  }
+
+  report = first_report(statement) else return Ledger { dues: [], absence: none }
+  var dues = lines_of(statement).map(line => due_of(policy, statement.trip, report, line))
   dues.sort_by(due => due.allowance.city[..])
   Ledger { dues, absence: absence_of(statement) }
 }
 
-fn due_of(policy: Policy, trip: Str, line: Line) -> Due {
+fn lines_of(statement: Statement) -> List<Line> {
+  claim every line in result { totals.times_listed(statement.currencies, line) > 0 }
+
+  statement.currencies.flat_map(section => section.cities.flat_map(city => city.lines))
+}
+
+// Returns the planned or the actual report, whichever is earlier, if the trip has any flight.
+fn first_report(statement: Statement) -> Minute? {
+  (statement.planned_spans + statement.actual_spans).map(span => span.start).min()
+}
+
+fn due_of(policy: Policy, trip: Str, report: Minute, line: Line) -> Due {
   cover = line.verdict.credited
   moment = cover.moment(policy)
   Due {
@@ -43,7 +65,7 @@ fn due_of(policy: Policy, trip: Str, line: Line) -> Due {
     allowance: cover.allowance,
     date: cover.date(policy),
     moment,
-    counts_at: moment,
+    counts_at: max(moment, report),
     is_protected: line.basis.is_protected(),
     amount: line.amount,
   }

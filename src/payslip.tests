@@ -153,3 +153,16 @@ test "a correction needs a rate, and a balance that can be held" {
     late: ["A"],
   ) fails PayslipError.too_large("USD")
 }
+
+test "a line that counts at its report is still ordered and repeated by its moment" {
+  (other, withheld) = each((-30, "B 10"), (-90, "A 10"), (659, "B 10"), (660, ""))
+  payslip = payslip_of(["B earned lunch {other}>700 GBP 10", "A earned lunch -60>0 GBP 30"])
+  expect withheld_on(payslip) == withheld
+}
+
+test "a line that counts at a report in the period is paid there, and isn't a correction" {
+  (report, allowances) = each((-1, 15), (0, 35))
+  canceled = "B protected lunch -60>{report} GBP 20"
+  account = payslip_of([canceled, "A earned lunch -60 GBP 15"], late: ["A"]).currencies[0]
+  expect account.allowances == Amount(allowances) and account.withheld == 15
+}

@@ -41,6 +41,15 @@ spec fn Statement.lists(self, settled: Settlement) -> Bool {
     })
 }
 
+// Each line's minutes are inside the span that it names.
+pub spec fn Statement.has_lines_inside_spans(self) -> Bool {
+  every line: Line {
+    if totals.times_listed(@currencies, line) > 0 {
+      @span_of(line) returns _ and line.verdict.credited.is_inside(@span_of(line))
+    }
+  }
+}
+
 pub fn Statement.new(policy: Policy, trip: Trip) -> Statement fails TripError {
   claim (succeeds or fails :total_too_large)
     == (trip.is_within_60_days()
@@ -66,15 +75,7 @@ pub fn Statement.new(policy: Policy, trip: Trip) -> Statement fails TripError {
       and totals.are_totals_of(result.currencies, settlement.settle(plan, flown).lines)
   }
 
-  // Each line's minutes are inside the span that it names.
-  claim if succeeds {
-    every line: Line {
-      if totals.times_listed(result.currencies, line) > 0 {
-        line.verdict.credited.is_inside(result.span_of(line))
-      }
-    }
-  }
-
+  claim if succeeds { result.has_lines_inside_spans() }
   claim if succeeds { result.trip == trip.id }
 
   if trip.extent() is some((start, end)) and end.minute - start.minute > max_trip_days * day {
