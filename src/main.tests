@@ -317,6 +317,25 @@ test "a misspelled night, or a lunch that ends at 02:00, is refused" with scenar
   })
 }
 
+test "a mistake in the policy names its city and meal, and its line" with scenarios {
+  change = `{"at": "2027-03-28T01:00Z", "offset": "+02:00"}`
+  repeated = `"+01:00", "changes": ` + "[{change}, {change}]"
+  (good, bad, message) = each(
+    (`"lunch": 24`, `"lunch": -24`, `"cities.FRA.rates.lunch, line 33": must be at least 0`),
+    ("+01:00", "1", `"cities.FRA.clock.offset, line 31": must be an offset`),
+    (`"+01:00"`, repeated[..], `"cities.FRA.clock, line 31": must list its changes in order`),
+    ("EUR", "euro", `"cities.FRA.currency, line 32": must be three capital letters`),
+    (`"currency": "EUR",`, "", `"cities.FRA.currency, line 34": is needed`),
+    (`"EUR"`, `"EUR", "window": {}`, `"cities.FRA.window": line 32: window isn't allowed here`),
+    ("14:00", "12:30", `"windows.lunch, line 5": must have min_minutes from 1 to its own length`),
+  )
+  with_tool(() => {
+    ended = run_with_slip(good, bad)
+    expect ended.exit_code == 1 and ended.stdout == ""
+    expect ended.stderr.starts_with("allowances: policy: {message}")
+  })
+}
+
 test "a mistake in the payroll file says where it is" with scenarios {
   (good, bad, message) = each(
     ("owed", "owes", `"crew[1].owes": line 11: owes isn't allowed here. Did you mean owed?`),
