@@ -87,6 +87,35 @@ test "a policy with an unknown field is refused" with scenarios {
   })
 }
 
+// The path of every field inside this value, in the order that they're written.
+fn field_paths(value: json.Node, path: Str) -> List<Text> {
+  var paths = List<Text>()
+  if value.json().starts_with("[") {
+    for index, item in value.items() { paths += field_paths(item, "{path}[{index}]") }
+  } else if value.json().starts_with(`{`) {
+    for field in value.entries() {
+      inner = if path.is_empty() { "{field.name}" } else { "{path}.{field.name}" }
+      paths.push(inner)
+      paths += field_paths(field.value, inner)
+    }
+  }
+
+  paths
+}
+
+test "whichever of a policy's fields is wrong, the message gives its whole path" with scenarios {
+  pieces = policy_json.split_text(": ").list()
+  paths = field_paths(json.parse(policy_json).root(), "")
+  expect paths.size == pieces.size - 1
+  with_tool(() => {
+    for index, path in paths {
+      (before, after) = (pieces[..index + 1].join(": "), pieces[index + 1..].join(": "))
+      write_file("policy", before + `: true, "x": ` + after)
+      expect run_command("policy trips").stderr.starts_with("allowances: policy: \"{path}")
+    }
+  })
+}
+
 test "a mistake in the plan says that it's there" with scenarios {
   with_tool(() => {
     expect run_command("policy -", input: trips_json.replace(`"base": "SYD"`, `"base": "AKL"`))
