@@ -53,6 +53,7 @@ On payslips, which are made from the statements' lines:
 - Each list of flights has to lead from base back to base, in order. Enter a ground transfer as a flight. A canceled trip has `"actual": []`, and one from standby has `"planned": []`.
 - A trip is refused if its last planned or last actual flight lists a hotel meal. An empty list is fine.
 - A trip is refused if it lasts more than 86,400 minutes from its earliest departure to its latest arrival, planned or actual. That's checked before its routes, and the message gives both times in UTC.
+- A mistake in the policy names the city, and the meal or window, that it's about, as in `cities.FRA.rates.lunch, line 33`. A file that isn't JSON gets only a position.
 - A table's first offset applies before its first change, and its last change lasts forever.
 - Any three capital letters are a currency, and one that isn't known has two decimal places.
 - An unknown field, a flight's unknown city or meal, a repeated trip id, or a rate finer than its currency's smallest unit is refused. If any trip is refused, no statement is printed.

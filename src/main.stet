@@ -29,7 +29,20 @@ type Failure = invalid(Text) | read_failed(Text) | write_failed(Text)
 
 fn read_policy(file: cli.File) -> Policy {
   source = io.read(file.path()) catch e { fail Failure.read_failed("{e}") }
-  Policy(json.decode_strict<Tables>(source)) catch e { fail Failure.invalid("policy: {e}") }
+  tables = json.decode_strict<Tables>(source) catch e {
+    fail Failure.invalid("policy: {with_names(e)}")
+  }
+
+  Policy(tables) catch e { fail Failure.invalid("policy: {e}") }
+}
+
+// The error's own text hides a map's keys, and may give a line instead, as in "cities.*, line 12".
+// This gives both.
+fn with_names(problem: json.Error) -> Text {
+  (hidden, line) = problem.logged_path().cut_text(", ")
+  if not hidden.has('*') { return "{problem}" }
+  place = if line is some(words) { "{problem.path}, {words}" } else { problem.path }
+  "\"{place}\": {problem.reason}"
 }
 
 fn read_trips(file: cli.FileOrDash) -> List<Trip> {
