@@ -44,6 +44,13 @@ test "no trips, and a trip that earns nothing" with scenarios {
   })
 }
 
+test "an unknown base is refused, even with no flights" with scenarios {
+  with_tool(() => {
+    expect run_command("policy -", input: "[{idle_trip.replace("SYD", "XXX")}]")
+      == refusal("trip A: its base, XXX, isn't a city in the policy")
+  })
+}
+
 test "--json prints a line for each trip" with scenarios {
   with_tool(() => {
     output = run_command("--json policy -", input: "[{idle_trip}, {trips_json[1..]}").stdout
