@@ -53,6 +53,7 @@ pub spec fn Statement.has_lines_inside_spans(self) -> Bool {
 pub fn Statement.new(policy: Policy, trip: Trip) -> Statement fails TripError {
   claim (succeeds or fails :total_too_large)
     == (trip.is_within_60_days()
+      and policy.city(trip.base) is not none
       and is_route(policy, trip.base, trip.planned)
       and is_route(policy, trip.base, trip.actual))
 
