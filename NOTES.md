@@ -56,7 +56,7 @@ On payslips, which are made from the statements' lines:
 - A mistake in the policy names the city, and the meal or window, that it's about, as in `cities.FRA.rates.lunch, line 33`. A file that isn't JSON gets only a position.
 - A table's first offset applies before its first change, and its last change lasts forever.
 - Any three capital letters are a currency, and one that isn't known has two decimal places.
-- An unknown field, a flight's unknown city or meal, a repeated trip id, or a rate finer than its currency's smallest unit is refused. If any trip is refused, no statement is printed.
+- An unknown field, an unknown base (even with no flights), a flight's unknown city or meal, a repeated trip id, or a rate finer than its currency's smallest unit is refused. If any trip is refused, no statement is printed.
 
 ### Payslips
 - A line's *moment* is the real time at which the window that gives its date opened.

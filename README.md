@@ -59,7 +59,7 @@ The lemmas that only the prover needs are in src/proofs/.
 ## What's proved
 These hold for statements, from the tables and trips once they've been read to the `Statement` before it's laid out.
 - **The policy.** Its tables are accepted just when each city has a payable rate for each of its windows and no other, and no window but `overnight` both runs past midnight and lasts more than 6 hours. It then has each city's clock, currency, windows and rates as they were supplied.
-- **Routes.** A trip is refused if its flights don't lead from base back to base in order, name an unknown city or meal, serve a meal outside their flight, or list a hotel meal on the last one. One that lasts over 60 days is refused before any of it is worked out. The only other refusal is for a total that's too large, and never unless the lines come to over 922 trillion.
+- **Routes.** A trip is refused if its base is unknown, or if its flights don't lead from base back to base in order, name an unknown city or meal, serve a meal outside their flight, or list a hotel meal on the last one. One that lasts over 60 days is refused before any of it is worked out. The only other refusal is for a total that's too large, and never unless the lines come to over 922 trillion.
 - **Spans.** Every minute from the first report to the last release is in exactly one span, which has the right city and kind.
 - **Windows.** A minute counts toward a meal or a night exactly when its span can earn one and its city's clock is inside that window, through any changes of the clock. It counts once.
 - **One meal or two.** Windows that count as one lunch, say, all open less than 12 hours apart. Two lunches are closer than that only where a run of lunch windows lasts 12 hours or more. That run is cut at the widest gap that begins in its first 12.

@@ -50,6 +50,8 @@ test "a trip is checked even if nobody lists it" {
   expect outcome(payroll_of([]), [trips()[1]]) == "trip MID is listed twice"
   expect outcome(payroll_of([]), [Trip { ..trips()[1], id: "X", base: "AKL" }])
     == "trip X: planned flight 1: it must leave from AKL, where the crew is"
+  expect outcome(payroll_of([]), [Trip { id: "X", base: "XXX", planned: [], actual: [] }])
+    == "trip X: its base, XXX, isn't a city in the policy"
 }
 
 test "a repeated member, and an unknown or repeated trip, are named" {

@@ -19,6 +19,7 @@ const max_trip_days = 60
 pub type TripError =
   | planned(FlightError)
   | actual(FlightError)
+  | unknown_base(Text)
   | too_long(start: Instant, end: Instant)
   | total_too_large
 
@@ -27,6 +28,7 @@ pub TripError is Shown {
     match self {
       :planned(problem) => "planned {problem}"
       :actual(problem) => "actual {problem}"
+      :unknown_base(base) => "its base, {base}, isn't a city in the policy"
       :too_long(start, end) => "it lasts more than {max_trip_days} days, from {start} to {end}"
       :total_too_large => "a total is too large to hold exactly"
     }
@@ -85,6 +87,9 @@ pub fn Statement.new(policy: Policy, trip: Trip) -> Statement fails TripError {
 
   planned = earning.assess(policy, trip.base, trip.planned) catch e { fail :planned(e) }
   actual = earning.assess(policy, trip.base, trip.actual) catch e { fail :actual(e) }
+
+  // Only a trip with no flights gets this far with an unknown base.
+  if policy.city(trip.base) is none { fail :unknown_base(trip.base) }
 
   var settled = settlement.settle(planned, actual)
   spec unsorted = settled
