@@ -12,7 +12,7 @@ All on the built program, apart from examples/demo.stet, which calls the library
 - 3,000 cities with 200 changes each, 50,000 trips and 200,000 members with a late trip, in 5 s and 700 MB. A trip of 1,440 flights took 1 s.
 
 ### For the owner to decide
-Each of these is as README.md or NOTES.md says, but could hurt someone. The first four use test/payroll's policy and trips, and a member paid in GBP at 0.7875 a dollar and 0.86 a euro, for 7 to 14 February 2027.
+Each of these is as README.md or NOTES.md says, but could hurt someone. The first four use test/payroll's policy and trips, and a member paid in GBP at 0.7875 a dollar and 0.86 a euro, for 7 to 14 February 2027. Number 5 has since been fixed.
 1. **A late replacement pays its meals again if the paid trip isn't listed.** After canceled JFK-OFF has been paid, `"trips": ["LAX-1"], "late": ["LAX-1"]` pays 167.74, with no warning. With JFK-OFF listed too it pays 3.94, which is right. Listing a trip from a closed period is easy to forget.
 2. **A `late` that's copied into the next payroll pays again.** The same entry pays another 167.74 for 14 to 21 February.
 3. **A late trip can leave a member in debt** (NOTES.md's open question). Late FRA-2 beside paid JFK-OFF pays nothing and carries 12.28. The dollars are taken back at today's rate, so at 0.90 the member gives back 125.10 for meals that paid 109.46. With no rate for dollars, the whole payroll is refused, though the late trip has none.
@@ -35,7 +35,7 @@ Each of these is as README.md or NOTES.md says, but could hurt someone. The firs
 - 10,000 members who each list five years of trips, in 7 s. One member with 20,000 canceled trips on the same days took 1 s.
 
 ### For the owner to decide
-Each of these follows README.md and NOTES.md, and none gives a warning. They use test/cases/policy.json, and dates are in 2027.
+Each of these follows README.md and NOTES.md, and none gives a warning. They use test/cases/policy.json, and dates are in 2027. Numbers 1, 3 and 6 have since been fixed.
 1. **A canceled trip is paid beside its replacement if their clocks are exactly 12 hours apart.** Add SEA and DXB as copies of LAX, with DXB at +04:00. The canceled trip leaves LAX on 1 February at 16:00, is in DXB from the 2nd at 20:00 to the 5th at 08:00, and is back at 12:00, all in local time. Its replacement leaves and returns at the same times, with flights of 3 hours to SEA and back. The member is paid 1,115.50 USD, and nothing in DXB is withheld. With LAX and SEA at -07:00, as in summer, they're paid 673.25. New York and Hong Kong are 12 hours apart all summer.
 2. **Correcting a trip after a payroll can pay a meal again, or lose it.** A flight leaves LHR on 28 February at 17:00Z, and lands for a layover in LAX at 20:00-08:00. With months cut at 00:00Z, February pays that dinner as London's, 35.00 GBP. Correct the landing to 19:00, and March pays it as LAX's, 46.25 USD. With the opposite correction, neither month pays it. `late` is only for a trip that was in no earlier payroll.
 3. **A trip that's wholly in one period can have a meal in the one before.** A crew reports on 1 March at 00:00Z, for JFK to LAX from 01:00Z to 07:00Z, and flies back from 20:00Z to 01:00Z. Its statement has 160.50 USD, and a payslip from 1 March at 00:00Z has 110.50, since dinner opened an hour before. The 50.00 is paid only if February's payroll listed this March trip, or March's marks it late.
