@@ -8,6 +8,9 @@ import ./money { Amount }
 import ./policy { Allowance, Policy, Tables, Window }
 
 pub const policy_json: Str = embed "../examples/policy.json"
+pub const trips_json: Str = embed "../examples/trips.json"
+pub const diversion_json: Str = embed "../examples/diversion.json"
+pub const idle_trip = `{"id": "A", "base": "SYD", "planned": [], "actual": []}`
 
 pub fn policy_from(text: Str) -> Policy { Policy.new(json.decode_strict<Tables>(text)) }
 

@@ -1,7 +1,7 @@
 #!/bin/sh
 # Runs the built program, $PROGRAM, on payrolls for 20,000 trips.
 set -eu
-cases=$(dirname "$0")/payroll
+policy=$(dirname "$0")/policy.json
 
 # Prints 20,000 trips that each earn 113.00 EUR. With "canceled" they're all planned for the same
 # night, and with "flown" they're flown on ten nights in each of 2,000 years.
@@ -44,7 +44,7 @@ payroll() {
 # Takes the kind of trips, the number of members, what each of them should be paid, and any n.
 check() {
   payroll "$2" "${4:-0}" > payroll.json
-  trips "$1" | "$PROGRAM" --json --payroll payroll.json "$cases/policy.json" - > out
+  trips "$1" | "$PROGRAM" --json --payroll payroll.json "$policy" - > out
   test "$(grep -c "\"paid\":\"$3\"" out)" = "$2"
 }
 

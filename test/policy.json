@@ -46,6 +46,12 @@
       "clock": {"offset": "+04:00"},
       "currency": "USD",
       "rates": {"breakfast": 20, "lunch": 30, "dinner": 50, "overnight": 60}
+    },
+    "TYO": {
+      "clock": {"offset": "+09:00"},
+      "currency": "JPY",
+      "rates": {"breakfast": 2400, "lunch": 3200, "dinner": 6500, "overnight": 7000},
+      "windows": {"dinner": {"from": "17:30", "to": "20:30", "min_minutes": 45}}
     }
   }
 }

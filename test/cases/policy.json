@@ -1,47 +1,0 @@
-{
-  "duty": {"report_minutes": 60, "release_minutes": 30, "min_layover_minutes": 240},
-  "windows": {
-    "breakfast": {"from": "06:00", "to": "09:00", "min_minutes": 60},
-    "lunch": {"from": "12:00", "to": "14:00", "min_minutes": 60},
-    "dinner": {"from": "18:00", "to": "21:00", "min_minutes": 60},
-    "overnight": {"from": "22:00", "to": "06:00", "min_minutes": 240}
-  },
-  "cities": {
-    "JFK": {
-      "clock": {"offset": "-05:00"},
-      "currency": "USD",
-      "rates": {"breakfast": 24, "lunch": 30, "dinner": 50, "overnight": 65}
-    },
-    "LAX": {
-      "clock": {"offset": "-08:00"},
-      "currency": "USD",
-      "rates": {"breakfast": 22.5, "lunch": 28, "dinner": 46.25, "overnight": 60}
-    },
-    "LHR": {
-      "clock": {"offset": "+00:00"},
-      "currency": "GBP",
-      "rates": {"breakfast": 15, "lunch": 20, "dinner": 35, "overnight": 50}
-    },
-    "FRA": {
-      "clock": {"offset": "+01:00"},
-      "currency": "EUR",
-      "rates": {"breakfast": 18, "lunch": 24, "dinner": 40, "overnight": 55}
-    },
-    "TYO": {
-      "clock": {"offset": "+09:00"},
-      "currency": "JPY",
-      "rates": {"breakfast": 2400, "lunch": 3200, "dinner": 6500, "overnight": 7000},
-      "windows": {"dinner": {"from": "17:30", "to": "20:30", "min_minutes": 45}}
-    },
-    "SEA": {
-      "clock": {"offset": "-08:00"},
-      "currency": "USD",
-      "rates": {"breakfast": 20, "lunch": 30, "dinner": 40, "overnight": 60}
-    },
-    "DXB": {
-      "clock": {"offset": "+04:00"},
-      "currency": "USD",
-      "rates": {"breakfast": 20, "lunch": 30, "dinner": 50, "overnight": 60}
-    }
-  }
-}
