@@ -1,4 +1,4 @@
-fn at(text: Str) -> Minute { (Instant.read(text) else panic("not a time")).minute }
+import ./fixtures { instant }
 
 // Samoa went from 29 to 31 December 2011, and ended its summer time on 1 April.
 fn samoa() -> OffsetTable {
@@ -9,9 +9,9 @@ fn samoa() -> OffsetTable {
 }
 
 test "a time is read with any offset, with or without its seconds" {
-  expect at("1970-01-01T00:01Z") == 1
-  expect at("1970-01-01T00:00:00+05:45") == -345
-  expect at("2027-03-02T11:00+11:00") == at("2027-03-01T16:00-08:00")
+  expect instant("1970-01-01T00:01Z").minute == 1
+  expect instant("1970-01-01T00:00:00+05:45").minute == -345
+  expect instant("2027-03-02T11:00+11:00").minute == instant("2027-03-01T16:00-08:00").minute
 }
 
 test "a time that is vague, or would have to be rounded, is refused" {
@@ -24,9 +24,9 @@ test "times run from the year 1 to the year 9998" {
   expect Instant.read(each("0000-12-31T23:59Z", "9999-01-01T00:00Z")) is none
 }
 
-test "what is printed reads back" (instant: Instant, offset: Offset, wall: TimeOfDay) {
-  expect Instant.read("{instant}") == instant
-  expect Instant.read("{LocalTime { minute: instant.minute, offset }}") == instant
+test "what is printed reads back" (given: Instant, offset: Offset, wall: TimeOfDay) {
+  expect Instant.read("{given}") == given
+  expect Instant.read("{LocalTime { minute: given.minute, offset }}") == given
   expect Offset.read("{offset}") == offset
   expect TimeOfDay.read("{wall}") == wall
 }
@@ -37,12 +37,12 @@ test "an offset needs a sign, and is less than a day" {
 }
 
 test "a change applies from its own minute" {
-  expect "{samoa().local(at("2011-12-30T09:59Z"))}" == "2011-12-29T23:59-10:00"
-  expect "{samoa().local(at("2011-12-30T10:00Z"))}" == "2011-12-31T00:00+14:00"
+  expect "{samoa().local(instant("2011-12-30T09:59Z").minute)}" == "2011-12-29T23:59-10:00"
+  expect "{samoa().local(instant("2011-12-30T10:00Z").minute)}" == "2011-12-31T00:00+14:00"
 }
 
 test "time is cut only at the changes inside it" {
-  (first, second) = (at("2011-12-30T10:00Z"), at("2012-03-31T14:00Z"))
+  (first, second) = (instant("2011-12-30T10:00Z").minute, instant("2012-03-31T14:00Z").minute)
   between = Period { start: first, end: second, offset: Offset { minutes: 840 } }
   expect samoa().periods(first, second) == [between]
   expect samoa().periods(first - 1, second + 1) == [

@@ -1,11 +1,11 @@
-import ./fixtures { flights, pacific }
+import ./fixtures { flights, pacific, policy_from, policy_json }
 
 // Describes the verdicts on one kind of allowance. The base is where the first flight leaves from.
-fn verdicts_on(kind: Str, lines: [Str]) -> List<Text> {
-  assessment = assess(pacific(), lines[0][..3], flights(lines))
+fn verdicts_on(kind: Str, lines: [Str], policy: Policy = pacific()) -> List<Text> {
+  assessment = assess(policy, lines[0][..3], flights(lines))
   assessment.verdicts.filter(verdict => verdict.credited.allowance.kind == kind).map(verdict => {
     span = assessment.spans[verdict.credited.span]
-    "{verdict.credited.date(pacific())} {span.kind} {span.city} {verdict.minutes} {verdict.outcome}"
+    "{verdict.credited.date(policy)} {span.kind} {span.city} {verdict.minutes} {verdict.outcome}"
   })
 }
 
@@ -21,16 +21,13 @@ test "a meal needs its minimum, to the minute" {
 
 test "minutes on both sides of the date line add up to one meal, and a tie goes to the later city" {
   // Report is at 13:00, and the flights leave each city with 30 minutes of the window.
-  policy = fixtures.policy_from(
-    fixtures.policy_json.replace(`"report_minutes": 60`, `"report_minutes": 0`)
-  )
-  hop = flights([
+  policy = policy_from(policy_json.replace(`"report_minutes": 60`, `"report_minutes": 0`))
+  hop: List<Str> = [
     "PPG 2027-03-01T13:00-11:00 APW 2027-03-02T13:30+13:00",
     "APW 2027-03-02T15:00+13:00 PPG 2027-03-01T15:30-11:00",
-  ])
-  [lunch] = assess(policy, "PPG", hop).verdicts else panic("there should be one sitting")
-  expect lunch.outcome == :earned and lunch.minutes == 60
-  expect lunch.credited.allowance.city == "APW"
+  ]
+  expect verdicts_on("lunch", hop, policy) == ["2027-03-02 duty APW 60 earned"]
+  expect verdicts_on(each("breakfast", "dinner", "overnight"), hop, policy).is_empty()
 }
 
 fn dinner_cover(name: Str, span: Size, minutes: Size) -> Cover {
@@ -99,17 +96,17 @@ test "a hotel provides its meal on each day that the crew is there for it" {
 
 // Breakfast opens at 17:00Z, and half an hour later the clock goes forward or back by an hour.
 test "a hotel's minutes add up across a change of the clock" {
-  (offset, departs, outcome) = each(
-    ("+14:00", "18:59", "earned"),
-    ("+14:00", "19:00", "provided(hotel)"),
-    ("+12:00", "19:29", "earned"),
-    ("+12:00", "19:30", "provided(hotel)"),
+  (offset, departs, verdict) = each(
+    ("+14:00", "18:59", "duty AKL 120 earned"),
+    ("+14:00", "19:00", "layover AKL 120 provided(hotel)"),
+    ("+12:00", "19:29", "duty AKL 210 earned"),
+    ("+12:00", "19:30", "layover AKL 210 provided(hotel)"),
   )
-  tables = fixtures.policy_json.replace("04-03T14:00Z", "03-02T17:30Z").replace("+12:00", offset)
-  route = flights(["{to_auckland} breakfast", "AKL 2027-03-02T{departs}Z SYD 2027-03-02T23:00Z"])
-  verdicts = assess(fixtures.policy_from(tables), "SYD", route).verdicts
-  breakfasts = verdicts.filter(verdict => verdict.credited.allowance.kind == "breakfast")
-  expect breakfasts.map(verdict => "{verdict.outcome}") == [outcome]
+  policy =
+    policy_from(policy_json.replace("04-03T14:00Z", "03-02T17:30Z").replace("+12:00", offset))
+  back = "AKL 2027-03-02T{departs}Z SYD 2027-03-02T23:00Z"
+  expect verdicts_on("breakfast", ["{to_auckland} breakfast", back], policy)
+    == ["2027-03-03 {verdict}"]
 }
 
 test "a meal aboard cancels its own sitting, and not the other on that date" {
@@ -133,20 +130,19 @@ test "a meal aboard counts until six hours from the middle of its window" {
 }
 
 // Dinner opens at 08:30Z in Tokyo, 16:00Z in Helsinki and 02:00Z in Los Angeles.
-fn dinners_around_the_world(lines: [Str]) -> List<Text> {
-  tables = fixtures.policy_json.replace("PPG", "HEL").replace("-11:00", "+02:00")
-  verdicts = assess(fixtures.policy_from(tables), "TYO", flights(lines)).verdicts
-  dinners = verdicts.filter(verdict => verdict.credited.allowance.kind == "dinner")
-  dinners.map(verdict => "{verdict.minutes} {verdict.outcome}")
-}
-
 test "two days' dinners stay two, though other cities' windows come between them" {
   (served, first) = each(("", "earned"), ("dinner@2027-03-02T09:00Z", "provided(aboard)"))
-  expect dinners_around_the_world([
-    "TYO 2027-03-02T00:00Z HEL 2027-03-02T12:00Z {served}",
-    "HEL 2027-03-02T13:00Z LAX 2027-03-02T23:00Z",
-    "LAX 2027-03-03T00:00Z TYO 2027-03-03T10:00Z",
-  ]) == ["360 {first}", "210 earned"]
+  policy = policy_from(policy_json.replace("PPG", "HEL").replace("-11:00", "+02:00"))
+  dinners = verdicts_on(
+    "dinner",
+    [
+      "TYO 2027-03-02T00:00Z HEL 2027-03-02T12:00Z {served}",
+      "HEL 2027-03-02T13:00Z LAX 2027-03-02T23:00Z",
+      "LAX 2027-03-03T00:00Z TYO 2027-03-03T10:00Z",
+    ],
+    policy,
+  )
+  expect dinners == ["2027-03-02 duty HEL 360 {first}", "2027-03-02 duty LAX 210 earned"]
 }
 
 test "a hotel's meal takes the same minimum, though the break is too short for a layover" {

@@ -2,10 +2,10 @@
 import json
 import time
 import ./clock { Instant, TimeOfDay }
-import ./itinerary { Flight, MealAboard }
+import ./itinerary { Flight, MealAboard, Trip }
 import ./ledger { Due }
 import ./money { Amount }
-import ./policy { Allowance, Policy, Tables, Window }
+import ./policy { Allowance, Name, Policy, Tables, Window }
 
 pub const policy_json: Str = embed "../examples/policy.json"
 pub const trips_json: Str = embed "../examples/trips.json"
@@ -16,13 +16,15 @@ pub fn policy_from(text: Str) -> Policy { Policy.new(json.decode_strict<Tables>(
 
 pub fn pacific() -> Policy { policy_from(policy_json) }
 
+pub fn diversion() -> Trip { json.decode_strict<List<Trip>>(diversion_json)[0] }
+
 pub fn instant(text: Str) -> Instant { Instant.read(text) else panic("not a time") }
 
 // Reads a line such as "SYD 2027-03-02T11:00+11:00 LAX 2027-03-02T06:00-08:00". Further words are
 // provided meals: "breakfast" at the hotel, or "lunch@2027-03-02T12:30+11:00" aboard.
 fn flight(line: Str) -> Flight {
   words = line.words().list()
-  var meals = List<MealAboard>(), hotel_meals = List<policy.Name>()
+  var meals = List<MealAboard>(), hotel_meals = List<Name>()
   for word in words[4..] {
     match word.cut('@') {
       (meal, some(at)) => meals.push(MealAboard { meal, at: instant(at) })
@@ -57,3 +59,8 @@ fn due(line: Str) -> Due {
 }
 
 pub fn dues(lines: [Str]) -> List<Due> { lines.map(due) }
+
+// Gives each line's trip and what's withheld from it, as in "A 0, B 28.5".
+pub fn withheld_text(rows: [(Name, Amount)]) -> Text {
+  rows.map(((trip, withheld)) => "{trip} {withheld.text().without_trailing_zeros()}").join(", ")
+}

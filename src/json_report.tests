@@ -1,12 +1,8 @@
-import ./fixtures { pacific }
-import ./itinerary { Trip }
-
-const diversion_json: Str = embed "../examples/diversion.json"
+import ./fixtures { diversion, pacific }
 
 // Payroll reads these names, so each one is spelled out here.
 test "a diversion's lines, reasons and totals are written in full" {
-  trips = json.decode_strict<List<Trip>>(diversion_json)
-  output = render(pacific(), Statement(pacific(), trips[0]))
+  output = render(pacific(), Statement(pacific(), diversion()))
   expect output.contains(
     each(
       `{"trip":"PAC-12","planned_spans":[{"kind":"duty","city":"SYD","start":"2027-03-02T19:00+11:00"`,

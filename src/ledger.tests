@@ -1,10 +1,5 @@
-import json
-import ./fixtures { instant, pacific }
+import ./fixtures { diversion, instant, pacific }
 import ./itinerary { Trip }
-
-const diversion_json: Str = embed "../examples/diversion.json"
-
-fn diversion() -> Trip { json.decode_strict<List<Trip>>(diversion_json)[0] }
 
 test "a moved meal has its own city's moment, and its protected rate has the plan's" {
   dues = Ledger(pacific(), Statement(pacific(), diversion())).dues

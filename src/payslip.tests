@@ -1,5 +1,5 @@
 import json
-import ./fixtures { dues }
+import ./fixtures { dues, withheld_text }
 
 const rates = `{"GBP": {"USD": 0.5, "EUR": 2}, "USD": {"JPY": 0.01}, "AUD": {"GBP": 2}}`
 
@@ -100,9 +100,7 @@ test "a late trip's old line is withheld against one that was paid on time" {
 }
 
 fn withheld_on(payslip: Payslip) -> Text {
-  payslip.withheld
-    .map(entry => "{entry.due.trip} {entry.withheld.text().without_trailing_zeros()}")
-    .join(", ")
+  withheld_text(payslip.withheld.map(entry => (entry.due.trip, entry.withheld)))
 }
 
 test "a late trip doesn't pay again for a meal that an earlier period paid" {

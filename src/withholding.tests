@@ -1,10 +1,8 @@
-import ./fixtures { dues }
+import ./fixtures { dues, withheld_text }
 
-// Gives each line's trip and what's withheld from it, in the order that they're paid.
+// The lines come back in the order that they're paid.
 fn withheld_from(lines: [Str]) -> Text {
-  withhold(dues(lines))
-    .map(payment => "{payment.due.trip} {payment.withheld.text().without_trailing_zeros()}")
-    .join(", ")
+  withheld_text(withhold(dues(lines)).map(payment => (payment.due.trip, payment.withheld)))
 }
 
 expect withheld_from([]) == ""
