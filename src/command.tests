@@ -25,6 +25,15 @@ pub fn test_file(path: Str) -> Text {
   bytes.utf8_lossy()
 }
 
+// Gives test/policy.json's American cities their summer time of 2027.
+pub fn summer_time_policy() -> Text {
+  eastern = `{"at": "2027-03-14T07:00Z", "offset": "-04:00"}, {"at": "2027-11-07T06:00Z", "offset": "-05:00"}`
+  western = `{"at": "2027-03-14T10:00Z", "offset": "-07:00"}, {"at": "2027-11-07T09:00Z", "offset": "-08:00"}`
+  test_file("policy.json")
+    .replace(`"-05:00"`, `"-05:00", "changes": ` + "[{eastern}]")
+    .replace(`"-08:00"`, `"-08:00", "changes": ` + "[{western}]")
+}
+
 pub fn damaged(text: Str, position: u16, new_byte: u8?) -> Text {
   var bytes = copy text.bytes
   index = Int(position) % bytes.size

@@ -1,24 +1,37 @@
 // The payslips that the command prints, and the payrolls that it refuses. The payroll team's own
-// cases are in test/payroll/, and share their trips.
+// cases are in test/payroll/, and most share their trips.
 import json
 import server/scenarios { CommandResult, run_command, write_file }
-import ./command { damaged, refusal, test_file, with_tool }
+import ./command { damaged, refusal, summer_time_policy, test_file, with_tool }
 import ./fixtures { policy_from }
 import ./itinerary { Trip }
 import ./payroll { Payroll }
 import ./text_report
 
-fn run_payroll(payroll: Str, trips: Str? = none, flags: Str = "") -> CommandResult {
-  write_file("policy", test_file("policy.json"))
+fn run_payroll(
+  payroll: Str,
+  trips: Str = test_file("payroll/trips.json"),
+  policy: Str = test_file("policy.json"),
+  flags: Str = "",
+) -> CommandResult {
+  write_file("policy", policy)
   write_file("payroll", payroll)
-  usual_trips = test_file("payroll/trips.json")
-  run_command("{flags} --payroll payroll policy -", input: trips else usual_trips)
+  run_command("{flags} --payroll payroll policy -", input: trips)
 }
 
-fn check_payslips(name: Str, flags: Str = "") {
+fn check_payslips(
+  name: Str,
+  flags: Str = "",
+  trips: Str = "trips",
+  policy: Str = test_file("policy.json"),
+) {
   with_tool(() => {
-    expect run_payroll(test_file("payroll/{name}.json"), flags: flags)
-      == CommandResult { stdout: test_file("payroll/{name}.txt") }
+    expect run_payroll(
+      test_file("payroll/{name}.json"),
+      test_file("payroll/{trips}.json"),
+      policy,
+      flags,
+    ) == CommandResult { stdout: test_file("payroll/{name}.txt") }
   })
 }
 
@@ -86,6 +99,14 @@ test "a canceled trip that was paid is withheld from when its replacement is lat
   check_payslips("late_replacement")
 }
 
+test "a correction is negative when the line that was repeated no longer pays" with scenarios {
+  check_payslips("given_back", trips: "given_back_trips")
+}
+
+test "a night counts when it really opened, though the clock has gone back since" with scenarios {
+  check_payslips("autumn_night", trips: "autumn_night_trips", policy: summer_time_policy())
+}
+
 test "a late trip that's unlisted, repeated or has no rate is refused" with scenarios {
   (name, message) = each(
     ("late_unlisted", "late trip JFK-1 isn't among their trips"),
@@ -94,6 +115,13 @@ test "a late trip that's unlisted, repeated or has no rate is refused" with scen
   )
   with_tool(() => {
     expect run_payroll(test_file("payroll/{name}.json")) == refusal("member C1: {message}")
+  })
+}
+
+test "a rate of 0 is refused" with scenarios {
+  with_tool(() => {
+    expect run_payroll(test_file("payroll/zero_rate.json"))
+      == refusal(`payroll: "exchange.GBP.USD": must be above 0`)
   })
 }
 

@@ -1,7 +1,7 @@
 // The statements that the command prints, and the trips that it refuses.
 import json
 import server/scenarios { CommandResult, run_command, write_file }
-import ./command { damaged, refusal, test_file, with_tool }
+import ./command { damaged, refusal, summer_time_policy, test_file, with_tool }
 import ./fixtures { diversion_json, idle_trip, pacific, trips_json }
 import ./itinerary { Trip }
 import ./statement { Statement }
@@ -62,14 +62,14 @@ fn allowance_team_policy() -> Text {
   test_file("policy.json").replace(`46.25, "overnight": 70`, `46.25, "overnight": 60`)
 }
 
-fn run_case(name: Str) -> CommandResult {
-  write_file("policy", allowance_team_policy())
-  run_command("policy -", input: test_file("cases/{name}.json"))
+fn run_case(name: Str, policy: Str = allowance_team_policy(), flags: Str = "") -> CommandResult {
+  write_file("policy", policy)
+  run_command("{flags} policy -", input: test_file("cases/{name}.json"))
 }
 
-fn check_statement(name: Str) {
+fn check_statement(name: Str, policy: Str = allowance_team_policy(), flags: Str = "") {
   with_tool(() => {
-    expect run_case(name) == CommandResult { stdout: test_file("cases/{name}.txt") }
+    expect run_case(name, policy, flags) == CommandResult { stdout: test_file("cases/{name}.txt") }
   })
 }
 
@@ -112,5 +112,29 @@ test "the planned and actual flights may take 60 days, and not a minute more" wi
   with_tool(() => {
     expect run_case("sixty_days") == CommandResult { stdout: test_file("cases/sixty_days.txt") }
     expect run_case("over_sixty_days") == refusal("trip FRA-4: {reason}")
+  })
+}
+
+test "--json gives the whole of each statement" with scenarios {
+  check_statement("whole_json", flags: "--json")
+}
+
+test "a night that a change of the clock shortens needs its minimum in real minutes"
+    with scenarios {
+  check_statement("spring_night", summer_time_policy())
+}
+
+test "a date that vanishes during a layover earns nothing, and loses nothing" with scenarios {
+  check_statement("vanished_date")
+}
+
+test "time at home earns nothing, and a rate of 0 leaves the planned one protected" with scenarios {
+  (usual, free) = (`12, "lunch": 18, "dinner": 30`, `0, "lunch": 18, "dinner": 0`)
+  check_statement("home_and_zero_rate", test_file("policy.json").replace(usual, free))
+}
+
+test "a repeated id is named before an earlier trip's own mistake" with scenarios {
+  with_tool(() => {
+    expect run_case("repeated_id") == refusal("trip FRA-1 is listed twice")
   })
 }

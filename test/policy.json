@@ -52,6 +52,26 @@
       "currency": "JPY",
       "rates": {"breakfast": 2400, "lunch": 3200, "dinner": 6500, "overnight": 7000},
       "windows": {"dinner": {"from": "17:30", "to": "20:30", "min_minutes": 45}}
+    },
+    "BOS": {
+      "clock": {"offset": "-05:00"},
+      "currency": "USD",
+      "rates": {"breakfast": 24, "lunch": 30, "dinner": 50, "overnight": 65}
+    },
+    "MEL": {
+      "clock": {"offset": "+11:00"},
+      "currency": "AUD",
+      "rates": {"breakfast": 31.15, "lunch": 35.1, "dinner": 59.75, "overnight": 80}
+    },
+    "AKL": {
+      "clock": {"offset": "+13:00"},
+      "currency": "NZD",
+      "rates": {"breakfast": 30, "lunch": 36, "dinner": 62, "overnight": 75}
+    },
+    "APW": {
+      "clock": {"offset": "-10:00", "changes": [{"at": "2011-12-30T10:00Z", "offset": "+14:00"}]},
+      "currency": "WST",
+      "rates": {"breakfast": 35, "lunch": 50, "dinner": 85, "overnight": 110}
     }
   }
 }
