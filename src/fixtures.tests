@@ -3,8 +3,9 @@ import json
 import time
 import ./clock { Instant, TimeOfDay }
 import ./itinerary { Flight, MealAboard, Trip }
-import ./ledger { Due }
+import ./ledger { Due, Ledger }
 import ./money { Amount }
+import ./order
 import ./policy { Allowance, Name, Policy, Tables, Window }
 
 pub const policy_json: Str = embed "../examples/policy.json"
@@ -41,15 +42,17 @@ pub fn flights(lines: [Str]) -> List<Flight> { lines.map(flight) }
 pub fn amount(text: Str) -> Amount { Amount.read(text) else panic("not an amount") }
 
 // Reads a line such as "A earned lunch 720 USD 28.50", where A is its trip and 720 its moment. With
-// "720>750", it counts at 750.
+// "720>750", it counts at 750. Its city is LAX, unless another word names one.
 fn due(line: Str) -> Due {
-  [trip, basis, kind, minutes, currency, digits] = line.words().list() else panic("not a line")
+  words = line.words().list()
+  [trip, basis, kind, minutes, currency, digits, ..] = words else panic("not a line")
+  city = words.get(6) else "LAX"
   times = minutes.split('>').map(minute => minute.to_int() else panic("not a minute"))
   (moment, rate) = (times[0], amount(digits))
   window = Window { from: TimeOfDay { minute: 0 }, to: TimeOfDay { minute: 60 }, min_minutes: 60 }
   Due {
     trip,
-    allowance: Frozen.of(Allowance { kind, city: "LAX", window, currency, rate }),
+    allowance: Frozen.of(Allowance { kind, city, window, currency, rate }),
     date: time.Date.from_day_number(moment.floor_div(1440)),
     moment,
     counts_at: times.get(1) else moment,
@@ -58,7 +61,13 @@ fn due(line: Str) -> Due {
   }
 }
 
-pub fn dues(lines: [Str]) -> List<Due> { lines.map(due) }
+// Puts the lines in order, for a member who lists their trips as they first appear here.
+pub fn dues(lines: [Str]) -> List<Due> {
+  by_trip = lines.map(due).group_by(each => each.trip)
+  ledgers =
+    Map.of(by_trip.entry_list(), own => (Text(own.key), Ledger { dues: own.value, absence: none }))
+  order.in_order(by_trip.keys(), ledgers)
+}
 
 // Gives each line's trip and what's withheld from it, as in "A 0, B 28.5".
 pub fn withheld_text(rows: [(Name, Amount)]) -> Text {

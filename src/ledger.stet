@@ -24,8 +24,7 @@ pub data Due {
 // The time that a trip's actual spans fill. It doesn't include `end`.
 pub data Absence { trip: Text, start: Minute, end: Minute } where start < end
 
-// The dues are in order of city, which a payslip keeps to where their moments tie. A canceled trip
-// has no absence.
+// The dues are in the statement's order. A canceled trip has no absence.
 pub data Ledger { dues: List<Due>, absence: Absence? }
 
 // The minute is neither before the trip's first span nor after its last, planned or actual.
@@ -36,13 +35,13 @@ spec fn is_during(minute: Int, statement: Statement) -> Bool {
 
 // The policy is the one that the statement was made by.
 pub fn Ledger.new(policy: Policy, statement: Statement) -> Ledger {
+  claim every due in result.dues { due.trip == statement.trip }
   claim if statement.has_lines_inside_spans() {
     every due in result.dues { is_during(due.counts_at, statement) }
   }
 
   report = first_report(statement) else return Ledger { dues: [], absence: none }
-  var dues = lines_of(statement).map(line => due_of(policy, statement.trip, report, line))
-  dues.sort_by(due => due.allowance.city[..])
+  dues = lines_of(statement).map(line => due_of(policy, statement.trip, report, line))
   Ledger { dues, absence: absence_of(statement) }
 }
 

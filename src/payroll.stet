@@ -2,8 +2,9 @@
 import json { Json }
 import ./clock { Instant }
 import ./itinerary { Trip }
-import ./ledger { Absence, Due, Ledger }
+import ./ledger { Absence, Ledger }
 import ./money
+import ./order
 import ./payslip { Exchange, Member, PayPeriod, Payslip, PayslipError }
 import ./policy { Policy, all_differ, first_repeat }
 import ./statement { Statement, TripError }
@@ -67,7 +68,7 @@ pub fn Payroll.payslips(self, policy: Policy, trips: [Trip]) -> List<Payslip> fa
       and result.size == @crew.size
       and (every i, member in @crew {
         is_allowed(member, known)
-          and Payslip(@period, @exchange, member, dues_of(member, known)) returns own
+          and Payslip(@period, @exchange, member, order.in_order(member.trips, known)) returns own
           and result[i] == own
       })
   }
@@ -113,16 +114,14 @@ fn Payroll.payslip_of(self, member: Member, ledgers: Map<Text, Ledger>) -> Paysl
     fails MemberError {
   claim if succeeds {
     is_allowed(member, ledgers)
-      and Payslip(@period, @exchange, member, dues_of(member, ledgers)) returns own
+      and Payslip(@period, @exchange, member, order.in_order(member.trips, ledgers)) returns own
       and result == own
   }
 
   check_member(member, ledgers)
-  Payslip(@period, @exchange, member, dues_of(member, ledgers)) catch e { fail :payslip(e) }
-}
-
-fn dues_of(member: Member, ledgers: Map<Text, Ledger>) -> List<Due> {
-  member.trips.flat_map(id => ledgers[id].dues)
+  Payslip(@period, @exchange, member, order.in_order(member.trips, ledgers)) catch e {
+    fail :payslip(e)
+  }
 }
 
 spec fn is_allowed(member: Member, ledgers: Map<Text, Ledger>) -> Bool {

@@ -4,8 +4,9 @@ part proofs/payslip
 import ./clock { Instant, Minute }
 import ./ledger { Due }
 import ./money { Amount, Currency, ExchangeRate }
+import ./order { without_trips }
 import ./policy { Name }
-import ./withholding { Payment, without_trips }
+import ./withholding { Payment }
 
 // It doesn't include `to`.
 pub data PayPeriod { from: Instant, to: Instant }
@@ -147,7 +148,7 @@ spec fn Payslip.counts(self, entries: [Entry], advances: [Advance]) -> Bool {
     })
 }
 
-// `dues` has the lines of all the member's trips, in the period or not, in their order of trips.
+// `dues` has the lines of all the member's trips, in the period or not, as order.stet gives them.
 pub fn Payslip.new(period: PayPeriod, exchange: Exchange, member: Member, dues: [Due]) -> Payslip
     fails PayslipError {
   claim if succeeds {
@@ -188,7 +189,7 @@ pub fn Payslip.new(period: PayPeriod, exchange: Exchange, member: Member, dues: 
   Payslip {
     member: member.id,
     currency: home,
-    trips: trip_totals(dues.filter(due => period.pays(due, late)), late),
+    trips: trip_totals(member.trips, dues.filter(due => period.pays(due, late)), late),
     withheld: entries.filter(entry => entry.withheld != 0),
     currencies,
     total,
@@ -287,9 +288,11 @@ fn rate_of(exchange: Exchange, from: Str, to: Str) -> ExchangeRate? {
   (try exchange.get(to)).get(from)
 }
 
-fn trip_totals(dues: [Due], late: Set<Name>) -> List<TripTotal> {
+fn trip_totals(trips: [Name], dues: [Due], late: Set<Name>) -> List<TripTotal> {
+  by_trip = dues.group_by(due => due.trip)
   var totals = List<TripTotal>()
-  for trip, own in dues.group_by(due => due.trip) {
+  for trip in trips {
+    own = by_trip.get(trip) else continue
     by_currency = own.group_by(due => due.allowance.currency)
     for currency in by_currency.keys().sorted() {
       amount = add_up(by_currency[currency].map(due => due.amount), currency)
@@ -359,7 +362,7 @@ pub proof fn payslip_catches_up(
       and withholding.withhold(without_trips(dues, late)) returns on_time {
     entries = period.entries_among(payments, on_time, late)
     has_columns_of(payslip, entries, period.advances_among(member.advances), currency)
-    withholding.others_keep_their_order(dues, late)
+    prove without_trips(payments.map(each => each.due), late) == on_time.map(each => each.due)
     entries_catch_up(period, payments, on_time, late, member.advances, currency)
   }
 }

@@ -6,7 +6,7 @@ import ./clock { day }
 import ./coverage { half_day }
 import ./ledger { Due }
 import ./money { Amount }
-import ./policy { Name }
+import ./order
 
 pub data Payment { due: Due, withheld: Amount } where 0 <= withheld <= due.amount
 
@@ -47,38 +47,30 @@ spec fn Payment.is_filed_under(self, utc_day: Int) -> Bool {
   @still_pays() > 0 and 0 <= utc_day - (@due.moment - half_day).floor_div(day) <= 1
 }
 
-spec fn goes_before(a: Due, b: Due) -> Bool {
-  (a.is_protected, a.moment) < (b.is_protected, b.moment)
-}
-
-// Takes a member's lines in their order of trips, and returns them in the order that they're paid.
+// Takes a member's lines in the order that they're paid, which order.stet gives.
 pub fn withhold(dues: [Due]) -> List<Payment> {
-  claim is_permutation(result.map(payment => payment.due), dues)
-  claim every j, later in result {
-    every earlier in result[..j] {
-      (earlier.due.is_protected, earlier.due.moment) <= (later.due.is_protected, later.due.moment)
-    }
-  }
-
-  claim keeps_ties(result.map(payment => payment.due), dues, goes_before)
+  claim result.map(payment => payment.due) == dues
   claim every i, payment in result { payment.allows_for(repeated_by(payment.due, result[..i])) }
 
   // No member is paid twice for one meal.
-  claim every j in 0..result.size {
-    every i in 0..j { not pay_twice(result[i], result[j]) }
+  claim if order.is_in_order(dues) {
+    every j in 0..result.size {
+      every i in 0..j { not pay_twice(result[i], result[j]) }
+    }
   }
 
-  in_order = dues.sorted_by(due => (due.is_protected, due.moment))
   var payments = List<Payment>()
 
   // Each line that still pays is filed under the two days in UTC on which another could repeat it,
   // so that no line has to be compared with all those before it.
   var by_day = Map<Int, List<Payment>>()
-  for index, due in in_order {
-    invariant payments.map(done => done.due) == in_order[..index]
+  for index, due in dues {
+    invariant payments.map(done => done.due) == dues[..index]
     invariant every i, done in payments { done.allows_for(repeated_by(done.due, payments[..i])) }
-    invariant every j in 0..payments.size {
-      every i in 0..j { not pay_twice(payments[i], payments[j]) }
+    invariant if order.is_in_order(dues) {
+      every j in 0..payments.size {
+        every i in 0..j { not pay_twice(payments[i], payments[j]) }
+      }
     }
 
     invariant every utc_day: Int {
@@ -126,19 +118,4 @@ fn repeats(due: Due, earlier: Payment) -> Bool {
     and due.allowance.kind == earlier.due.allowance.kind
     and due.trip != earlier.due.trip
     and earlier.withheld < earlier.due.amount
-}
-
-pub spec fn without_trips(dues: [Due], trips: Set<Name>) -> [Due] {
-  dues.filter(due => not trips.has(due.trip))
-}
-
-// Leaving some trips out doesn't change the order of the other trips' lines.
-pub proof fn others_keep_their_order(dues: [Due], trips: Set<Name>) {
-  claim if withhold(dues) returns all and withhold(without_trips(dues, trips)) returns others {
-    without_trips(all.map(payment => payment.due), trips) == others.map(payment => payment.due)
-  }
-
-  if withhold(dues) returns all and withhold(without_trips(dues, trips)) returns others {
-    sorts_agree(dues, trips, all.map(payment => payment.due), others.map(payment => payment.due))
-  }
 }
