@@ -6,17 +6,16 @@ import ./ledger { Due }
 import ./money { Amount, Currency, ExchangeRate }
 import ./order { without_trips }
 import ./policy { Name }
-import ./withholding { Payment }
+import ./withholding { Book, Payment, payment_after, payments_of }
 
 // It doesn't include `to`.
 pub data PayPeriod { from: Instant, to: Instant }
   where from.minute < to.minute, "must end after it starts"
 
-fn PayPeriod.holds(self, moment: Minute) -> Bool { @from.minute <= moment < @to.minute }
+type Timing = earlier | within | later
 
-// No earlier period has paid a late trip's lines, however old they are.
-fn PayPeriod.pays(self, due: Due, late: Set<Name>) -> Bool {
-  if due.counts_at < @from.minute { late.has(due.trip) } else { due.counts_at < @to.minute }
+fn PayPeriod.timing_of(self, minute: Minute) -> Timing {
+  if minute < @from.minute { :earlier } else if minute < @to.minute { :within } else { :later }
 }
 
 // For each home currency, the rates at which others are converted to it.
@@ -38,9 +37,16 @@ pub data Member {
 // One trip's allowances in one currency, before anything is withheld.
 pub data TripTotal { trip: Text, currency: Text, amount: Amount, is_late: Bool }
 
-// What a payslip counts of one line. A correction to a line that's already been paid has no
-// allowance, and only the change in what's withheld, which may be negative.
-pub data Entry { due: Due, allowance: Amount, withheld: Amount }
+pub type EntryKind =
+  | line        // This payslip pays the line, less what's withheld.
+  | correction  // An earlier one paid it, and a late trip has changed what's withheld.
+
+// What a payslip counts of one line. A correction's `withheld` is the change, and may be negative.
+pub data Entry { kind: EntryKind, due: Due, withheld: Amount }
+
+fn Entry.allowance(self) -> Amount {
+  if @kind is :line { @due.amount } else { 0 }
+}
 
 // Only `converted` is in the home currency.
 pub data Account {
@@ -76,27 +82,23 @@ pub PayslipError is Shown {
   }
 }
 
-// `on_time` has the payments as they are without the late trips.
-spec fn PayPeriod.entries_among(
-  self,
-  payments: [Payment],
-  on_time: [Payment],
-  late: Set<Name>,
-) -> [Entry] {
-  last = payments.last() else return []
-  earlier = payments[..payments.size - 1]
-  as_paid = on_time.get(earlier.count(payment => not late.has(payment.due.trip))) else last
-  @entries_among(earlier, on_time, late) + @entry_for(last, as_paid, late)
+spec fn PayPeriod.entries_among(self, dues: [Due], late: Set<Name>) -> [Entry] {
+  last = dues.last() else return []
+  earlier = dues[..dues.size - 1]
+  payment = payment_after(payments_of(earlier), last)
+  as_paid = payment_after(payments_of(without_trips(earlier, late)), last)
+  @entries_among(earlier, late) + @entry_for(payment, as_paid, late)
 }
 
+// `as_paid` is the line's payment as it is without the late trips.
 spec fn PayPeriod.entry_for(self, payment: Payment, as_paid: Payment, late: Set<Name>) -> [Entry] {
   due = payment.due
   if due.counts_at >= @to.minute {
     []
   } else if due.counts_at >= @from.minute or late.has(due.trip) {
-    [Entry { due, allowance: due.amount, withheld: payment.withheld }]
+    [Entry { kind: :line, due, withheld: payment.withheld }]
   } else if payment.withheld != as_paid.withheld {
-    [Entry { due, allowance: 0, withheld: payment.withheld - as_paid.withheld }]
+    [Entry { kind: :correction, due, withheld: payment.withheld - as_paid.withheld }]
   } else {
     []
   }
@@ -113,7 +115,7 @@ spec fn columns_of(currency: Str, entries: [Entry], advances: [Advance]) -> Colu
   lines = entries.filter(entry => entry.due.allowance.currency == currency)
   drawn = advances.filter(advance => advance.currency == currency)
   Columns {
-    allowances: lines.sum(entry => entry.allowance.units),
+    allowances: lines.sum(entry => if entry.kind is :line { entry.due.amount.units } else { 0 }),
     withheld: lines.sum(entry => entry.withheld.units),
     advances: drawn.sum(advance => advance.amount.units),
   }
@@ -157,11 +159,7 @@ pub fn Payslip.new(period: PayPeriod, exchange: Exchange, member: Member, dues: 
 
   claim if succeeds {
     result.counts(
-      period.entries_among(
-        withholding.withhold(dues),
-        withholding.withhold(without_trips(dues, Set.of(member.late))),
-        Set.of(member.late),
-      ),
+      period.entries_among(dues, Set.of(member.late)),
       period.advances_among(member.advances),
     )
   }
@@ -179,7 +177,7 @@ pub fn Payslip.new(period: PayPeriod, exchange: Exchange, member: Member, dues: 
 
   late = Set.of(member.late)
   entries = period.entries(dues, late)
-  advances = member.advances.filter(advance => period.holds(advance.at.minute))
+  advances = member.advances.filter(advance => period.timing_of(advance.at.minute) is :within)
   home = member.currency
   currencies = currencies_of(entries, advances)
     .map(currency => { account_in(currency, entries, advances, exchange, home) })
@@ -189,7 +187,7 @@ pub fn Payslip.new(period: PayPeriod, exchange: Exchange, member: Member, dues: 
   Payslip {
     member: member.id,
     currency: home,
-    trips: trip_totals(member.trips, dues.filter(due => period.pays(due, late)), late),
+    trips: trip_totals(member.trips, entries, late),
     withheld: entries.filter(entry => entry.withheld != 0),
     currencies,
     total,
@@ -202,39 +200,26 @@ pub fn Payslip.new(period: PayPeriod, exchange: Exchange, member: Member, dues: 
 // A late trip can change what's withheld from a line whose period has been paid. That period is
 // never reopened, so the change counts in this one, or the member would be paid twice for a meal.
 fn PayPeriod.entries(self, dues: [Due], late: Set<Name>) -> List<Entry> {
-  claim withholding.withhold(dues) returns _
-  claim withholding.withhold(without_trips(dues, late)) returns _
-  claim result == @entries_among(
-    withholding.withhold(dues),
-    withholding.withhold(without_trips(dues, late)),
-    late,
-  )
+  claim result == @entries_among(dues, late)
 
-  payments = withholding.withhold(dues)
+  // The second book sees only the trips that the earlier payrolls had, so it pays what they did.
+  var all_trips = Book(), on_time_trips = Book(), entries = List<Entry>()
+  for index, due in dues {
+    invariant entries == @entries_among(dues[..index], late)
+    invariant all_trips.dues == dues[..index]
+    invariant late.is_empty() or on_time_trips.dues == without_trips(dues[..index], late)
 
-  // This is what the earlier payrolls found. It has the other trips' lines, in the same order.
-  on_time: [Payment] = if late.is_empty() {
-    payments
-  } else {
-    withholding.withhold(dues.filter(due => not late.has(due.trip)))
-  }
-
-  prove dues.filter(due => not late.has(due.trip)) == without_trips(dues, late)
-  prove if late.is_empty() { without_trips(dues, late) == dues }
-  var entries = List<Entry>(), next = 0
-  for index, payment in payments {
-    invariant entries == @entries_among(payments[..index], on_time, late)
-    invariant next == payments[..index].count(done => not late.has(done.due.trip))
-
-    due = payment.due
-    if @pays(due, late) {
-      entries.push(Entry { due, allowance: due.amount, withheld: payment.withheld })
-    } else if due.counts_at < @from.minute {
-      change = payment.withheld - on_time[next].withheld
-      if change != 0 { entries.push(Entry { due, allowance: 0, withheld: change }) }
+    is_late = late.has(due.trip)
+    withheld = all_trips.pay(due)
+    change = if is_late or late.is_empty() { 0 } else { withheld - on_time_trips.pay(due) }
+    prove if late.is_empty() { without_trips(dues[..index], late) == dues[..index] }
+    match @timing_of(due.counts_at) {
+      :within => entries.push(Entry { kind: :line, due, withheld })
+      // No earlier period has paid a late trip's lines, however old they are.
+      :earlier if is_late => entries.push(Entry { kind: :line, due, withheld })
+      :earlier if change != 0 => entries.push(Entry { kind: :correction, due, withheld: change })
+      :earlier | :later => {}
     }
-
-    if not late.has(due.trip) { next += 1 }
   }
 
   entries
@@ -274,10 +259,10 @@ fn account_in(
 
   entries = all_entries.filter(entry => entry.due.allowance.currency == currency)
   drawn = all_advances.filter(advance => advance.currency == currency)
-  allowances = add_up(entries.map(entry => entry.allowance), currency)
+  allowances = add_up(entries.map(entry => entry.allowance()), currency)
   withheld = add_up(entries.map(entry => entry.withheld), currency)
   advances = add_up(drawn.map(advance => advance.amount), currency)
-  balance = add_up(entries.map(entry => entry.allowance - entry.withheld) + [-advances], currency)
+  balance = add_up(entries.map(entry => entry.allowance() - entry.withheld) + [-advances], currency)
   rate = rate_of(exchange, currency, home) else fail :no_rate(currency, home)
   converted = money.convert(balance, rate, home) else fail :too_large(home)
   Account { currency, allowances, withheld, advances, balance, rate, converted }
@@ -288,14 +273,19 @@ fn rate_of(exchange: Exchange, from: Str, to: Str) -> ExchangeRate? {
   (try exchange.get(to)).get(from)
 }
 
-fn trip_totals(trips: [Name], dues: [Due], late: Set<Name>) -> List<TripTotal> {
-  by_trip = dues.group_by(due => due.trip)
+fn trip_totals(trips: [Name], entries: [Entry], late: Set<Name>) -> List<TripTotal> {
+  var by_trip = Map<Text, Map<Text, List<Amount>>>()
+  for entry in entries {
+    if entry.kind is :correction { continue }
+    edit by_currency = by_trip.get_or_insert(entry.due.trip, Map())
+    by_currency.get_or_insert(entry.due.allowance.currency, []).push(entry.due.amount)
+  }
+
   var totals = List<TripTotal>()
   for trip in trips {
-    own = by_trip.get(trip) else continue
-    by_currency = own.group_by(due => due.allowance.currency)
+    by_currency = by_trip.get(trip) else continue
     for currency in by_currency.keys().sorted() {
-      amount = add_up(by_currency[currency].map(due => due.amount), currency)
+      amount = add_up(by_currency[currency], currency)
       totals.push(TripTotal { trip, currency, amount, is_late: late.has(trip) })
     }
   }
@@ -348,22 +338,25 @@ pub proof fn payslip_catches_up(
   dues: [Due],
   currency: Text,
 ) {
-  claim if Payslip(period, exchange, member, dues) returns payslip
-      and withholding.withhold(dues) returns payments
-      and withholding.withhold(without_trips(dues, Set.of(member.late))) returns on_time {
-    columns_before(period.from.minute, currency, on_time, member.advances)
-        .plus(payslip.columns_in(currency))
-      == columns_before(period.to.minute, currency, payments, member.advances)
+  spec late = Set.of(member.late)
+  claim if Payslip(period, exchange, member, dues) returns payslip {
+    columns_before(
+      period.from.minute,
+      currency,
+      payments_of(without_trips(dues, late)),
+      member.advances,
+    ).plus(payslip.columns_in(currency))
+      == columns_before(period.to.minute, currency, payments_of(dues), member.advances)
   }
 
-  if Payslip(period, exchange, member, dues) returns payslip
-      and withholding.withhold(dues) returns payments
-      and Set.of(member.late) returns late
-      and withholding.withhold(without_trips(dues, late)) returns on_time {
-    entries = period.entries_among(payments, on_time, late)
-    has_columns_of(payslip, entries, period.advances_among(member.advances), currency)
-    prove without_trips(payments.map(each => each.due), late) == on_time.map(each => each.due)
-    entries_catch_up(period, payments, on_time, late, member.advances, currency)
+  if Payslip(period, exchange, member, dues) returns payslip {
+    has_columns_of(
+      payslip,
+      period.entries_among(dues, late),
+      period.advances_among(member.advances),
+      currency,
+    )
+    entries_catch_up(period, dues, late, member.advances, currency)
   }
 }
 
@@ -387,14 +380,15 @@ pub proof fn no_late_line_is_left_out(
     payslip.columns_in(currency).allowances == period.unpaid_in(currency, dues, member.late)
   }
 
-  if Payslip(period, exchange, member, dues) returns payslip
-      and withholding.withhold(dues) returns payments
-      and Set.of(member.late) returns late
-      and withholding.withhold(without_trips(dues, late)) returns on_time {
-    entries = period.entries_among(payments, on_time, late)
-    has_columns_of(payslip, entries, period.advances_among(member.advances), currency)
-    entries_have_all_unpaid(period, payments, on_time, late, member.late, currency)
-    unpaid_ignores_order(period, payments.map(payment => payment.due), dues, member.late, currency)
+  if Payslip(period, exchange, member, dues) returns payslip {
+    late = Set.of(member.late)
+    has_columns_of(
+      payslip,
+      period.entries_among(dues, late),
+      period.advances_among(member.advances),
+      currency,
+    )
+    entries_have_all_unpaid(period, dues, late, member.late, currency)
   }
 }
 
@@ -427,8 +421,6 @@ pub proof fn cutting_changes_nothing(
       and Payslip(later, rates[1], caught_up, dues) returns _
       and Payslip(both, rates[2], member, dues) returns _ {
     prove without_trips(dues, Set.of(caught_up.late)) == dues
-    prove withholding.withhold(dues) returns _
-    prove withholding.withhold(without_trips(dues, Set.of(member.late))) returns _
     payslip_catches_up(early, rates[0], member, dues, currency)
     payslip_catches_up(later, rates[1], caught_up, dues, currency)
     payslip_catches_up(both, rates[2], member, dues, currency)

@@ -94,7 +94,7 @@ fn check_against_model(drawn: Sample) -> List<Text> {
   for entry in payslip.withheld {
     seen.push(if entry.due.is_protected { "protected" } else { "earned" })
     seen.push(if entry.withheld < entry.due.amount { "part" } else { "whole" })
-    if entry.allowance == 0 {
+    if entry.kind is :correction {
       seen.push(if entry.withheld > 0 { "recovered" } else { "returned" })
     }
   }

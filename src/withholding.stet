@@ -47,53 +47,66 @@ spec fn Payment.is_filed_under(self, utc_day: Int) -> Bool {
   @still_pays() > 0 and 0 <= utc_day - (@due.moment - half_day).floor_div(day) <= 1
 }
 
-// Takes a member's lines in the order that they're paid, which order.stet gives.
-pub fn withhold(dues: [Due]) -> List<Payment> {
+// Returns the payment for a line, after these earlier ones.
+pub spec fn payment_after(earlier: [Payment], due: Due) -> Payment {
+  claim result.due == due and result.allows_for(repeated_by(due, earlier))
+
+  repeated = repeated_by(due, earlier)
+  if any other in repeated { other.due.allowance.currency != due.allowance.currency } {
+    return Payment { due, withheld: due.amount }
+  }
+
+  Payment {
+    due,
+    withheld: Amount.units(min(due.amount.units, repeated.sum(other => other.still_pays()))),
+  }
+}
+
+// Each line is paid once, in turn, and just what the rule calls for is withheld.
+pub spec fn payments_of(dues: [Due]) -> [Payment] {
   claim result.map(payment => payment.due) == dues
   claim every i, payment in result { payment.allows_for(repeated_by(payment.due, result[..i])) }
 
-  // No member is paid twice for one meal.
-  claim if order.is_in_order(dues) {
-    every j in 0..result.size {
-      every i in 0..j { not pay_twice(result[i], result[j]) }
-    }
-  }
-
-  var payments = List<Payment>()
-
-  // Each line that still pays is filed under the two days in UTC on which another could repeat it,
-  // so that no line has to be compared with all those before it.
-  var by_day = Map<Int, List<Payment>>()
-  for index, due in dues {
-    invariant payments.map(done => done.due) == dues[..index]
-    invariant every i, done in payments { done.allows_for(repeated_by(done.due, payments[..i])) }
-    invariant if order.is_in_order(dues) {
-      every j in 0..payments.size {
-        every i in 0..j { not pay_twice(payments[i], payments[j]) }
-      }
-    }
-
-    invariant every utc_day: Int {
-      (by_day.get(utc_day) else []) == payments.filter(done => done.is_filed_under(utc_day))
-    }
-
-    nearby: [Payment] = by_day.get(due.moment.floor_div(day)) else []
-    payment = pay(due, nearby)
-    proof day_has_all_repeated(due, payments, nearby)
-    proof is_paid_once(payment, payments)
-    if payment.withheld < due.amount {
-      first_day = (due.moment - half_day).floor_div(day)
-      by_day.get_or_insert(first_day, []).push(payment)
-      by_day.get_or_insert(first_day + 1, []).push(payment)
-    }
-
-    payments.push(payment)
-  }
-
-  payments
+  last = dues.last() else return []
+  earlier = payments_of(dues[..dues.size - 1])
+  earlier + [payment_after(earlier, last)]
 }
 
-fn pay(due: Due, earlier: [Payment]) -> Payment {
+// The lines that a member has been paid so far. Each that still pays is filed under the two days in
+// UTC on which another could repeat it, so that no line has to be compared with all those before
+// it.
+pub type Book { pub readonly dues: ProofOnly<List<Due>>, by_day: Map<Int, List<Payment>> }
+  claim every utc_day: Int {
+    (@by_day.get(utc_day) else [])
+      == payments_of(@dues).filter(done => done.is_filed_under(utc_day))
+  }
+
+pub fn Book.new() -> Book {
+  claim result.dues.is_empty()
+
+  Book { dues: proof_only([]), by_day: Map() }
+}
+
+// Pays the member's next line, and returns what's withheld from it.
+pub fn Book.pay(edit self, due: Due) -> Amount {
+  claim @dues == old @dues + [due]
+  claim result == payment_after(payments_of(old @dues), due).withheld
+
+  nearby: [Payment] = @by_day.get(due.moment.floor_div(day)) else []
+  payment = payment_for(due, nearby)
+  proof day_has_all_repeated(due, payments_of(@dues), nearby)
+  withheld = payment.withheld
+  if withheld < due.amount {
+    first_day = (due.moment - half_day).floor_div(day)
+    @by_day.get_or_insert(first_day, []).push(payment)
+    @by_day.get_or_insert(first_day + 1, []).push(payment)
+  }
+
+  @dues = proof_only(@dues + [due])
+  withheld
+}
+
+fn payment_for(due: Due, earlier: [Payment]) -> Payment {
   claim result.due == due and result.allows_for(repeated_by(due, earlier))
 
   var withheld: Amount = 0
@@ -118,4 +131,20 @@ fn repeats(due: Due, earlier: Payment) -> Bool {
     and due.allowance.kind == earlier.due.allowance.kind
     and due.trip != earlier.due.trip
     and earlier.withheld < earlier.due.amount
+}
+
+// No member is paid twice for one meal.
+pub proof fn no_meal_is_paid_twice(dues: [Due]) {
+  require order.is_in_order(dues)
+
+  spec payments = payments_of(dues)
+  claim every j in 0..payments.size {
+    every i in 0..j { not pay_twice(payments[i], payments[j]) }
+  }
+
+  prove every j in 0..payments.size {
+    every i in 0..j { not pay_twice(payments[i], payments[j]) }
+  } by {
+    is_paid_once(payments[j], payments[..j])
+  }
 }

@@ -2,7 +2,8 @@ import ./fixtures { dues, withheld_text }
 
 // The lines come back in the order that they're paid.
 fn withheld_from(lines: [Str]) -> Text {
-  withheld_text(withhold(dues(lines)).map(payment => (payment.due.trip, payment.withheld)))
+  var book = Book()
+  withheld_text(dues(lines).map(due => (due.trip, book.pay(due))))
 }
 
 expect withheld_from([]) == ""

@@ -48,64 +48,54 @@ proof fn entry_catches_up(
 
 proof fn entries_catch_up(
   period: PayPeriod,
-  payments: [Payment],
-  on_time: [Payment],
+  dues: [Due],
   late: Set<Name>,
   advances: [Advance],
   currency: Text,
 ) {
-  spec others = without_trips(payments.map(payment => payment.due), late)
+  claim columns_before(
+    period.from.minute,
+    currency,
+    payments_of(without_trips(dues, late)),
+    advances,
+  ).plus(columns_of(currency, period.entries_among(dues, late), period.advances_among(advances)))
+    == columns_before(period.to.minute, currency, payments_of(dues), advances)
 
-  require others.is_prefix_of(on_time.map(payment => payment.due))
-
-  spec entries = period.entries_among(payments, on_time, late)
-  claim columns_before(period.from.minute, currency, on_time[..others.size], advances)
-      .plus(columns_of(currency, entries, period.advances_among(advances)))
-    == columns_before(period.to.minute, currency, payments, advances)
-
-  if payments.last() is some(last) {
-    earlier = payments[..payments.size - 1]
-    next = without_trips(earlier.map(payment => payment.due), late).size
-    prove next == earlier.count(payment => not late.has(payment.due.trip))
-    entries_catch_up(period, earlier, on_time, late, advances, currency)
-    if late.has(last.due.trip) {
-      prove others.size == next
-    } else {
-      prove others.size == next + 1 and on_time[next].due == last.due
-      prove on_time[..next + 1] == on_time[..next] + [on_time[next]]
-      payments_add_up(period.from.minute, currency, on_time[..next], on_time[next], advances)
-      prove payments == earlier + [last]
-      payments_add_up(period.to.minute, currency, earlier, last, advances)
-      entries_add_up(
-        currency,
-        period.entries_among(earlier, on_time, late),
-        period.entry_for(last, on_time[next], late),
-        period.advances_among(advances),
-      )
-      entry_catches_up(period, last, on_time[next], late, currency)
-      prove entries
-        == period.entries_among(earlier, on_time, late)
-          + period.entry_for(last, on_time[next], late)
-    }
+  last = dues.last() else return
+  earlier = dues[..dues.size - 1]
+  entries_catch_up(period, earlier, late, advances, currency)
+  on_time = payments_of(without_trips(earlier, late))
+  (payment, as_paid) = (payment_after(payments_of(earlier), last), payment_after(on_time, last))
+  payments_add_up(period.to.minute, currency, payments_of(earlier), payment, advances)
+  entries_add_up(
+    currency,
+    period.entries_among(earlier, late),
+    period.entry_for(payment, as_paid, late),
+    period.advances_among(advances),
+  )
+  if late.has(last.trip) {
+    prove without_trips(dues, late) == without_trips(earlier, late)
+  } else {
+    prove without_trips(dues, late) == without_trips(earlier, late) + [last]
+    prove payments_of(without_trips(dues, late)) == on_time + [as_paid]
+    payments_add_up(period.from.minute, currency, on_time, as_paid, advances)
+    entry_catches_up(period, payment, as_paid, late, currency)
   }
 }
 
 proof fn entries_have_all_unpaid(
   period: PayPeriod,
-  payments: [Payment],
-  on_time: [Payment],
+  dues: [Due],
   late: Set<Name>,
   listed: [Name],
   currency: Text,
 ) {
   require every trip: Name { late.has(trip) == listed.has(trip) }
 
-  claim columns_of(currency, period.entries_among(payments, on_time, late), []).allowances
-    == period.unpaid_in(currency, payments.map(payment => payment.due), listed)
-}
+  claim columns_of(currency, period.entries_among(dues, late), []).allowances
+    == period.unpaid_in(currency, dues, listed)
 
-proof fn unpaid_ignores_order(period: PayPeriod, a: [Due], b: [Due], late: [Name], currency: Text) {
-  require is_permutation(a, b)
-
-  claim period.unpaid_in(currency, a, late) == period.unpaid_in(currency, b, late)
+  if dues.size > 0 {
+    entries_have_all_unpaid(period, dues[..dues.size - 1], late, listed, currency)
+  }
 }
