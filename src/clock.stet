@@ -5,6 +5,7 @@ import json { Json }
 import time
 
 pub const day = 1440
+pub const half_day = 720
 
 // Minutes of real time since 1970 began in UTC.
 pub type Minute = Int

@@ -1,8 +1,5 @@
-import ./fixtures { instant, pacific, policy_from, policy_json }
-
-fn span(kind: SpanKind, city: Str, start: Str, end: Str) -> Span {
-  Span { kind, city, start: instant(start).minute, end: instant(end).minute }
-}
+import ./fixtures { pacific, policy_from, policy_json, span }
+import ./grouping { group_sittings }
 
 // Describes each sitting by the date and the minutes of each of its covers.
 fn sittings_of(kind: Str, spans: [Span], policy: Policy = pacific()) -> List<Text> {
@@ -72,22 +69,6 @@ test "windows exactly 12 hours apart are two sittings, and a minute closer are o
   ]
   expect sittings_of("lunch", spans, policy_from(policy_json.replace("-11:00", offset))).size
     == expected
-}
-
-// Groups windows that open at these hours.
-fn grouped(hours: [Int]) -> Text {
-  stay = span(:layover, "HNL", "2027-03-01T12:00-10:00", "2027-03-01T14:00-10:00")
-  lunch = find_covers(pacific(), [stay])[0]
-  sittings = group_sittings(hours.map(hour => Cover { ..lunch, opens: hour * 60 }))
-  sittings.map(sitting => sitting.covers.map(cover => "{cover.opens / 60}").join(" ")).join(", ")
-}
-
-test "a run of windows that lasts 12 hours is cut at its widest gap, and a tie goes to the later" {
-  expect grouped([0, 6, 11]) == "0 6 11"
-  expect grouped([0, 1, 12]) == "0 1, 12"
-  expect grouped([12, 0, 11, 11]) == "0, 11 11 12"
-  expect grouped([0, 8, 16, 24, 32]) == "0 8, 16 24, 32"
-  expect grouped([]) == ""
 }
 
 fn night_moments(stay: Span, policy: Policy = pacific()) -> List<Minute> {

@@ -2,7 +2,8 @@
 part proofs/earning
 
 import ./clock { Minute, day }
-import ./coverage { Cover, Sitting }
+import ./coverage { Cover }
+import ./grouping { Sitting }
 import ./itinerary { Flight, Span }
 import ./policy { DutyRules, Policy }
 
@@ -210,11 +211,11 @@ pub type Assessment {
   claim every verdict in @verdicts {
     @spans.get(verdict.credited.span) is some(span) and verdict.credited.is_inside(span)
   }
-  claim coverage.are_separate_meals(@verdicts.map(verdict => verdict.sitting))
-  claim coverage.end_at_widest_gaps(@verdicts.map(verdict => verdict.sitting), @covers())
+  claim grouping.are_separate_meals(@verdicts.map(verdict => verdict.sitting))
+  claim grouping.end_at_widest_gaps(@verdicts.map(verdict => verdict.sitting), @covers())
 
 spec fn Assessment.covers(self) -> [Cover] {
-  coverage.all_covers(@verdicts.map(verdict => verdict.sitting))
+  grouping.all_covers(@verdicts.map(verdict => verdict.sitting))
 }
 
 spec fn Assessment.has_servings_of(self, policy: Policy, flights: [Flight]) -> Bool {
@@ -259,11 +260,11 @@ fn judge_all(
   }
 
   servings = Servings(served_aboard(flights) + by_hotels)
-  sittings = coverage.find_sittings(covers)
+  sittings = grouping.find_sittings(covers)
   verdicts = sittings.map(sitting => judge(sitting, spans, servings))
   prove verdicts.map(verdict => verdict.sitting) == sittings
   prove every verdict in verdicts { covers.has(verdict.credited) }
-  proof coverage.widest_among_more(sittings, covers, coverage.all_covers(sittings))
+  proof grouping.widest_among_more(sittings, covers, grouping.all_covers(sittings))
   Assessment { spans, servings, verdicts }
 }
 

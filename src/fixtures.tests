@@ -2,7 +2,7 @@
 import json
 import time
 import ./clock { Instant, TimeOfDay }
-import ./itinerary { Flight, MealAboard, Trip }
+import ./itinerary { Flight, MealAboard, Span, SpanKind, Trip }
 import ./ledger { Due, Ledger }
 import ./money { Amount }
 import ./order
@@ -72,4 +72,8 @@ pub fn dues(lines: [Str]) -> List<Due> {
 // Gives each line's trip and what's withheld from it, as in "A 0, B 28.5".
 pub fn withheld_text(rows: [(Name, Amount)]) -> Text {
   rows.map(((trip, withheld)) => "{trip} {withheld.text().without_trailing_zeros()}").join(", ")
+}
+
+pub fn span(kind: SpanKind, city: Str, start: Str, end: Str) -> Span {
+  Span { kind, city, start: instant(start).minute, end: instant(end).minute }
 }

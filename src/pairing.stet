@@ -1,7 +1,7 @@
 // Finds which actual sitting stands for each planned one.
 part proofs/pairing
 
-import ./coverage { half_day }
+import ./clock { half_day }
 import ./earning { Assessment, Servings, Verdict, is_provided }
 
 // One meal or night, as planned and as it happened.

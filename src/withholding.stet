@@ -2,8 +2,7 @@
 // withheld can't depend on one.
 part proofs/withholding
 
-import ./clock { day }
-import ./coverage { half_day }
+import ./clock { day, half_day }
 import ./ledger { Due }
 import ./money { Amount }
 import ./order
