@@ -4,8 +4,7 @@
 // its date, so a date that repeats or vanishes can't change what's earned.
 part proofs/coverage
 
-import time
-import ./clock { LocalTime, Minute, Offset, OffsetTable, Period, day, half_day }
+import ./clock { Minute, Offset, OffsetTable, Period, day, half_day }
 import ./itinerary { Span, SpanKind }
 import ./policy { Allowance, City, Policy, Window, overnight }
 
@@ -13,14 +12,14 @@ import ./policy { Allowance, City, Policy, Window, overnight }
 pub data Overlap { opens: Minute, start: Minute, end: Minute }
 
 // A clock with this offset shows a time inside the window at this minute.
-spec fn is_open(window: Window, offset: Offset, minute: Int) -> Bool {
+pub spec fn is_open(window: Window, offset: Offset, minute: Int) -> Bool {
   wall = (minute + offset.minutes).floor_mod(1440)
   (from, to) = (window.from.minute, window.to.minute)
   if from < to { from <= wall < to } else { wall >= from or wall < to }
 }
 
 // The last minute, up to this one, at which such a clock showed the window's first.
-spec fn last_opened(window: Window, offset: Offset, minute: Int) -> Int {
+pub spec fn last_opened(window: Window, offset: Offset, minute: Int) -> Int {
   minute - (minute + offset.minutes - window.from.minute).floor_mod(1440)
 }
 
@@ -286,70 +285,4 @@ pub fn Cover.has_minimum_among(self, covers: [Cover]) -> Bool {
       and (other.middle() - @middle()).abs() < half_day
   )
   parts.sum(part => part.minutes) >= needed
-}
-
-// Returns the local date on which the window opened. The policy is the one that it was found by.
-pub fn Cover.date(self, policy: Policy) -> time.Date {
-  city = policy.city(@allowance.city) else panic("an allowance is one of its policy's")
-  (at_opening, offset) = (city.clock.offset_at(@opens), city.clock.offset_at(@start))
-
-  // If the city itself has changed sides of the date line since the window opened, its later offset
-  // could name a date that never existed there.
-  has_changed_sides = (at_opening.minutes - offset.minutes).abs() > half_day
-  LocalTime { minute: @opens, offset: if has_changed_sides { at_opening } else { offset } }.date()
-}
-
-// The clock is inside this cover's window, which a change may have moved by less than 12 hours.
-spec fn Cover.is_open_at(self, offsets: OffsetTable, minute: Int) -> Bool {
-  offset = offsets.in_force(minute)
-  is_open(@allowance.window, offset, minute)
-    and (last_opened(@allowance.window, offset, minute) - @opens).abs() < 12 * 60
-}
-
-// Returns the real time at which the window opened. That isn't `opens` if the clock was changed in
-// between, since `opens` counts back from `start` as if it hadn't been.
-pub fn Cover.moment(self, policy: Policy) -> Minute {
-  claim result <= @start
-  claim policy.city(@allowance.city) is some(place)
-    and @is_open_at(place.clock, result)
-    and (every minute: Int { minute >= result or not @is_open_at(place.clock, minute) })
-
-  city = policy.city(@allowance.city) else panic("an allowance is one of its policy's")
-  parts = open_times(@allowance.window, city.clock, @opens - half_day, @start + 1)
-  starts = parts.filter(part => (part.opens - @opens).abs() < half_day).map(part => part.start)
-  starts.min() else panic("a cover starts inside its window")
-}
-
-// Returns the parts of the time from `start` to `end` during which this clock is in the window.
-fn open_times(window: Window, offsets: OffsetTable, start: Minute, end: Minute) -> List<Overlap> {
-  require start < end
-
-  claim every part in result {
-    part.start < part.end <= end
-      and (every minute in part.start..part.end {
-        is_open(window, offsets.in_force(minute), minute)
-          and part.opens == last_opened(window, offsets.in_force(minute), minute)
-      })
-  }
-
-  claim every minute in start..end {
-    if is_open(window, offsets.in_force(minute), minute) {
-      any part in result { part.start <= minute < part.end }
-    }
-  }
-
-  periods = offsets.periods(start, end)
-  var parts = List<Overlap>()
-  for index, period in periods {
-    invariant every minute: Int {
-      if is_open(window, offsets.in_force(minute), minute) {
-        parts.count(part => part.start <= minute < part.end)
-          == periods[..index].count(done => done.start <= minute < done.end)
-      }
-    }
-
-    parts.append(overlaps(window, period))
-  }
-
-  parts
 }

@@ -1,3 +1,4 @@
+import ./dating
 import ./fixtures { pacific, policy_from, policy_json, span }
 import ./grouping { group_sittings }
 
@@ -5,7 +6,7 @@ import ./grouping { group_sittings }
 fn sittings_of(kind: Str, spans: [Span], policy: Policy = pacific()) -> List<Text> {
   covers = find_covers(policy, spans).filter(cover => cover.allowance.kind == kind)
   group_sittings(covers).map(sitting => {
-    sitting.covers.map(cover => "{cover.date(policy)} {cover.minutes}").join(", ")
+    sitting.covers.map(cover => "{dating.date_of(cover, policy)} {cover.minutes}").join(", ")
   })
 }
 
@@ -69,30 +70,4 @@ test "windows exactly 12 hours apart are two sittings, and a minute closer are o
   ]
   expect sittings_of("lunch", spans, policy_from(policy_json.replace("-11:00", offset))).size
     == expected
-}
-
-fn night_moments(stay: Span, policy: Policy = pacific()) -> List<Minute> {
-  covers = find_covers(policy, [stay]).filter(cover => cover.allowance.kind == "overnight")
-  covers.map(cover => cover.moment(policy))
-}
-
-test "a night's moment is when it really opened, on either side of a change of the clock" {
-  (city, opened, after_change) = each(
-    ("LAX", "2027-03-13T22:00-08:00", "2027-03-14T04:00-07:00"),
-    ("AKL", "2027-04-03T22:00+13:00", "2027-04-04T04:00+12:00"),
-    ("APW", "2011-12-29T22:00-10:00", "2011-12-31T04:00+14:00"),
-  )
-  stay = span(:layover, city, opened, after_change)
-  expect night_moments(stay) == [stay.start, stay.start]
-  expect night_moments(Span { ..stay, start: stay.end - 1 }) == [stay.start]
-}
-
-test "a window opens at a change that skips its start, and the first time if that's repeated" {
-  (city, opened, later) = each(
-    ("LAX", "2027-03-14T03:00-07:00", "2027-03-14T05:00-07:00"),
-    ("AKL", "2027-04-04T02:30+13:00", "2027-04-04T05:00+12:00"),
-  )
-  policy = policy_from(policy_json.replace(`"22:00", "to": "06:00"`, `"02:30", "to": "08:00"`))
-  stay = span(:layover, city, opened, later)
-  expect night_moments(Span { ..stay, start: stay.end - 1 }, policy) == [stay.start]
 }

@@ -165,13 +165,13 @@ fn end_of_sitting(covers: [Cover], start: Size) -> Int {
       and (next == start + 1 or (end < next and widest == gap_at(covers, end)))
 
     // All the windows so far are in the first half day, so a cut at any of them leaves one meal.
-    invariant covers[next - 1].opens - covers[start].opens < clock.half_day
+    invariant covers[next - 1].opens - covers[start].opens < half_day
     invariant widest >= 0 and (widest == 0) == (covers[next - 1].opens == covers[start].opens)
     invariant every i in start + 1..next { gap_at(covers, i) <= widest }
 
     gap = covers[next].opens - covers[next - 1].opens
     if gap >= widest { (end, widest) = (next, gap) }
-    if covers[next].opens - covers[start].opens >= clock.half_day { return end }
+    if covers[next].opens - covers[start].opens >= half_day { return end }
   }
 
   covers.size

@@ -1,6 +1,7 @@
 // Writes a statement or a payslip as JSON. Amounts are strings, so that no reader rounds them.
 import json { Json }
 import time
+import ./dating
 import ./earning { Verdict }
 import ./itinerary { Span }
 import ./money
@@ -76,7 +77,7 @@ fn totals_view(totals: Totals, currency: Str) -> TotalsView {
 
 fn line_view(policy: Policy, statement: Statement, line: Line) -> LineView {
   LineView {
-    date: line.verdict.credited.date(policy),
+    date: dating.date_of(line.verdict.credited, policy),
     kind: line.allowance().kind,
     span: statement.span_of(line).kind.name,
     minutes: line.verdict.minutes,
@@ -96,7 +97,7 @@ fn unearned_view(policy: Policy, verdict: Verdict) -> UnearnedView {
   cover = verdict.credited
   UnearnedView {
     city: cover.allowance.city,
-    date: cover.date(policy),
+    date: dating.date_of(cover, policy),
     kind: cover.allowance.kind,
     minutes: verdict.minutes,
     reason: match verdict.outcome {

@@ -2,6 +2,7 @@
 // trip.
 import time
 import ./clock { Minute }
+import ./dating
 import ./itinerary { Trip }
 import ./money { Rate }
 import ./policy { Allowance, Name, Policy }
@@ -58,11 +59,11 @@ fn first_report(statement: Statement) -> Minute? {
 
 fn due_of(policy: Policy, trip: Str, report: Minute, line: Line) -> Due {
   cover = line.verdict.credited
-  moment = cover.moment(policy)
+  moment = dating.moment_of(cover, policy)
   Due {
     trip,
     allowance: cover.allowance,
-    date: cover.date(policy),
+    date: dating.date_of(cover, policy),
     moment,
     counts_at: max(moment, report),
     is_protected: line.basis.is_protected(),

@@ -1,3 +1,4 @@
+import ./dating
 import ./fixtures { flights, pacific, policy_from, policy_json }
 import ./policy { Policy }
 
@@ -12,7 +13,7 @@ fn Settlement.paid(self, kind: Str) -> List<Text> {
   in_order = @lines.sorted_by(line => line.verdict.credited.opens)
   in_order.filter(line => line.allowance().kind == kind).map(line => {
     amount = money.format(line.amount, line.allowance().currency)
-    "{line.verdict.credited.date(pacific())} {line.allowance().city} {amount} {line.basis}"
+    "{dating.date_of(line.verdict.credited, pacific())} {line.allowance().city} {amount} {line.basis}"
   })
 }
 

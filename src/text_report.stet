@@ -1,6 +1,7 @@
 // Lays a statement or a payslip out for people to read.
 import printf
 import unicode
+import ./dating
 import ./earning { Verdict }
 import ./itinerary { Span }
 import ./money
@@ -63,7 +64,7 @@ fn unearned_row(policy: Policy, verdict: Verdict) -> List<Text> {
 
 fn sitting_cells(policy: Policy, verdict: Verdict) -> List<Text> {
   cover = verdict.credited
-  [cover.allowance.city, "{cover.date(policy)}", cover.allowance.kind]
+  [cover.allowance.city, "{dating.date_of(cover, policy)}", cover.allowance.kind]
 }
 
 fn total_rows(section: CurrencySection) -> List<List<Text>> {
