@@ -4,7 +4,7 @@
 // its date, so a date that repeats or vanishes can't change what's earned.
 part proofs/coverage
 
-import ./clock { Minute, Offset, OffsetTable, Period, day, half_day }
+import ./clock { Minute, Offset, OffsetTable, Period, day }
 import ./itinerary { Span, SpanKind }
 import ./policy { Allowance, City, Policy, Window, overnight }
 
@@ -97,9 +97,6 @@ pub data Cover {
   minutes: Size,
 }
 
-// The minute at which the window is half over, whichever part of it is covered.
-pub fn Cover.middle(self) -> Minute { @opens + @allowance.window.length() / 2 }
-
 table counts_toward(span: SpanKind, is_overnight: Bool) -> Bool {
   :layover | _     => true
   :duty    | false => true
@@ -113,46 +110,11 @@ spec fn can_earn(span: Span, kind: Str) -> Bool {
 }
 
 // The crew spends this minute in the span, and inside its city's window of this kind.
-spec fn is_in_window(policy: Policy, span: Span, kind: Str, minute: Int) -> Bool {
+pub spec fn is_in_window(policy: Policy, span: Span, kind: Str, minute: Int) -> Bool {
   city = policy.city(span.city) else return false
   any allowance in city.allowances {
     allowance.kind == kind and is_due(city.clock, span, allowance, minute)
   }
-}
-
-// At this minute the city is inside a window of this kind, which is half over at `middle`.
-pub spec fn has_window_around(city: City, kind: Str, minute: Int, middle: Int) -> Bool {
-  offset = city.clock.in_force(minute)
-  any allowance in city.allowances {
-    allowance.kind == kind
-      and is_open(allowance.window, offset, minute)
-      and middle == last_opened(allowance.window, offset, minute) + allowance.window.length() / 2
-  }
-}
-
-// At this minute the city is inside the window of this kind that's half over at `middle`, or one
-// that's the same meal because a change of its clock has moved it by less than 12 hours.
-spec fn has_window_near(city: City, kind: Str, minute: Int, middle: Int) -> Bool {
-  offset = city.clock.in_force(minute)
-  any allowance in city.allowances {
-    allowance.kind == kind
-      and is_open(allowance.window, offset, minute)
-      and (
-        last_opened(allowance.window, offset, minute) + allowance.window.length() / 2 - middle
-      ).abs() < 12 * 60
-  }
-}
-
-// That window is open for at least the city's minimum from `start` to `end`.
-pub spec fn is_open_enough(city: City, kind: Str, middle: Int, start: Int, end: Int) -> Bool {
-  minutes = minutes_open(city, kind, middle, start, end)
-  any allowance in city.allowances {
-    allowance.kind == kind and minutes >= allowance.window.min_minutes
-  }
-}
-
-spec fn minutes_open(city: City, kind: Str, middle: Int, start: Int, end: Int) -> Int {
-  range_list(start, end).count(minute => has_window_near(city, kind, minute, middle))
 }
 
 spec fn is_due(offsets: OffsetTable, span: Span, allowance: Allowance, minute: Int) -> Bool {
@@ -161,7 +123,7 @@ spec fn is_due(offsets: OffsetTable, span: Span, allowance: Allowance, minute: I
     and is_open(allowance.window, offsets.in_force(minute), minute)
 }
 
-spec fn Cover.counts(self, kind: Str, minute: Int) -> Bool {
+pub spec fn Cover.counts(self, kind: Str, minute: Int) -> Bool {
   @allowance.kind == kind and @start <= minute < @start + @minutes
 }
 
@@ -271,18 +233,4 @@ fn covers_of(
   }
 
   covers
-}
-
-// Returns true if one span's covers, of which this is one, have the minimum of this one's window. A
-// change of the clock splits a window into several covers, and may move its middle.
-pub fn Cover.has_minimum_among(self, covers: [Cover]) -> Bool {
-  claim if covers.has(self) { result == @adds_up_to_minimum(covers) }
-
-  needed = @allowance.window.min_minutes
-  if @minutes >= needed { return true }  // This spares a long stay a search for each of its days.
-  parts = covers.filter(
-    other => other.allowance.kind == @allowance.kind
-      and (other.middle() - @middle()).abs() < half_day
-  )
-  parts.sum(part => part.minutes) >= needed
 }

@@ -4,6 +4,7 @@ part proofs/earning
 import ./clock { Minute, day }
 import ./coverage { Cover }
 import ./grouping { Sitting }
+import ./hotel
 import ./itinerary { Flight, Span }
 import ./policy { DutyRules, Policy }
 
@@ -312,9 +313,9 @@ spec fn is_served_between(serving: Serving, policy: Policy, flight: Flight, next
   serving.by is :hotel
     and (any meal in flight.hotel_meals { meal == serving.meal })
     and (any minute in release..report {
-      coverage.has_window_around(city, serving.meal, minute, serving.at)
+      hotel.has_window_around(city, serving.meal, minute, serving.at)
     })
-    and coverage.is_open_enough(city, serving.meal, serving.at, release, report)
+    and hotel.is_open_enough(city, serving.meal, serving.at, release, report)
 }
 
 fn served_between(policy: Policy, flight: Flight, next: Flight) -> List<Serving> {
@@ -325,12 +326,17 @@ fn served_between(policy: Policy, flight: Flight, next: Flight) -> List<Serving>
   stay = hotel_stay(policy.duty, flight, next) else return []
   spec layover = stay
   covers = coverage.find_covers(policy, [stay])
-  proof coverage.windows_with_minimum(covers, policy, layover)
+  proof hotel.windows_with_minimum(covers, policy, layover)
   included = covers.filter(cover => {
-    flight.hotel_meals.any(meal => meal == cover.allowance.kind) and cover.has_minimum_among(covers)
+    flight.hotel_meals.any(meal => meal == cover.allowance.kind)
+      and hotel.has_minimum(cover, covers)
   })
 
-  included.map(cover => Serving { meal: cover.allowance.kind, at: cover.middle(), by: :hotel })
+  included.map(cover => Serving {
+    meal: cover.allowance.kind,
+    at: hotel.middle_of(cover),
+    by: :hotel,
+  })
 }
 
 // A hotel feeds the crew as on a layover, even if the break is too short for one or is at base.
