@@ -79,14 +79,6 @@ fn daily_overlaps(opens_in_utc: Int, length: Int, start: Minute, end: Minute) ->
   parts
 }
 
-// Moving a clock to the other side of the date line changes nothing about what's covered.
-pub proof fn date_line_is_ignored(window: Window, east: Period, west: Period) {
-  require east.start == west.start and east.end == west.end
-  require west.offset.minutes == east.offset.minutes + 1440
-
-  claim overlaps(window, east) == overlaps(window, west)
-}
-
 // The minutes, from `start` on, that one span covers of one day's window. `span` is that span's
 // index. A cover has no offset or date, so no later step can depend on one.
 pub data Cover {

@@ -346,16 +346,3 @@ fn hotel_stay(duty: DutyRules, flight: Flight, next: Flight) -> Span? {
   if flight.hotel_meals.is_empty() or release >= report { return none }
   Span { kind: :layover, city: flight.to, start: release, end: report }
 }
-
-// Moving cities across the date line changes no verdict.
-pub proof fn same_assessment(a: Policy, b: Policy, base: Str, flights: [Flight]) {
-  require a.is_same_but_for_dates(b)
-
-  claim if assess(a, base, flights) returns one and assess(b, base, flights) returns other {
-    one == other
-  }
-
-  itinerary.same_spans(a, b, base, flights)
-  same_hotel_servings(a, b, flights)
-  if itinerary.cut_spans(a, base, flights) returns spans { coverage.same_covers(a, b, spans) }
-}

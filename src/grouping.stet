@@ -2,8 +2,8 @@
 part proofs/grouping
 
 import ./clock { half_day }
-import ./counting { count_by_groups }
 import ./coverage { Cover }
+import ./proofs/counting { count_by_groups }
 
 // One meal or one night as the crew lives it. It has several covers if a span ends or the clock
 // changes during its window, or if the crew meets that window again after flying west. Its first

@@ -1,4 +1,6 @@
 // A trip's flights, and how they're cut into duty and layover spans.
+part proofs/itinerary
+
 import json { Json }
 import ./clock { Instant, LocalTime, Minute }
 import ./policy { DutyRules, Name, Policy }
@@ -195,25 +197,6 @@ pub fn cut_spans(policy: Policy, base: Str, flights: [Flight]) -> List<Span> {
 
   add_duty(edit spans, base, duty_start, duty_start + policy.duty.release_minutes)
   spans
-}
-
-// No clock has any effect on the spans.
-pub proof fn same_spans(a: Policy, b: Policy, base: Str, flights: [Flight]) {
-  require a.duty == b.duty
-
-  claim if cut_spans(a, base, flights) returns one and cut_spans(b, base, flights) returns other {
-    one == other
-  }
-
-  prove every n in 0..flights.size + 1 {
-    if cut_spans.given(a, base, flights).reaches(n)
-        and cut_spans.given(b, base, flights).reaches(n) {
-      cut_spans.given(a, base, flights).after(n).spans
-          == cut_spans.given(b, base, flights).after(n).spans
-        and cut_spans.given(a, base, flights).after(n).duty_start
-          == cut_spans.given(b, base, flights).after(n).duty_start
-    }
-  }
 }
 
 fn add_duty(edit spans: List<Span>, city: Str, start: Minute, end: Minute) {

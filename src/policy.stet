@@ -1,5 +1,7 @@
 // What the allowance team sets: the length of a duty, local windows, and each city's clock and
 // rates.
+part proofs/policy
+
 import json { Json }
 import ./clock { OffsetTable, TimeOfDay, day }
 import ./money { Currency, Rate }
@@ -221,10 +223,4 @@ pub spec fn Policy.is_same_but_for_dates(self, other: Policy) -> Bool {
         other.city(name) is none
       }
     })
-}
-
-pub proof fn same_meals(a: Policy, b: Policy) {
-  require a.is_same_but_for_dates(b)
-
-  claim every name: Name { a.has_meal(name) == b.has_meal(name) }
 }

@@ -1,6 +1,6 @@
 // Groups a statement's lines by currency and city, and adds them up.
-import ./counting { count_by_groups }
 import ./money { Amount }
+import ./proofs/counting { count_by_groups }
 import ./settlement { Line }
 
 pub data Totals {

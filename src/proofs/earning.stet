@@ -1,4 +1,4 @@
-// Why the date line changes nothing that a hotel serves.
+// Why the date line changes nothing that a hotel serves, and no verdict.
 part of earning
 
 proof fn same_servings_between(a: Policy, b: Policy, flight: Flight, next: Flight) {
@@ -35,4 +35,17 @@ proof fn same_hotel_servings(a: Policy, b: Policy, flights: [Flight]) {
         == served_by_hotels.given(b, flights).after(n).servings
     }
   }
+}
+
+// Moving cities across the date line changes no verdict.
+pub proof fn same_assessment(a: Policy, b: Policy, base: Str, flights: [Flight]) {
+  require a.is_same_but_for_dates(b)
+
+  claim if assess(a, base, flights) returns one and assess(b, base, flights) returns other {
+    one == other
+  }
+
+  itinerary.same_spans(a, b, base, flights)
+  same_hotel_servings(a, b, flights)
+  if itinerary.cut_spans(a, base, flights) returns spans { coverage.same_covers(a, b, spans) }
 }
