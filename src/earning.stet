@@ -235,8 +235,8 @@ spec fn Assessment.is_of(self, policy: Policy, base: Str, flights: [Flight]) -> 
 
 // Judges every sitting that the flights cover. Those of each kind are in order of time.
 pub fn assess(policy: Policy, base: Str, flights: [Flight]) -> Assessment {
-  claim succeeds == itinerary.is_route(policy, base, flights)
-  claim if succeeds { result.is_of(policy, base, flights) }
+  proved require itinerary.is_route(policy, base, flights)
+  claim result.is_of(policy, base, flights)
 
   spans = itinerary.cut_spans(policy, base, flights)
   covers = coverage.find_covers(policy, spans)

@@ -52,35 +52,6 @@ pub fn Span.local_times(self, policy: Policy) -> (LocalTime, LocalTime) {
   (city.clock.local(@start), city.clock.local(@end))
 }
 
-pub type Fault =
-  | unknown_city(Text)
-  | unknown_meal(Text)
-  | meal_outside_flight(Text)
-  | crew_is_in(Text)
-  | departs_too_early
-  | ends_away_from(Text)
-  | hotel_meals_without_stay
-
-// Flights are numbered from 1.
-pub data FlightError { flight: Int, fault: Fault }
-
-pub FlightError is Shown {
-  fn text(self) -> Text {
-    reason = match @fault {
-      :unknown_city(city) => "the policy has no city {city}"
-      :unknown_meal(meal) => "the policy has no meal {meal}"
-      :meal_outside_flight(meal) => "its {meal} isn't served between departure and arrival"
-      :crew_is_in(city) => "it must leave from {city}, where the crew is"
-      :departs_too_early => "it departs before the previous flight arrives"
-      :ends_away_from(base) => "the last flight must return to {base}"
-      :hotel_meals_without_stay =>
-        "it's the last flight, and hotel meals go on the flight before the stay"
-    }
-
-    "flight {@flight}: {reason}"
-  }
-}
-
 // Each minute from `start` to `end` is in exactly one span, and no other minute is in any.
 pub spec fn tiles(spans: [Span], start: Int, end: Int) -> Bool {
   every minute: Int {
@@ -128,7 +99,7 @@ pub spec fn are_spans_of(spans: [Span], duty: DutyRules, base: Str, flights: [Fl
   tiles(spans, report, release) and (every span in spans { span.is_right(duty, base, flights) })
 }
 
-spec fn Flight.is_allowed(self, policy: Policy) -> Bool {
+pub spec fn Flight.is_allowed(self, policy: Policy) -> Bool {
   policy.city(@from) is not none
     and policy.city(@to) is not none
     and (every meal in @hotel_meals { policy.has_meal(meal) })
@@ -159,10 +130,9 @@ pub spec fn is_route(policy: Policy, base: Str, flights: [Flight]) -> Bool {
 // Cuts the time from the first report to the last release into spans, in order. A duty is also cut
 // at each landing, since that's when the crew moves to the next city's clock.
 pub fn cut_spans(policy: Policy, base: Str, flights: [Flight]) -> List<Span> {
-  claim succeeds == is_route(policy, base, flights)
-  claim if succeeds { are_spans_of(result, policy.duty, base, flights) }
+  proved require is_route(policy, base, flights)
+  claim are_spans_of(result, policy.duty, base, flights)
 
-  check_route(policy, base, flights)
   first = flights.first() else return []
   var spans = List<Span>(), duty_start = first.departs.minute - policy.duty.report_minutes
   spec trip_start = duty_start
@@ -170,11 +140,6 @@ pub fn cut_spans(policy: Policy, base: Str, flights: [Flight]) -> List<Span> {
     invariant trip_start <= duty_start and tiles(spans, trip_start, duty_start)
     invariant duty_start == if index == 0 { trip_start } else { flights[index - 1].arrives.minute }
     invariant every span in spans { span.is_right(policy.duty, base, flights) }
-    invariant every i in 1..index { flights[i].departs.minute >= flights[i - 1].arrives.minute }
-
-    if flight.departs.minute < duty_start {
-      fail FlightError { flight: index + 1, fault: :departs_too_early }
-    }
 
     city = flight.from
     release = duty_start + policy.duty.release_minutes
@@ -190,52 +155,10 @@ pub fn cut_spans(policy: Policy, base: Str, flights: [Flight]) -> List<Span> {
     duty_start = flight.arrives.minute
   }
 
-  // A meal that's listed a flight too late would otherwise be paid for as well as provided.
-  if flights.last() is some(last) and not last.hotel_meals.is_empty() {
-    fail FlightError { flight: flights.size, fault: :hotel_meals_without_stay }
-  }
-
   add_duty(edit spans, base, duty_start, duty_start + policy.duty.release_minutes)
   spans
 }
 
 fn add_duty(edit spans: List<Span>, city: Str, start: Minute, end: Minute) {
   if start < end { spans.push(Span { kind: :duty, city, start, end }) }
-}
-
-// Checks that the flights lead from base back to base, and name only what the policy has.
-fn check_route(policy: Policy, base: Str, flights: [Flight]) {
-  claim succeeds == is_round_trip(policy, base, flights)
-
-  for index, flight in flights {
-    crew_city = flights[..index].last()?.to else base
-    if fault_of(policy, flight, crew_city) is some(fault) {
-      fail FlightError { flight: index + 1, fault }
-    }
-  }
-
-  if flights.last() is some(last) and last.to != base {
-    fail FlightError { flight: flights.size, fault: :ends_away_from(base) }
-  }
-}
-
-fn fault_of(policy: Policy, flight: Flight, crew_city: Str) -> Fault? {
-  claim (result is none) == (flight.is_allowed(policy) and flight.from == crew_city)
-
-  if policy.city(flight.from) is none { return :unknown_city(flight.from) }
-  if policy.city(flight.to) is none { return :unknown_city(flight.to) }
-  if flight.from != crew_city { return :crew_is_in(crew_city) }
-
-  // A misspelled meal would otherwise be paid for as well as provided.
-  for meal in flight.meals.map(served => served.meal) + flight.hotel_meals {
-    if not policy.has_meal(meal) { return :unknown_meal(meal) }
-  }
-
-  for served in flight.meals {
-    if not (flight.departs.minute <= served.at.minute <= flight.arrives.minute) {
-      return :meal_outside_flight(served.meal)
-    }
-  }
-
-  none
 }

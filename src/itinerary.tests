@@ -1,3 +1,4 @@
+import ./checks
 import ./fixtures { flights, pacific, policy_from, policy_json }
 
 const outbound = "SYD 2027-03-02T01:00Z AKL 2027-03-02T04:00Z"
@@ -6,6 +7,7 @@ const inbound = "AKL 2027-03-02T09:30Z SYD 2027-03-02T13:00Z"
 fn hour(minute: Minute) -> Text { "{Instant { minute }}"[11..16] }
 
 fn spans_of(lines: [Str], policy: Policy = pacific()) -> List<Text> {
+  checks.check_route(policy, "SYD", flights(lines))
   spans = cut_spans(policy, "SYD", flights(lines))
   spans.map(span => "{span.kind} {span.city} {hour(span.start)}-{hour(span.end)}")
 }
@@ -38,33 +40,6 @@ test "no span is empty" {
   expect spans_of([]).is_empty()
 }
 
-test "flights have to lead from base to base, in order" {
-  expect spans_of([inbound, outbound]) fails FlightError { flight: 1, fault: :crew_is_in("SYD") }
-  expect spans_of([outbound, outbound]) fails FlightError { flight: 2, fault: :crew_is_in("AKL") }
-  expect spans_of([outbound]) fails FlightError { flight: 1, fault: :ends_away_from("SYD") }
-  expect spans_of([outbound, inbound.replace("09:30", "03:59")]) fails FlightError {
-    flight: 2,
-    fault: :departs_too_early,
-  }
-
+test "a flight may depart as the previous one arrives" {
   expect spans_of([outbound, inbound.replace("09:30", "04:00")]).size == 3
-}
-
-test "cities and meals have to be the policy's" {
-  expect spans_of([outbound.replace("AKL", "WLG")]) fails FlightError {
-    fault: :unknown_city("WLG"),
-    ..,
-  }
-
-  expect spans_of([
-    "{outbound} {each("tea", "tea@2027-03-02T02:00Z")}",
-    inbound,
-  ]) fails FlightError { fault: :unknown_meal("tea"), .. }
-}
-
-test "a meal aboard is served during its flight" {
-  expect spans_of([
-    "{outbound} lunch@2027-03-02T{each("00:59", "04:01")}Z",
-    inbound,
-  ]) fails FlightError { fault: :meal_outside_flight("lunch"), .. }
 }

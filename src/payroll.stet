@@ -1,5 +1,6 @@
 // The library's call for payslips, which checks a payroll against the trips and works them out.
 import json { Json }
+import ./checks { TripError }
 import ./clock { Instant }
 import ./itinerary { Trip }
 import ./ledger { Absence, Ledger }
@@ -7,7 +8,7 @@ import ./money
 import ./order
 import ./payslip { Exchange, Member, PayPeriod, Payslip, PayslipError }
 import ./policy { Policy, all_differ, first_repeat }
-import ./statement { Statement, TripError }
+import ./statement { Statement }
 
 pub data Payroll { period: PayPeriod, exchange: Exchange = Map(), crew: List<Member> }
 

@@ -1,7 +1,7 @@
 // The library's main call, which works out what a crew is paid for a trip.
-import ./clock { Instant, day }
-import ./earning { Verdict }
-import ./itinerary { FlightError, Span, Trip, is_route }
+import ./checks { TripError }
+import ./earning { Assessment, Verdict }
+import ./itinerary { Span, Trip, is_route }
 import ./policy { Policy, same_meals }
 import ./settlement { Line, Settlement }
 import ./totals { CurrencySection }
@@ -14,33 +14,20 @@ pub data Statement {
   unearned: List<Verdict>,
 }
 
-const max_trip_days = 60
-
-pub type TripError =
-  | planned(FlightError)
-  | actual(FlightError)
-  | unknown_base(Text)
-  | too_long(start: Instant, end: Instant)
-  | total_too_large
-
-pub TripError is Shown {
-  fn text(self) -> Text {
-    match self {
-      :planned(problem) => "planned {problem}"
-      :actual(problem) => "actual {problem}"
-      :unknown_base(base) => "its base, {base}, isn't a city in the policy"
-      :too_long(start, end) => "it lasts more than {max_trip_days} days, from {start} to {end}"
-      :total_too_large => "a total is too large to hold exactly"
-    }
-  }
-}
-
 // The statement has each of the settlement's lines and unearned meals once, and no others.
 spec fn Statement.lists(self, settled: Settlement) -> Bool {
   is_permutation(@unearned, settled.unearned)
     and (every line: Line {
       totals.times_listed(@currencies, line) == settled.lines.count(each => each == line)
     })
+}
+
+spec fn Statement.is_of(self, plan: Assessment, flown: Assessment) -> Bool {
+  settled = settlement.settle(plan, flown)
+  @planned_spans == plan.spans
+    and @actual_spans == flown.spans
+    and @lists(settled)
+    and totals.are_totals_of(@currencies, settled.lines)
 }
 
 // Each line's minutes are inside the span that it names.
@@ -53,49 +40,49 @@ pub spec fn Statement.has_lines_inside_spans(self) -> Bool {
 }
 
 pub fn Statement.new(policy: Policy, trip: Trip) -> Statement fails TripError {
-  claim (succeeds or fails :total_too_large)
-    == (trip.is_within_60_days()
-      and policy.city(trip.base) is not none
-      and is_route(policy, trip.base, trip.planned)
-      and is_route(policy, trip.base, trip.actual))
+  claim (succeeds or fails :total_too_large) == checks.is_acceptable(policy, trip)
 
   // However wrong a year is, no time or memory is spent on its days.
   claim if not trip.is_within_60_days() { earning.assess never called }
 
+  claim if succeeds or fails :total_too_large {
+    earning.assess(policy, trip.base, trip.planned) returns _
+      and earning.assess(policy, trip.base, trip.actual) returns _
+  }
+
   claim if fails :total_too_large {
-    earning.assess(policy, trip.base, trip.planned) returns plan
-      and earning.assess(policy, trip.base, trip.actual) returns flown
-      and totals.are_too_large(settlement.settle(plan, flown).lines)
+    totals.are_too_large(
+      settlement.settle(
+        earning.assess(policy, trip.base, trip.planned),
+        earning.assess(policy, trip.base, trip.actual),
+      ).lines
+    )
   }
 
   // This carries the claims of `assess` and `settle` through to the statement.
   claim if succeeds {
-    earning.assess(policy, trip.base, trip.planned) returns plan
-      and earning.assess(policy, trip.base, trip.actual) returns flown
-      and result.planned_spans == plan.spans
-      and result.actual_spans == flown.spans
-      and result.lists(settlement.settle(plan, flown))
-      and totals.are_totals_of(result.currencies, settlement.settle(plan, flown).lines)
+    result.is_of(
+      earning.assess(policy, trip.base, trip.planned),
+      earning.assess(policy, trip.base, trip.actual),
+    )
   }
 
   claim if succeeds { result.has_lines_inside_spans() }
   claim if succeeds { result.trip == trip.id }
 
-  if trip.extent() is some((start, end)) and end.minute - start.minute > max_trip_days * day {
-    fail :too_long(start, end)
-  }
-
-  planned = earning.assess(policy, trip.base, trip.planned) catch e { fail :planned(e) }
-  actual = earning.assess(policy, trip.base, trip.actual) catch e { fail :actual(e) }
-
-  // Only a trip with no flights gets this far with an unknown base.
-  if policy.city(trip.base) is none { fail :unknown_base(trip.base) }
-
+  checks.check_trip(policy, trip)
+  planned = earning.assess(policy, trip.base, trip.planned)
+  actual = earning.assess(policy, trip.base, trip.actual)
   var settled = settlement.settle(planned, actual)
   spec unsorted = settled
   settled.lines.sort_by_int(line => line.verdict.credited.opens)
   settled.unearned.sort_by_int(verdict => verdict.credited.opens)
   currencies = totals.by_currency(settled.lines) catch _ { fail :total_too_large }
+
+  prove totals.are_totals_of(currencies, unsorted.lines)
+  prove every line: Line {
+    totals.times_listed(currencies, line) == unsorted.lines.count(each => each == line)
+  }
 
   prove every line in unsorted.lines {
     spans = if line.basis.is_protected() { planned.spans } else { actual.spans }
@@ -130,6 +117,8 @@ pub proof fn date_line_changes_nothing(policy: Policy, moved: Policy, trip: Trip
   claim is_route(policy, trip.base, trip.actual) == is_route(moved, trip.base, trip.actual)
 
   same_meals(policy, moved)
-  earning.same_assessment(policy, moved, trip.base, trip.planned)
-  earning.same_assessment(policy, moved, trip.base, trip.actual)
+  if checks.is_acceptable(policy, trip) {
+    earning.same_assessment(policy, moved, trip.base, trip.planned)
+    earning.same_assessment(policy, moved, trip.base, trip.actual)
+  }
 }

@@ -1,3 +1,4 @@
+import ./checks { FlightError }
 import ./fixtures { flights, pacific, policy_from, policy_json }
 import ./totals { Totals }
 
@@ -61,36 +62,4 @@ test "a wrong year is refused in either list, whether or not the other has fligh
   other = each(delayed_trip().planned, [])
   (planned, actual) = each((mistyped, other), (other, mistyped))
   expect Statement(pacific(), Trip { ..delayed_trip(), planned, actual }) fails :too_long(_, _)
-}
-
-fn mistake_in(base: Str, planned: [Str], actual: [Str]) -> Text {
-  trip = Trip { id: "T1", base, planned: flights(planned), actual: flights(actual) }
-  _ = Statement(pacific(), trip) catch TripError(e) { return "{e}" }
-  ""
-}
-
-// Each step mends the mistake that the last one named, and leaves the others.
-test "of a trip's several mistakes, the one that's checked first is named" {
-  outbound = "SYD 2027-03-02T01:00Z AKL 2027-03-02T04:00Z"
-  early = "AKL 2027-03-02T03:00Z HNL 2027-03-02T09:00Z"
-  onward = early.replace("T03", "T05")
-  astray = "HNL 2027-03-02T10:00Z LAX 2027-03-02T15:00Z lunch"
-  home = astray.replace("LAX", "SYD")
-  misspelled = "{astray} tea"
-  next_year = outbound.replace("2027", "2028")
-
-  expect mistake_in("XXX", [outbound, early, misspelled], [next_year]).starts_with("it lasts more")
-  expect mistake_in("XXX", [outbound, early, misspelled], [early])
-    == "planned flight 1: it must leave from XXX, where the crew is"
-  expect mistake_in("SYD", [outbound, early, misspelled], [early])
-    == "planned flight 3: the policy has no meal tea"
-  expect mistake_in("SYD", [outbound, early, astray], [early])
-    == "planned flight 3: the last flight must return to SYD"
-  expect mistake_in("SYD", [outbound, early, home], [early])
-    == "planned flight 2: it departs before the previous flight arrives"
-  expect mistake_in("SYD", [outbound, onward, home], [early])
-    == "planned flight 3: it's the last flight, and hotel meals go on the flight before the stay"
-  expect mistake_in("XXX", [], [early])
-    == "actual flight 1: it must leave from XXX, where the crew is"
-  expect mistake_in("XXX", [], []) == "its base, XXX, isn't a city in the policy"
 }

@@ -1,6 +1,7 @@
 // The statements that the command prints, and the trips that it refuses.
 import json
 import server/scenarios { CommandResult, run_command, write_file }
+import ./checks
 import ./command { damaged, refusal, summer_time_policy, test_file, with_tool }
 import ./fixtures { diversion_json, idle_trip, pacific, trips_json }
 import ./itinerary { Trip }
@@ -48,7 +49,8 @@ test "a mistake in the plan says that it's there" with scenarios {
 test "damaged trips are refused or give a statement" (position: u16, new_byte: u8?) {
   trips = json.decode_strict<List<Trip>>(damaged(trips_json, position, new_byte)) catch _ { return }
   for flights in [trips[0].planned, trips[0].actual] {
-    spans = itinerary.cut_spans(pacific(), trips[0].base, flights) catch _ { continue }
+    checks.check_route(pacific(), trips[0].base, flights) catch _ { continue }
+    spans = itinerary.cut_spans(pacific(), trips[0].base, flights)
     expect spans.all(span => span.start < span.end)
   }
 

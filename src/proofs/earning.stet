@@ -40,6 +40,7 @@ proof fn same_hotel_servings(a: Policy, b: Policy, flights: [Flight]) {
 // Moving cities across the date line changes no verdict.
 pub proof fn same_assessment(a: Policy, b: Policy, base: Str, flights: [Flight]) {
   require a.is_same_but_for_dates(b)
+  require itinerary.is_route(a, base, flights), itinerary.is_route(b, base, flights)
 
   claim if assess(a, base, flights) returns one and assess(b, base, flights) returns other {
     one == other
