@@ -5,11 +5,11 @@ import cli
 import io
 import json
 import system
+import ./batch
 import ./itinerary { Trip }
 import ./json_report
 import ./payroll { Payroll }
-import ./policy { Policy, Tables, first_repeat }
-import ./statement { Statement }
+import ./policy { Policy, Tables }
 import ./text_report
 
 // Prints a statement of the meal and overnight allowances for each trip.
@@ -60,19 +60,20 @@ fn read_payroll(file: cli.File) -> Payroll {
 }
 
 fn statement_reports(policy: Policy, trips: [Trip], as_json: Bool) -> List<Text> {
-  // A trip that was pasted twice would be paid twice.
-  if first_repeat(trips.map(trip => trip.id)) is some(id) {
-    fail Failure.invalid("trip {id} is listed twice")
+  var reports = List<Text>()
+  batch.each_statement(policy, trips, statement => {
+    reports.push(
+      if as_json {
+        json_report.render(policy, statement) + "\n"
+      } else {
+        text_report.render(policy, statement)
+      }
+    )
+  }) catch e {
+    fail Failure.invalid("{e}")
   }
 
-  trips.map(trip => {
-    statement = Statement(policy, trip) catch e { fail Failure.invalid("trip {trip.id}: {e}") }
-    if as_json {
-      json_report.render(policy, statement) + "\n"
-    } else {
-      text_report.render(policy, statement)
-    }
-  })
+  reports
 }
 
 fn payslip_reports(policy: Policy, trips: [Trip], payroll: Payroll, as_json: Bool) -> List<Text> {

@@ -1,6 +1,6 @@
 // The library's call for payslips, which checks a payroll against the trips and works them out.
 import json { Json }
-import ./checks { TripError }
+import ./batch { BatchError }
 import ./clock { Instant }
 import ./itinerary { Trip }
 import ./ledger { Absence, Ledger }
@@ -15,8 +15,7 @@ pub data Payroll { period: PayPeriod, exchange: Exchange = Map(), crew: List<Mem
 pub Payroll is Json
 
 pub type PayrollError =
-  | repeated_trip(Text)
-  | trip(id: Text, problem: TripError)
+  | trips(BatchError)
   | home_rate(currency: Text)
   | repeated_member(Text)
   | member(id: Text, problem: MemberError)
@@ -24,8 +23,7 @@ pub type PayrollError =
 pub PayrollError is Shown {
   fn text(self) -> Text {
     match self {
-      :repeated_trip(id) => "trip {id} is listed twice"
-      :trip(id, problem) => "trip {id}: {problem}"
+      :trips(problem) => "{problem}"
       :home_rate(currency) => "the exchange rate from {currency} to itself is 1, and can't be given"
       :repeated_member(id) => "member {id} is listed twice"
       :member(id, problem) => "member {id}: {problem}"
@@ -101,11 +99,11 @@ fn ledgers_of(policy: Policy, trips: [Trip]) -> Map<Text, Ledger> fails PayrollE
     }
   }
 
-  if first_repeat(trips.map(trip => trip.id)) is some(id) { fail :repeated_trip(id) }
   var ledgers = Map<Text, Ledger>()
-  for trip in trips {
-    statement = Statement(policy, trip) catch e { fail :trip(trip.id, e) }
-    ledgers[trip.id] = Ledger(policy, statement)
+  batch.each_statement(policy, trips, statement => {
+    ledgers[statement.trip] = Ledger(policy, statement)
+  }) catch e {
+    fail :trips(e)
   }
 
   ledgers
