@@ -3,7 +3,7 @@
 // The command that drives the library. It's the only module that reads or prints anything.
 import cli
 import io
-import json
+import json { Json }
 import system
 import ./batch
 import ./itinerary { Trip }
@@ -24,39 +24,37 @@ Options is cli.Cli {
   policy as "POLICY", trips as "TRIPS", payroll as "--payroll FILE"
 }
 
-// The ways that a run can fail. Each one holds the message for the user.
-type Failure = invalid(Text) | read_failed(Text) | write_failed(Text)
+// The ways that a run can fail, apart from a file that can't be read. Each one holds the message
+// for the user.
+type Failure = invalid(Text) | write_failed(Text)
 
-fn read_policy(file: cli.File) -> Policy {
-  source = io.read(file.path()) catch e { fail Failure.read_failed("{e}") }
-  tables = json.decode_strict<Tables>(source) catch e {
-    fail Failure.invalid("policy: {with_names(e)}")
+type Input = policy | trips | payroll
+
+fn decode<T: Json + Owned>(input: Input, source: [u8]) -> T {
+  json.decode_strict<T>(source) catch e {
+    fail Failure.invalid("{input.name}: {describe(input, e)}")
+  }
+}
+
+// An error's own text is meant for a log, so it hides each key of a map behind a *, and may add a
+// line number to make up for that. The keys here are cities, meals and currencies, which the user
+// needs to see. Only the trips have no maps.
+fn describe(input: Input, problem: json.Error) -> Text {
+  place = match input {
+    :policy if hides_keys(problem) => "\"{problem.path}{line_suffix(problem)}\""
+    :payroll if not problem.path.is_empty() => json.quote(problem.path)
+    :policy | :trips | :payroll => return "{problem}"
   }
 
-  Policy(tables) catch e { fail Failure.invalid("policy: {e}") }
+  "{place}: {problem.reason}"
 }
 
-// The error's own text hides a map's keys, and may give a line instead, as in "cities.*, line 12".
-// This gives both.
-fn with_names(problem: json.Error) -> Text {
-  (hidden, line) = problem.logged_path().cut_text(", ")
-  if not hidden.has('*') { return "{problem}" }
-  place = if line is some(words) { "{problem.path}, {words}" } else { problem.path }
-  "\"{place}\": {problem.reason}"
-}
+fn hides_keys(problem: json.Error) -> Bool { problem.logged_path().has('*') }
 
-fn read_trips(file: cli.FileOrDash) -> List<Trip> {
-  source = io.reader_or_stdin(file.path()).read_all() catch e { fail Failure.read_failed("{e}") }
-  json.decode_strict<List<Trip>>(source) catch e { fail Failure.invalid("trips: {e}") }
-}
-
-fn read_payroll(file: cli.File) -> Payroll {
-  source = io.read(file.path()) catch e { fail Failure.read_failed("{e}") }
-  json.decode_strict<Payroll>(source) catch e {
-    // The error's own text hides a map's keys, and so wouldn't say which exchange rate is wrong.
-    place = if e.path.is_empty() { "payroll" } else { "payroll: {json.quote(e.path)}" }
-    fail Failure.invalid("{place}: {e.reason}")
-  }
+// Returns ", line 12" for a logged path such as "cities.*.clock, line 12", or "" if it has no line.
+fn line_suffix(problem: json.Error) -> Text {
+  (_, number) = problem.logged_path().cut_text(", line ")
+  if number is some(digits) { ", line {digits}" } else { "" }
 }
 
 fn statement_reports(policy: Policy, trips: [Trip], as_json: Bool) -> List<Text> {
@@ -88,12 +86,16 @@ fn payslip_reports(policy: Policy, trips: [Trip], payroll: Payroll, as_json: Boo
 }
 
 fn run(options: Options) {
-  policy = read_policy(options.policy)
-  trips = read_trips(options.trips)
+  tables = decode<Tables>(:policy, io.read(options.policy.path()))
+  policy = Policy(tables) catch e { fail Failure.invalid("policy: {e}") }
+  trips = decode<List<Trip>>(:trips, io.reader_or_stdin(options.trips.path()).read_all())
 
   // Nothing is printed until everything has been accepted, so that half a batch is never paid.
   reports = match options.payroll {
-    some(file) => payslip_reports(policy, trips, read_payroll(file), options.json)
+    some(file) => {
+      payroll = decode<Payroll>(:payroll, io.read(file.path()))
+      payslip_reports(policy, trips, payroll, options.json)
+    }
     none => statement_reports(policy, trips, options.json)
   }
 
@@ -111,9 +113,9 @@ fn main() -> u8 {
   options = cli.read<Options>("allowances") catch e { return cli.report(e) }
   run(options) catch failure {
     return match failure {
-      :invalid(message) => report_error(1, message)
-      :read_failed(message) => report_error(2, message)
-      :write_failed(message) => report_error(3, message)
+      Failure.invalid(message) => report_error(1, message)
+      io.Error(problem) => report_error(2, "{problem}")
+      Failure.write_failed(message) => report_error(3, message)
     }
   }
 

@@ -1,7 +1,7 @@
 // The command's arguments, output and exit codes. What it makes of each input file is tested in
 // policy_cases, statement_cases and payroll_cases.
-import server/scenarios { CommandResult, run_command, start_command }
-import ./command { with_tool }
+import server/scenarios { CommandResult, run_command, start_command, write_file }
+import ./command { refusal, with_tool }
 import ./fixtures { idle_trip, trips_json }
 
 const statement_text: Str = embed "../examples/statement.txt"
@@ -65,5 +65,24 @@ test "a reader that goes away ends the tool with 141" with scenarios {
     process = start_command("policy trips")
     process.close_output()
     expect process.wait_for_exit(1m) == 141
+  })
+}
+
+test "each file's mistakes keep their own wording" with scenarios {
+  (file, source, message) = each(
+    ("policy", `{`, "must be JSON, but ends too soon"),
+    ("trips", `{`, "must be JSON, but ends too soon"),
+    ("payroll", `{`, "must be JSON, but ends too soon"),
+    ("policy", `{"a": 1}`, "line 1: the name at column 2 isn't allowed here"),
+    ("trips", `[{"a": 1}]`, `"[0]": line 1: the name at column 3 isn't allowed here`),
+    ("payroll", `{"a": 1}`, `"a": line 1: the name at column 2 isn't allowed here`),
+    ("policy", `{"windows": {"tea": 3}}`, `"windows.tea": must be an object`),
+    ("policy", `{"windows": {"a, b":~3}}`, `"windows.a, b, line 2": must be an object`),
+    ("policy", `{"duty":~3}`, `"duty": must be an object`),
+    ("payroll", `{"exchange": {"GBP":~3}}`, `"exchange.GBP": must be an object`),
+  )
+  with_tool(() => {
+    write_file(file, source.replace("~", "\n"))
+    expect run_command("--payroll payroll policy trips") == refusal("{file}: {message}")
   })
 }
