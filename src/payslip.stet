@@ -211,6 +211,8 @@ fn PayPeriod.entries(self, dues: [Due], late: Set<Name>) -> List<Entry> {
 
     is_late = late.has(due.trip)
     withheld = all_trips.pay(due)
+
+    // With no late trip the books would agree, so the second is skipped.
     change = if is_late or late.is_empty() { 0 } else { withheld - on_time_trips.pay(due) }
     prove if late.is_empty() { without_trips(dues[..index], late) == dues[..index] }
     match @timing_of(due.counts_at) {

@@ -72,8 +72,7 @@ pub spec fn payments_of(dues: [Due]) -> [Payment] {
 }
 
 // The lines that a member has been paid so far. Each that still pays is filed under the two days in
-// UTC on which another could repeat it, so that no line has to be compared with all those before
-// it.
+// UTC on which another could repeat it, so that no line is compared with all those before it.
 pub type Book { pub readonly dues: ProofOnly<List<Due>>, by_day: Map<Int, List<Payment>> }
   claim every utc_day: Int {
     (@by_day.get(utc_day) else [])
@@ -144,6 +143,7 @@ pub proof fn no_meal_is_paid_twice(dues: [Due]) {
   prove every j in 0..payments.size {
     every i in 0..j { not pay_twice(payments[i], payments[j]) }
   } by {
+    // Each line's withholding allows for every line before it.
     is_paid_once(payments[j], payments[..j])
   }
 }

@@ -46,6 +46,7 @@ pub proof fn same_assessment(a: Policy, b: Policy, base: Str, flights: [Flight])
     one == other
   }
 
+  // An assessment is made from the spans, the hotels' servings and the covers.
   itinerary.same_spans(a, b, base, flights)
   same_hotel_servings(a, b, flights)
   if itinerary.cut_spans(a, base, flights) returns spans { coverage.same_covers(a, b, spans) }
