@@ -1,9 +1,9 @@
 import ./dating
-import ./fixtures { flights, pacific, policy_from, policy_json }
+import ./fixtures { assessed, pacific, policy_from, policy_json }
 
 // Describes the verdicts on one kind of allowance. The base is where the first flight leaves from.
 fn verdicts_on(kind: Str, lines: [Str], policy: Policy = pacific()) -> List<Text> {
-  assessment = assess(policy, lines[0][..3], flights(lines))
+  assessment = assessed(policy, lines[0][..3], lines)
   assessment.verdicts.filter(verdict => verdict.credited.allowance.kind == kind).map(verdict => {
     span = assessment.spans[verdict.credited.span]
     "{dating.date_of(verdict.credited, policy)} {span.kind} {span.city} {verdict.minutes} {verdict.outcome}"

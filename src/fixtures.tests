@@ -1,7 +1,9 @@
 // Helpers that several modules' tests share.
 import json
 import time
+import ./checks
 import ./clock { Instant, TimeOfDay }
+import ./earning { Assessment }
 import ./itinerary { Flight, MealAboard, Span, SpanKind, Trip }
 import ./ledger { Due, Ledger }
 import ./money { Amount }
@@ -38,6 +40,13 @@ fn flight(line: Str) -> Flight {
 }
 
 pub fn flights(lines: [Str]) -> List<Flight> { lines.map(flight) }
+
+// `assess` takes only flights that have been checked.
+pub fn assessed(policy: Policy, base: Str, lines: [Str]) -> Assessment {
+  route = flights(lines)
+  checks.check_route(policy, base, route)
+  earning.assess(policy, base, route)
+}
 
 pub fn amount(text: Str) -> Amount { Amount.read(text) else panic("not an amount") }
 

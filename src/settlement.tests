@@ -1,12 +1,9 @@
 import ./dating
-import ./fixtures { flights, pacific, policy_from, policy_json }
+import ./fixtures { assessed, pacific, policy_from, policy_json }
 import ./policy { Policy }
 
 fn settled(planned: [Str], actual: [Str], policy: Policy = pacific()) -> Settlement {
-  settle(
-    earning.assess(policy, "SYD", flights(planned)),
-    earning.assess(policy, "SYD", flights(actual)),
-  )
+  settle(assessed(policy, "SYD", planned), assessed(policy, "SYD", actual))
 }
 
 fn Settlement.paid(self, kind: Str) -> List<Text> {
